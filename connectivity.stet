@@ -1,0 +1,4 @@
+// Tracks the connected pieces of an undirected graph as edges come and go in any order, and
+// announces each split and merge.
+
+pub module
