@@ -103,6 +103,60 @@ pub fn Sequences.join(edit self, first: Id, second: Id) -> Id {
   }
 }
 
+// Joins two sequences, of which either may be missing.
+pub fn Sequences.join_any(edit self, first: Id?, second: Id?) -> Id? {
+  if first is some(a) and second is some(b) { @join(a, b) } else { first else second }
+}
+
+// Takes an item out of its sequence, leaving it in one of its own, and returns the roots of what
+// came before it and what came after it.
+pub fn Sequences.split(edit self, item: Id) -> (Id?, Id?) {
+  var before: Id? = none, after: Id? = none
+  var child = item, child_counts = item.counts, block = item.parent
+  item.parent = item
+
+  // Each block on the way to the root is cut in two, and its halves are joined to the results.
+  while block != child {
+    (above, block_counts) = (block.parent, block.counts)
+    block.parent = block
+    block.counts = minus(block_counts, child_counts)
+    (left, right) = @divide(block, @position(block, child))
+    before = @join_any(left, before)
+    after = @join_any(after, right)
+    (child, child_counts, block) = (block, block_counts, above)
+  }
+
+  (before, after)
+}
+
+// Drops one child of a root, whose marks it no longer counts, and returns the trees on either side.
+// The side with more children stays in the block, so that fewer have to move.
+fn Sequences.divide(edit self, block: Id, at: Int) -> (Id?, Id?) {
+  following = block.child_count - at - 1
+  @rows[block.tag].copy_items(at + 1, at, following)
+  block.child_count -= 1
+
+  other = @new_block(block.height)
+  if at < following {
+    @shift(block, other, at, toward: :front)
+    (@settle(other), @settle(block))
+  } else {
+    @shift(block, other, following, toward: :back)
+    (@settle(block), @settle(other))
+  }
+}
+
+// Returns the tree that a root holds, and frees the root if it has fewer than two children.
+fn Sequences.settle(edit self, root: Id) -> Id? {
+  if root.child_count >= 2 { return root }
+  @free_blocks.push(root)
+  if root.child_count == 0 { return none }
+
+  child = @rows[root.tag][0]
+  child.parent = child
+  child
+}
+
 // Adds a tree at one end of another that's at least as tall, and returns the root of the whole.
 fn Sequences.graft(edit self, tall: Id, short: Id, end: End) -> Id {
   var neighbor = tall

@@ -55,6 +55,52 @@ test "sequences that are joined in any order match plain lists" (seed: u32) {
   }
 }
 
+// Splits a sequence at one item, and returns that item and whatever was on each side of it.
+fn split_at(edit sequences: Sequences, pair: Pair, at: Int) -> List<Pair> {
+  item = pair.items[at]
+  (before, after) = sequences.split(item)
+  expect (before is none) == (at == 0) and (after is none) == (at == pair.items.size - 1)
+
+  var pairs: List<Pair> = [Pair { root: item, items: [item] }]
+  if before is some(root) { pairs.push(Pair { root, items: pair.items[..at] }) }
+  if after is some(root) { pairs.push(Pair { root, items: pair.items[at + 1..] }) }
+  pairs
+}
+
+fn join_at_random(edit sequences: Sequences, take pairs: List<Pair>, edit rng: random.Rng) -> Pair {
+  while pairs.size > 1 {
+    first = pairs.swap_remove(rng.below(pairs.size))
+    second = pairs.swap_remove(rng.below(pairs.size))
+    pairs.push(joined(edit sequences, first, second))
+  }
+
+  pairs[0]
+}
+
+test "a sequence that's split and shuffled over and over matches a plain list" (seed: u32) {
+  var sequences = Sequences.new(), rng = random.new(seed)
+  size = each(1, 2, 20, 1200)
+  var whole = join_at_random(edit sequences, lone_items(edit sequences, size), edit rng)
+  for _ in 0..20 {
+    // Half of the splits are near an end, so that the two sides differ in height.
+    near_end = rng.below(min(size, 20))
+    at = [near_end, size - 1 - near_end, rng.below(size), rng.below(size)][rng.below(4)]
+    pairs = split_at(edit sequences, whole, at)
+    for pair in pairs { expect_match(sequences, pair) }
+    whole = join_at_random(edit sequences, pairs, edit rng)
+    expect_match(sequences, whole)
+  }
+}
+
+test "taking a sequence apart frees all of its blocks" {
+  var sequences = Sequences.new(), rng = random.new(1)
+  var whole = join_at_random(edit sequences, lone_items(edit sequences, 2000), edit rng)
+  rng.shuffle(edit whole.items)
+  for item in whole.items { _ = sequences.split(item) }
+  expect sequences.free_blocks.size == sequences.rows.size
+  expect Set.of(sequences.free_blocks).size == sequences.rows.size
+}
+
 test "a sequence that only grows at one end stays shallow" {
   var sequences = Sequences.new()
   end = each(End.all)
