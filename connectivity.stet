@@ -1,4 +1,174 @@
 // Tracks the connected pieces of an undirected graph as edges come and go in any order, and
 // announces each split and merge.
+//
+// Nodes are numbered from 0. A query takes O(log n) time, and adding or removing an edge takes
+// O(log^2 n), amortized. A call that fails changes nothing.
 
 pub module
+
+import ./core/forest { Tree }
+import ./core/layers { EdgeId, Layers }
+import ./core/pieces as register { Pieces, Side }
+
+// The forest uses 32-bit indexes, of which a node can need four, and a pair of joined nodes one.
+pub const max_nodes = 1_000_000_000
+pub const max_joined_pairs = 4_000_000_000
+
+pub type NodeCount = Int where 0 <= it <= max_nodes
+
+// Names a piece. Nodes that are added, and sides that split off, get the next unused number.
+pub type PieceId = register.PieceId
+
+// A piece's `id`, and its `size` in nodes.
+pub type Piece = register.Piece
+
+// Two pieces became one. `kept` is the joined piece, and `absorbed` is the one that's gone.
+pub type Merge = register.Merge
+
+// One piece became two. `kept` is what's left of it, and `detached` is the new piece.
+pub type Split = register.Split
+
+pub type Problem = no_such_node(Int) | no_such_edge(Int, Int) | too_many_nodes | too_many_edges
+
+Problem is Shown {
+  fn text(self) -> Text {
+    match self {
+      :no_such_node(node) => "there is no node {node}"
+      :no_such_edge(a, b) => "there is no edge between nodes {a} and {b}"
+      :too_many_nodes => "a graph can't have more than {max_nodes} nodes"
+      :too_many_edges => "a graph can't have edges between more than {max_joined_pairs} pairs"
+    }
+  }
+}
+
+// The parallel edges between two nodes, which the forest sees as one. It doesn't see a loop at all.
+type Bundle { count: Size, edge: EdgeId? }
+
+pub type Graph {
+  register: Pieces = Pieces.new(),
+  layers: Layers = Layers.new(),
+  // Indexed by Tree. An entry for a tree that no longer exists is stale until it's overwritten.
+  tree_pieces: List<PieceId> = [],
+  bundles: Map<(u32, u32), Bundle> = Map(),
+  // Each parallel edge counts, and so does each loop.
+  pub readonly edge_count: Size = 0,
+}
+
+// Makes a graph with no edges, in which node i is alone in piece i.
+pub fn Graph.new(node_count: NodeCount = 0) -> Graph {
+  var graph = Graph {}
+  for _ in 0..node_count { graph.push_node() }
+  graph
+}
+
+// Adds a node, as a piece of its own, and returns its number.
+pub fn Graph.add_node(edit self) -> Int fails Problem {
+  if @node_count() >= max_nodes { fail :too_many_nodes }
+  @push_node()
+  @node_count() - 1
+}
+
+// Adds an edge, and returns the merge if it joined two pieces. The larger of them keeps its
+// identifier, or the older if they're the same size. Parallel edges and loops are allowed.
+pub fn Graph.add_edge(edit self, a: Int, b: Int) -> ignorable Merge? fails Problem {
+  ends = @ends(a, b)
+  if edit @bundles.get(ends) is some(bundle) {
+    bundle.count += 1
+    @edge_count += 1
+    return none
+  }
+
+  if @bundles.size >= max_joined_pairs { fail :too_many_edges }
+  @edge_count += 1
+  if a == b {
+    @bundles[ends] = Bundle { count: 1, edge: none }
+    return none
+  }
+
+  (edge, insertion) = @layers.add_edge(ends.0, ends.1)
+  @bundles[ends] = Bundle { count: 1, edge }
+  :joined(tree_a, tree_b) = insertion else return none
+  merge = @register.merge(@piece_in(tree_a), @piece_in(tree_b))
+  @label(ends.0, merge.kept.id)
+  merge
+}
+
+// Removes one edge between two nodes, and returns the split if no other way joins them. The larger
+// side keeps the identifier, or the side of the lower-numbered end if they're the same size.
+pub fn Graph.remove_edge(edit self, a: Int, b: Int) -> ignorable Split? fails Problem {
+  ends = @ends(a, b)
+  edit bundle = @bundles.get(ends) else fail :no_such_edge(a, b)
+  @edge_count -= 1
+  bundle.count -= 1
+  if bundle.count > 0 { return none }
+
+  edge = try @bundles.swap_remove(ends)?.edge
+  match @layers.remove_edge(edge) {
+    :spare => none
+    :replaced(tree) => {
+      @label(ends.0, @piece_in(tree))
+      none
+    }
+    :split(tree) => {
+      split = @register.split(@piece_in(tree), @side_of(ends.0), @side_of(ends.1))
+      for id in [split.kept.id, split.detached.id] { @label(u32(@register.sides[id].member), id) }
+      split
+    }
+  }
+}
+
+// Whether a path joins two nodes. A node is always connected to itself.
+pub fn Graph.is_connected(self, a: Int, b: Int) -> Bool fails Problem {
+  @tree_of(@node(a)) == @tree_of(@node(b))
+}
+
+// The piece that a node is in.
+pub fn Graph.piece_of(self, node: Int) -> Piece fails Problem {
+  id = @piece_in(@tree_of(@node(node)))
+  Piece { id, size: @size_of(id) else panic("each tree is labeled with a current piece") }
+}
+
+// The number of nodes in a piece, or none if no piece has that identifier now.
+pub fn Graph.size_of(self, id: PieceId) -> Size? { @register.size_of(id) }
+
+// The number of parallel edges between two nodes.
+pub fn Graph.edges_between(self, a: Int, b: Int) -> Size fails Problem {
+  @bundles.get(@ends(a, b))?.count else 0
+}
+
+pub fn Graph.node_count(self) -> Size { @register.node_count }
+
+pub fn Graph.piece_count(self) -> Size { @register.sides.size }
+
+fn Graph.push_node(edit self) {
+  node = u32(@node_count())
+  @layers.add_node(node)
+  @label(node, @register.add_node())
+}
+
+// Checks a caller's number for a node.
+fn Graph.node(self, number: Int) -> u32 fails Problem {
+  if not 0 <= number < @node_count() { fail :no_such_node(number) }
+  u32(number)
+}
+
+// Checks an edge's ends, and puts the lower first, so that their order never matters.
+fn Graph.ends(self, a: Int, b: Int) -> (u32, u32) fails Problem {
+  (first, second) = (@node(a), @node(b))
+  (min(first, second), max(first, second))
+}
+
+fn Graph.tree_of(self, node: u32) -> Tree { @layers.spanning().tree_of(node) }
+
+fn Graph.side_of(self, node: u32) -> Side {
+  Side { member: node, size: @layers.spanning().size(@tree_of(node)) }
+}
+
+fn Graph.piece_in(self, tree: Tree) -> PieceId { @tree_pieces[Int(tree)] }
+
+// Records which piece a node's tree is. This has to follow every link or cut, which changes a Tree.
+fn Graph.label(edit self, node: u32, id: PieceId) {
+  at = Int(@tree_of(node))
+  @tree_pieces.grow_to(at + 1, id)
+  @tree_pieces[at] = id
+}

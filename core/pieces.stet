@@ -23,6 +23,8 @@ pub type Pieces {
   claim @sides.values().sum(side => side.size) == @node_count
   claim every id, side in @sides { id < @next_id and side.size >= 1 }
 
+pub fn Pieces.new() -> Pieces { Pieces {} }
+
 pub fn Pieces.size_of(self, id: PieceId) -> Size? { @sides.get(id)?.size }
 
 // Registers the next node, whose number is the node count, as a piece of its own.

@@ -1,0 +1,81 @@
+fn piece(id: Int, size: Size) -> Piece { Piece { id: PieceId(id), size } }
+
+fn graph_of(node_count: NodeCount, edges: [(Int, Int)]) -> Graph {
+  var graph = Graph.new(node_count)
+  for (a, b) in edges { graph.add_edge(a, b) }
+  graph
+}
+
+test "each new node is a piece of its own" {
+  var graph = Graph.new(2)
+  expect graph.add_node() == 2
+  expect graph.node_count() == 3 and graph.piece_count() == 3 and graph.edge_count == 0
+  expect graph.piece_of(2) == piece(2, 1)
+  expect graph.is_connected(1, 1) and not graph.is_connected(1, 2)
+}
+
+test "an edge between two pieces merges them, and the larger keeps its identifier" {
+  var graph = graph_of(3, [(1, 2)])
+  (a, b) = each((0, 2), (2, 0))
+  expect graph.add_edge(a, b) == Merge { kept: piece(1, 3), absorbed: piece(0, 1) }
+  expect graph.piece_of(0) == piece(1, 3) and graph.size_of(PieceId(0)) is none
+  expect graph.add_edge(0, 1) is none
+}
+
+test "losing a bridge splits a piece, and the larger side keeps its identifier" {
+  var graph = graph_of(5, [(0, 1), (1, 2), (2, 3), (3, 4)])
+  (a, b) = each((1, 2), (2, 1))
+  expect graph.remove_edge(a, b) == Split { kept: piece(0, 3), detached: piece(5, 2) }
+  expect graph.piece_of(0) == piece(5, 2) and graph.piece_of(4) == piece(0, 3)
+  expect not graph.is_connected(1, 2)
+}
+
+test "in an even split, the side of the lower-numbered end keeps the identifier" {
+  var graph = graph_of(4, [(0, 3), (1, 2), (3, 2)])
+  (a, b) = each((2, 3), (3, 2))
+  expect graph.remove_edge(a, b) == Split { kept: piece(0, 2), detached: piece(4, 2) }
+  expect graph.piece_of(2).id == PieceId(0) and graph.piece_of(3).id == PieceId(4)
+}
+
+test "no split is announced while there's a way around" {
+  ring = [(0, 1), (1, 2), (2, 3), (3, 0)]
+  var graph = graph_of(4, ring)
+  (a, b) = each(ring)
+  expect graph.remove_edge(a, b) is none
+  expect graph.is_connected(a, b) and graph.piece_of(a) == piece(0, 4)
+}
+
+test "only the last of several parallel edges splits a piece" {
+  var graph = graph_of(2, [(0, 1), (1, 0), (0, 1)])
+  expect graph.edges_between(1, 0) == 3 and graph.edge_count == 3
+  expect graph.remove_edge(0, 1) is none
+  expect graph.remove_edge(0, 1) is none
+  expect graph.remove_edge(1, 0) is not none
+  expect graph.remove_edge(1, 0) fails :no_such_edge(1, 0)
+}
+
+test "a loop is counted, but joins nothing" {
+  var graph = graph_of(2, [(0, 1), (0, 0)])
+  expect graph.add_edge(0, 0) is none
+  expect graph.remove_edge(0, 1) is not none
+  expect graph.edges_between(0, 0) == 2
+  for _ in 0..2 { expect graph.remove_edge(0, 0) is none }
+  expect graph.remove_edge(0, 0) fails :no_such_edge(0, 0)
+}
+
+test "a number that isn't a node is refused" {
+  var graph = graph_of(2, [(0, 1)])
+  bad = each(-1, 2, 1 << 32, Int.min_value(), Int.max_value())
+  (a, b) = each((0, bad), (bad, 1))
+  expect graph.add_edge(a, b) fails Problem.no_such_node(bad)
+  expect graph.remove_edge(a, b) fails Problem.no_such_node(bad)
+  expect graph.is_connected(a, b) fails Problem.no_such_node(bad)
+  expect graph.edges_between(a, b) fails Problem.no_such_node(bad)
+  expect graph.piece_of(bad) fails Problem.no_such_node(bad)
+  expect graph.edge_count == 1 and graph.piece_of(1) == piece(0, 2)
+}
+
+test "a problem says what was wrong" {
+  expect "{Problem.no_such_node(7)}" == "there is no node 7"
+  expect "{Problem.no_such_edge(1, 2)}" == "there is no edge between nodes 1 and 2"
+}
