@@ -131,6 +131,21 @@ pub fn Graph.piece_of(self, node: Int) -> Piece fails Problem {
 // The number of nodes in a piece, or none if no piece has that identifier now.
 pub fn Graph.size_of(self, id: PieceId) -> Size? { @register.size_of(id) }
 
+// Lists a piece's nodes in increasing order, or returns none if no piece has that identifier now.
+// Its time depends on the size of that piece, and not on the rest of the graph.
+pub fn Graph.nodes_in(self, id: PieceId) -> List<Int>? {
+  side = try @register.sides.get(id)
+  tree = @tree_of(u32(side.member))
+  var nodes = List.filled_by(side.size, rank => Int(@layers.spanning().nth_node(tree, rank)))
+  nodes.sort_by_int(node => node)
+  nodes
+}
+
+// Lists every piece, in no particular order.
+pub fn Graph.pieces(self) -> List<Piece> {
+  @register.sides.map((id, side) => Piece { id, size: side.size })
+}
+
 // The number of parallel edges between two nodes.
 pub fn Graph.edges_between(self, a: Int, b: Int) -> Size fails Problem {
   @bundles.get(@ends(a, b))?.count else 0

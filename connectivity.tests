@@ -63,6 +63,15 @@ test "a loop is counted, but joins nothing" {
   expect graph.remove_edge(0, 0) fails :no_such_edge(0, 0)
 }
 
+test "the pieces, and the nodes in each, can be listed" {
+  var graph = graph_of(6, [(4, 0), (0, 2), (2, 5), (5, 1)])
+  graph.remove_edge(2, 5)
+  expect Set.of(graph.pieces()) == Set.of([piece(0, 3), piece(3, 1), piece(6, 2)])
+  expect graph.nodes_in(PieceId(0)) == [0, 2, 4] and graph.nodes_in(PieceId(6)) == [1, 5]
+  expect graph.nodes_in(each(PieceId(-1), PieceId(1), PieceId(7))) is none
+  expect Graph.new().pieces().is_empty()
+}
+
 test "a number that isn't a node is refused" {
   var graph = graph_of(2, [(0, 1)])
   bad = each(-1, 2, 1 << 32, Int.min_value(), Int.max_value())
