@@ -1,0 +1,185 @@
+// Compares the package with a plain version, written from the spec's words, that searches the whole
+// piece again after every change.
+import connectivity { Graph, Merge, Piece, PieceId, Split }
+import random
+
+// A node is in `neighbors` once for each edge to it, and `ids` has each node's piece.
+type Model { neighbors: List<List<Int>> = [], ids: List<PieceId> = [], ids_used: Int = 0 }
+
+fn Model.new_id(edit self) -> PieceId {
+  @ids_used += 1
+  PieceId(@ids_used - 1)
+}
+
+fn Model.reachable(self, start: Int) -> List<Int> {
+  var is_seen = List.filled(@ids.size, false), found: List<Int> = [start], done = 0
+  is_seen[start] = true
+  while done < found.size {
+    for next in @neighbors[found[done]] {
+      if not replace(edit is_seen[next], true) { found.push(next) }
+    }
+
+    done += 1
+  }
+
+  found
+}
+
+fn Model.piece_of(self, node: Int) -> Piece {
+  Piece { id: @ids[node], size: @reachable(node).size }
+}
+
+fn Model.add_node(edit self) -> Int {
+  @neighbors.push([])
+  @ids.push(@new_id())
+  @ids.size - 1
+}
+
+fn Model.add_edge(edit self, a: Int, b: Int) -> Merge? {
+  had_path = @reachable(a).has(b)
+  before = [@piece_of(a), @piece_of(b)].sorted_by(piece => (-piece.size, Int(piece.id)))
+  @neighbors[a].push(b)
+  if a != b { @neighbors[b].push(a) }
+  if had_path { return none }
+
+  for node in @reachable(a) { @ids[node] = before[0].id }
+  Merge { kept: @piece_of(a), absorbed: before[1] }
+}
+
+fn Model.remove_edge(edit self, a: Int, b: Int) -> Split? {
+  @forget(a, b)
+  if a != b { @forget(b, a) }
+  if @reachable(a).has(b) { return none }
+
+  ends = [a, b].sorted_by(end => (-@reachable(end).size, end))
+  id = @new_id()
+  for node in @reachable(ends[1]) { @ids[node] = id }
+  Split { kept: @piece_of(ends[0]), detached: @piece_of(ends[1]) }
+}
+
+fn Model.forget(edit self, node: Int, neighbor: Int) {
+  @neighbors[node].remove(@neighbors[node].find(neighbor) else panic("the edge is there"))
+}
+
+// Takes each step in both versions, and expects the same answer.
+type Both { graph: Graph = Graph.new(), model: Model = Model {}, edges: List<(Int, Int)> = [] }
+
+fn Both.new(node_count: Size) -> Both {
+  var both = Both {}
+  for _ in 0..node_count { both.add_node() }
+  both
+}
+
+fn Both.add_node(edit self) { expect @graph.add_node() == @model.add_node() }
+
+fn Both.add_edge(edit self, a: Int, b: Int) {
+  expect @graph.add_edge(a, b) == @model.add_edge(a, b)
+  @edges.push((a, b))
+}
+
+fn Both.remove_edge_at(edit self, at: Int) {
+  (a, b) = @edges.swap_remove(at)
+  expect @graph.remove_edge(b, a) == @model.remove_edge(b, a)
+}
+
+fn Both.expect_same_pieces(self) {
+  node_count = @model.ids.size
+  pieces = @graph.pieces()
+  expect @graph.node_count() == node_count and @graph.edge_count == @edges.size
+  expect pieces.sum(piece => piece.size) == node_count
+  expect pieces.size == @graph.piece_count() and pieces.size == Set.of(@model.ids).size
+  for piece in pieces {
+    first = @model.ids.find(piece.id) else panic("the model has no piece {piece.id}")
+    nodes = @model.reachable(first).sorted()
+    expect @graph.nodes_in(piece.id) == nodes and @graph.size_of(piece.id) == nodes.size
+    expect nodes.all(node => @graph.piece_of(node) == piece)
+  }
+}
+
+fn Both.expect_same_paths(self, from: Int) {
+  reached = Set.of(@model.reachable(from))
+  for to in 0..@model.ids.size {
+    expect @graph.is_connected(from, to) == reached.has(to)
+    expect @graph.edges_between(from, to) == @model.neighbors[from].count(node => node == to)
+  }
+}
+
+// With so few nodes, steps often make loops and parallel edges, and name nodes that aren't there.
+type Node = Int where -1 <= it <= 7
+type Step = add_node | add(Node, Node) | remove(Node, Node) | remove_existing(u8)
+
+test "any steps on a small graph get the plain version's answers" (steps: List<Step>) {
+  var both = Both.new(5)
+  for step in steps {
+    node_count = both.model.ids.size
+    match step {
+      :add_node => both.add_node()
+      :add(a, b) | :remove(a, b) if min(a, b) < 0 or max(a, b) >= node_count => {
+        expect both.graph.add_edge(a, b) fails :no_such_node(_)
+        expect both.graph.remove_edge(a, b) fails :no_such_node(_)
+      }
+      :add(a, b) => both.add_edge(a, b)
+      :remove(a, b) => match both.edges.find_where(edge => edge == (a, b) or edge == (b, a)) {
+        some(at) => both.remove_edge_at(at)
+        none => expect both.graph.remove_edge(a, b) fails :no_such_edge(_, _)
+      }
+      :remove_existing(pick) => if not both.edges.is_empty() {
+        both.remove_edge_at(Int(pick) % both.edges.size)
+      }
+    }
+
+    both.expect_same_pieces()
+    for node in 0..both.model.ids.size { both.expect_same_paths(node) }
+  }
+}
+
+test "a complete graph of four nodes can lose its edges in any order" {
+  var both = Both.new(4)
+  for a in 0..4 {
+    for b in 0..a { both.add_edge(a, b) }
+  }
+
+  while not both.edges.is_empty() {
+    both.remove_edge_at(each(0..both.edges.size))
+    both.expect_same_pieces()
+  }
+}
+
+type Shape = scattered | mesh | clustered | hubs
+
+const large_size = 256
+
+fn random_edge(shape: Shape, edit rng: random.Rng) -> (Int, Int) {
+  a = rng.below(large_size)
+  match shape {
+    :scattered => (a, rng.below(large_size))
+    :mesh => (a, (a + if rng.chance(0.5) { 1 } else { 16 }) % large_size)
+    :hubs => (a, rng.below(3))
+    :clustered => {
+      // Clusters within clusters, each held to the next by few edges, drive edges up the layers.
+      var width = 8
+      while width < large_size and rng.chance(0.3) { width *= 2 }
+      (a, a ^ rng.below(width))
+    }
+  }
+}
+
+test "a large graph gets the plain version's answers as it churns" (shape: Shape, seed: u32) {
+  set_time_limit(120s)
+  var both = Both.new(large_size), rng = random.new(seed)
+  for target in [700, 200, 500, 0] {
+    for step in 0..900 {
+      if both.edges.size < target {
+        (a, b) = random_edge(shape, edit rng)
+        both.add_edge(a, b)
+      } else if not both.edges.is_empty() {
+        both.remove_edge_at(rng.below(both.edges.size))
+      }
+
+      if step % 100 == 99 {
+        both.expect_same_pieces()
+        both.expect_same_paths(rng.below(large_size))
+      }
+    }
+  }
+}
