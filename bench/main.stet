@@ -49,7 +49,7 @@ fn time_shape(shape: Shape, node_count: NodeCount) {
     connected += Int(graph.is_connected(rng.below(node_count), rng.below(node_count)))
   })
 
-  flap = timed(edges.size, _ => {
+  flap = timed(edges.size / 4, _ => {
     (a, b) = edges[rng.below(edges.size)]
     graph.remove_edge(a, b)
     graph.add_edge(a, b)

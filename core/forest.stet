@@ -82,8 +82,9 @@ pub fn Forest.set_has_spares(edit self, node: u32, has_spares: Bool) {
   @tours.set_mark(@visit(node), :spare_edges, has_spares)
 }
 
-pub fn Forest.nth_node_with_spares(self, tree: Tree, rank: Size) -> u32? {
-  if rank >= @tours.count(tree, :spare_edges) { return none }
+pub fn Forest.count_nodes_with_spares(self, tree: Tree) -> Size { @tours.count(tree, :spare_edges) }
+
+pub fn Forest.nth_node_with_spares(self, tree: Tree, rank: Size) -> u32 {
   @tours.tag_of(@tours.nth_marked(tree, :spare_edges, rank))
 }
 

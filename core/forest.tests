@@ -45,9 +45,8 @@ test "top edges and nodes with spares stay with their own side of a cut" {
 
   (left, right) = (forest.tree_of(0), forest.tree_of(2))
   expect forest.top_edge(left) == 10 and forest.top_edge(right) is none
-  expect forest.nth_node_with_spares(left, 0) is none
+  expect forest.count_nodes_with_spares(left) == 0 and forest.count_nodes_with_spares(right) == 1
   expect forest.nth_node_with_spares(right, 0) == 3
-  expect forest.nth_node_with_spares(right, 1) is none
 
   forest.clear_top(top)
   expect forest.top_edge(left) is none

@@ -6,9 +6,14 @@
 // - Both ends of a spare are in one tree of its layer. So when a forest edge goes, only the layers
 //   that it was in can have a replacement.
 // - A tree in layer i has at most n / 2^i nodes. So an edge can rise only log2(n) times.
-// A hunt for a replacement raises each edge that it looks at in vain, and that pays for the hunt.
+// Beyond its first few, a hunt for a replacement raises each edge that it looks at in vain, and
+// that pays for the hunt.
 
 import ./forest { Arcs, Forest, Tree }
+
+// How many spares a hunt looks at in one layer before it starts raising edges. A look costs far
+// less than raising a tree, and most hunts end within this many. Any constant keeps the time bound.
+const default_patience = 1024
 
 pub type EdgeId = index of Layers.edges
 
@@ -26,7 +31,12 @@ type Edge {
 // `first_spares` has the start of each node's list of spares.
 type Layer { forest: Forest = Forest.new(), first_spares: List<EdgeId?> = [] }
 
-pub type Layers { layers: List<Layer>, edges: List<Edge> = [], free_edges: List<EdgeId> = [] }
+pub type Layers {
+  patience: Size,
+  layers: List<Layer>,
+  edges: List<Edge> = [],
+  free_edges: List<EdgeId> = [],
+}
 
 // What adding an edge did. The trees are those that its ends were in before.
 pub type Insertion = spare | joined(Tree, Tree)
@@ -34,7 +44,9 @@ pub type Insertion = spare | joined(Tree, Tree)
 // What removing an edge did. The tree is the one that it was in before.
 pub type Removal = spare | replaced(Tree) | split(Tree)
 
-pub fn Layers.new() -> Layers { Layers { layers: [Layer {}] } }
+pub fn Layers.new(patience: Size = default_patience) -> Layers {
+  Layers { patience, layers: [Layer {}] }
+}
 
 // The forest whose trees are the graph's pieces.
 pub fn Layers.spanning(self) -> read Forest { @layers[0].forest }
@@ -85,9 +97,26 @@ fn Layers.smaller_tree(self, level: Int, a: u32, b: u32) -> Tree {
   if forest.size(tree_a) <= forest.size(tree_b) { tree_a } else { tree_b }
 }
 
-// Finds a spare of this level that leaves the tree, and raises those that turn out not to. The tree
-// has to be the smaller side of a cut, or it might not fit in the layer above.
+// Finds a spare of this level that leaves the tree, which has to be the smaller side of a cut.
 fn Layers.find_replacement(edit self, level: Int, tree: Tree) -> EdgeId? {
+  var looked_at = 0
+  for rank in 0..@layers[level].forest.count_nodes_with_spares(tree) {
+    node = @layers[level].forest.nth_node_with_spares(tree, rank)
+    var next = @layers[level].first_spares[node]
+    while next is some(spare) {
+      if looked_at == @patience { return @raise_until_replacement(level, tree) }
+      if @leaves(spare, tree, from: node) { return spare }
+      looked_at += 1
+      next = @edges[spare].neighbors_at(node).next
+    }
+  }
+
+  none
+}
+
+// Finds a spare of this level that leaves the tree, and raises those that turn out not to. Only the
+// smaller side of a cut is sure to fit in the layer above.
+fn Layers.raise_until_replacement(edit self, level: Int, tree: Tree) -> EdgeId? {
   if level + 1 == @layers.size { @layers.push(Layer {}) }
 
   // The tree goes up first, so that the ends of a spare are connected when it follows.
@@ -98,7 +127,8 @@ fn Layers.find_replacement(edit self, level: Int, tree: Tree) -> EdgeId? {
     @link_to_level(edge)
   }
 
-  while @layers[level].forest.nth_node_with_spares(tree, 0) is some(node) {
+  while @layers[level].forest.count_nodes_with_spares(tree) > 0 {
+    node = @layers[level].forest.nth_node_with_spares(tree, 0)
     while @layers[level].first_spares[node] is some(spare) {
       if @leaves(spare, tree, from: node) { return spare }
       @unlist_spare(spare)

@@ -1,7 +1,7 @@
 import random
 
-fn lone_nodes(count: Size) -> Layers {
-  var layers = Layers.new()
+fn lone_nodes(count: Size, patience: Size = default_patience) -> Layers {
+  var layers = Layers.new(patience)
   for node in 0..count { layers.add_node(u32(node)) }
   layers
 }
@@ -54,7 +54,7 @@ fn Layers.expect_sound(self, node_count: Size, live: [EdgeId]) {
 }
 
 test "a ring survives the loss of one edge, but not of two" {
-  var layers = lone_nodes(4)
+  var layers = lone_nodes(4, patience: each(0, default_patience))
   ring = [layers.add(0, 1), layers.add(1, 2), layers.add(2, 3), layers.add(3, 0)]
   expect layers.remove_edge(ring[1]) is :replaced(_)
   expect layers.spanning().tree_of(1) == layers.spanning().tree_of(2)
@@ -63,7 +63,7 @@ test "a ring survives the loss of one edge, but not of two" {
 }
 
 test "a hunt that finds nothing raises the smaller side, so the next has nothing to look at" {
-  var layers = lone_nodes(50)
+  var layers = lone_nodes(50, patience: 100)
   small = layers.add_clique(0, 20)
   large = layers.add_clique(20, 30)
   (a, b) = each((0, 20), (20, 0))
@@ -74,8 +74,17 @@ test "a hunt that finds nothing raises the smaller side, so the next has nothing
   }
 }
 
+test "a hunt that ends within its patience raises nothing" {
+  var layers = lone_nodes(12)
+  edges = layers.add_clique(0, 5) + layers.add_clique(5, 7)
+  bridges = [layers.add(0, 5), layers.add(4, 6)]
+  expect layers.remove_edge(bridges[0]) is :replaced(_)
+  expect layers.remove_edge(bridges[1]) is :split(_)
+  expect edges.all(edge => layers.edges[edge].level == 0)
+}
+
 test "the layers stay sound as edges come and go" (seed: u32) {
-  var layers = lone_nodes(32), live = List<EdgeId>(), rng = random.new(seed)
+  var layers = lone_nodes(32, patience: each(0, 3)), live = List<EdgeId>(), rng = random.new(seed)
   for step in 0..300 {
     if live.size < 70 - step / 5 {
       // Most edges are short, which makes clusters within clusters, and so fills several layers.
