@@ -187,6 +187,16 @@ fn Sequences.graft(edit self, tall: Id, short: Id, end: End) -> Id {
 
 // Makes a root the sibling of a part of the same height, whose ancestors already count its marks.
 fn Sequences.insert_beside(edit self, neighbor: Id, added: Id, end: End) {
+  var block = @add_sibling(neighbor, added, end)
+  while block.child_count == block_capacity {
+    half = @new_block(block.height)
+    @shift(block, half, block_capacity / 2, toward: :back)
+    block = @add_sibling(block, half, :back)
+  }
+}
+
+// Puts a root beside a part, and returns their parent, which may be new or may now be full.
+fn Sequences.add_sibling(edit self, neighbor: Id, added: Id, end: End) -> Id {
   if neighbor.parent == neighbor {
     root = @new_block(neighbor.height + 1)
     root.counts = plus(neighbor.counts, added.counts)
@@ -195,11 +205,7 @@ fn Sequences.insert_beside(edit self, neighbor: Id, added: Id, end: End) {
 
   parent = neighbor.parent
   @insert_child(parent, @position(parent, neighbor) + Int(end is :back), added)
-  if parent.child_count == block_capacity {
-    sibling = @new_block(parent.height)
-    @shift(parent, sibling, block_capacity / 2, toward: :back)
-    @insert_beside(parent, sibling, :back)
-  }
+  parent
 }
 
 fn Sequences.insert_child(edit self, block: Id, at: Int, child: Id) {
