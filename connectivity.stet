@@ -8,7 +8,7 @@ pub module
 
 import ./core/forest { Tree }
 import ./core/layers { EdgeId, Layers }
-import ./core/pieces as register { Pieces, Side }
+import ./core/pieces as register { Pieces, Side, is_merge, is_split }
 
 // The forest uses 32-bit indexes, of which a node can need four, and a pair of joined nodes one.
 pub const max_nodes = 1_000_000_000
@@ -53,16 +53,31 @@ pub type Graph {
   // Each parallel edge counts, and so does each loop.
   pub readonly edge_count: Size = 0,
 }
+  claim every _, bundle in @bundles { bundle.count >= 1 }
+  claim @edge_count == @bundles.values().sum(bundle => bundle.count)
 
 // Makes a graph with no edges, in which node i is alone in piece i.
 pub fn Graph.new(node_count: NodeCount = 0) -> Graph {
+  claim result.node_count() == node_count and result.edge_count == 0
+
   var graph = Graph {}
-  for _ in 0..node_count { graph.push_node() }
+  for node in 0..node_count {
+    invariant graph.node_count() == node and graph.edge_count == 0
+
+    graph.push_node()
+  }
+
   graph
 }
 
 // Adds a node, as a piece of its own, and returns its number.
 pub fn Graph.add_node(edit self) -> Int fails Problem {
+  claim fails == ((old self).node_count() >= max_nodes)
+  claim if fails { identical(self, old self) }
+  claim if succeeds {
+    result == (old self).node_count() and @node_count() == result + 1
+  }
+
   if @node_count() >= max_nodes { fail :too_many_nodes }
   @push_node()
   @node_count() - 1
@@ -71,6 +86,18 @@ pub fn Graph.add_node(edit self) -> Int fails Problem {
 // Adds an edge, and returns the merge if it joined two pieces. The larger of them keeps its
 // identifier, or the older if they're the same size. Parallel edges and loops are allowed.
 pub fn Graph.add_edge(edit self, a: Int, b: Int) -> ignorable Merge? fails Problem {
+  claim if not (old self).has_nodes(a, b) { fails }
+  claim if (old self).has_nodes(a, b) and old @bundles.size < max_joined_pairs { succeeds }
+  claim if fails { identical(self, old self) }
+  claim if succeeds { @multiplicity(a, b) == (old self).multiplicity(a, b) + 1 }
+  claim if succeeds { @has_same_edges_apart_from(a, b, old self) }
+  claim if succeeds {
+    match result {
+      some(merge) => is_merge(old @register, @register, merge)
+      none => identical(@register, old @register)
+    }
+  }
+
   ends = @ends(a, b)
   if edit @bundles.get(ends) is some(bundle) {
     bundle.count += 1
@@ -96,6 +123,20 @@ pub fn Graph.add_edge(edit self, a: Int, b: Int) -> ignorable Merge? fails Probl
 // Removes one edge between two nodes, and returns the split if no other way joins them. The larger
 // side keeps the identifier, or the side of the lower-numbered end if they're the same size.
 pub fn Graph.remove_edge(edit self, a: Int, b: Int) -> ignorable Split? fails Problem {
+  claim succeeds == ((old self).has_nodes(a, b) and (old self).multiplicity(a, b) > 0)
+  claim if fails { identical(self, old self) }
+  claim if succeeds { @multiplicity(a, b) == (old self).multiplicity(a, b) - 1 }
+  claim if succeeds { @has_same_edges_apart_from(a, b, old self) }
+  claim if succeeds {
+    match result {
+      some(split) => is_split(old @register, @register, split)
+      none => identical(@register, old @register)
+    }
+  }
+
+  // Losing an edge that has a parallel one, never announces a split.
+  claim if succeeds and (old self).multiplicity(a, b) > 1 { result is none }
+
   ends = @ends(a, b)
   edit bundle = @bundles.get(ends) else fail :no_such_edge(a, b)
   @edge_count -= 1
@@ -143,11 +184,17 @@ pub fn Graph.nodes_in(self, id: PieceId) -> List<Int>? {
 
 // Lists every piece, in no particular order.
 pub fn Graph.pieces(self) -> List<Piece> {
+  claim result.sum(piece => piece.size) == @node_count() and result.size == @piece_count()
+  claim every piece in result { piece.size >= 1 and @size_of(piece.id) == piece.size }
+
   @register.sides.map((id, side) => Piece { id, size: side.size })
 }
 
 // The number of parallel edges between two nodes.
 pub fn Graph.edges_between(self, a: Int, b: Int) -> Size fails Problem {
+  claim succeeds == @has_nodes(a, b)
+  claim if succeeds { result == @multiplicity(a, b) }
+
   @bundles.get(@ends(a, b))?.count else 0
 }
 
@@ -186,4 +233,23 @@ fn Graph.label(edit self, node: u32, id: PieceId) {
   at = Int(@tree_of(node))
   @tree_pieces.grow_to(at + 1, id)
   @tree_pieces[at] = id
+}
+
+// The claims above are written in terms of these definitions, which are never compiled.
+
+spec fn Graph.has_nodes(self, a: Int, b: Int) -> Bool {
+  0 <= a < @node_count() and 0 <= b < @node_count()
+}
+
+// The number of edges between two nodes.
+spec fn Graph.multiplicity(self, a: Int, b: Int) -> Int {
+  low = u32.of(min(a, b)) else return 0
+  high = u32.of(max(a, b)) else return 0
+  @bundles.get((low, high))?.count else 0
+}
+
+spec fn Graph.has_same_edges_apart_from(self, a: Int, b: Int, before: Graph) -> Bool {
+  every c: Int, d: Int {
+    (c, d) == (a, b) or (c, d) == (b, a) or @multiplicity(c, d) == before.multiplicity(c, d)
+  }
 }
