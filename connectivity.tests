@@ -1,3 +1,6 @@
+// Makes an empty graph whose hunts start raising edges sooner, so that small tests fill its layers.
+pub fn graph_with_patience(patience: Size) -> Graph { Graph { layers: Layers.new(patience) } }
+
 fn piece(id: Int, size: Size) -> Piece { Piece { id: PieceId(id), size } }
 
 fn graph_of(node_count: NodeCount, edges: [(Int, Int)]) -> Graph {
@@ -87,4 +90,6 @@ test "a number that isn't a node is refused" {
 test "a problem says what was wrong" {
   expect "{Problem.no_such_node(7)}" == "there is no node 7"
   expect "{Problem.no_such_edge(1, 2)}" == "there is no edge between nodes 1 and 2"
+  expect "{Problem.too_many_nodes}" == "a graph can't have more than 1000000000 nodes"
+  expect "{Problem.too_many_edges}" == "a graph can't have edges between more than 4000000000 pairs"
 }

@@ -1,7 +1,7 @@
 // Compares the package with a plain version, written from the spec's words, that searches the whole
 // piece again after every change.
-import connectivity { Graph, Merge, Piece, PieceId, Split }
 import random
+import ../connectivity { Graph, Merge, Piece, PieceId, Split, graph_with_patience }
 
 // A node is in `neighbors` once for each edge to it, and `ids` has each node's piece.
 type Model { neighbors: List<List<Int>> = [], ids: List<PieceId> = [], ids_used: Int = 0 }
@@ -62,10 +62,11 @@ fn Model.forget(edit self, node: Int, neighbor: Int) {
 }
 
 // Takes each step in both versions, and expects the same answer.
-type Both { graph: Graph = Graph.new(), model: Model = Model {}, edges: List<(Int, Int)> = [] }
+type Both { graph: Graph, model: Model = Model {}, edges: List<(Int, Int)> = [] }
 
+// With the usual patience, graphs as small as these would never use a second layer.
 fn Both.new(node_count: Size) -> Both {
-  var both = Both {}
+  var both = Both { graph: each(Graph.new(), graph_with_patience(0), graph_with_patience(3)) }
   for _ in 0..node_count { both.add_node() }
   both
 }
