@@ -1,0 +1,79 @@
+// Runs graphs that are large enough for deep trees and for hunts that run out of patience.
+import connectivity { Graph }
+import graph as search
+import random
+
+fn verify(holds: Bool, rule: Str) {
+  if not holds { panic("this didn't hold: {rule}") }
+}
+
+// Takes a square mesh apart in random order. Played backward, that only merges pieces, so a
+// union-find can say which removals should split one, and into what sizes.
+fn dismantle_mesh(width: Size) {
+  node_count = width * width
+  var edges = List<(Int, Int)>(), rng = random.new(1)
+  for node in 0..node_count {
+    if (node + 1) % width != 0 { edges.push((node, node + 1)) }
+    if node + width < node_count { edges.push((node, node + width)) }
+  }
+
+  var graph = Graph.new(node_count)
+  rng.shuffle(edit edges)
+  for (a, b) in edges { graph.add_edge(a, b) }
+  verify(graph.piece_count() == 1, "a mesh is one piece")
+
+  rng.shuffle(edit edges)
+  expected = sizes_of_splits(node_count, edges)
+  for i, (a, b) in edges {
+    id = graph.piece_of(a).id
+    split = graph.remove_edge(a, b)
+    sizes = split.map(event => (Int(event.kept.size), Int(event.detached.size)))
+    verify(sizes == expected[i], "just a bridge splits a piece, into its two sides")
+    verify(graph.is_connected(a, b) == (split is none), "only a split disconnects the ends")
+    verify((split?.kept.id else graph.piece_of(b).id) == id, "the identifier is kept")
+  }
+
+  verify(graph.piece_count() == node_count, "each node ends up alone")
+}
+
+// For each removal in turn, the sizes of the larger and the smaller side, if it's a split.
+fn sizes_of_splits(node_count: Size, removals: [(Int, Int)]) -> List<(Int, Int)?> {
+  var sets = search.UnionFind.new(), sizes = List.filled(node_count, 1)
+  var splits = List<(Int, Int)?>()
+  for (a, b) in reverse removals {
+    (size_a, size_b) = (sizes[sets.find(a)], sizes[sets.find(b)])
+    if sets.union(a, b) {
+      sizes[sets.find(a)] = size_a + size_b
+      splits.push((max(size_a, size_b), min(size_a, size_b)))
+    } else {
+      splits.push(none)
+    }
+  }
+
+  splits.reversed()
+}
+
+// Bridges two well-wired halves at a new place each time, and removes that bridge. Searching a half
+// for each removal would take billions of steps, so this can't end in time if the package does.
+fn flap_bridge(half: Size, flaps: Size) {
+  var graph = Graph.new(2 * half), rng = random.new(2)
+  for first in [0, half] {
+    for i in 0..half {
+      graph.add_edge(first + i, first + (i + 1) % half)
+      graph.add_edge(first + i, first + rng.below(half))
+    }
+  }
+
+  start = Clock.monotonic()
+  for _ in 0..flaps {
+    (a, b) = (rng.below(half), half + rng.below(half))
+    verify(graph.add_edge(a, b)?.kept.size == 2 * half, "a bridge merges the halves")
+    verify(graph.remove_edge(a, b)?.detached.size == half, "losing it splits them")
+    verify(Clock.monotonic() - start < 120s, "a removal doesn't search its whole side")
+  }
+}
+
+fn main() {
+  dismantle_mesh(300)
+  flap_bridge(100_000, 100_000)
+}
