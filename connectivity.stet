@@ -1,8 +1,8 @@
 // Tracks the connected pieces of an undirected graph as edges come and go in any order, and
 // announces each split and merge.
 //
-// Nodes are numbered from 0. A query takes O(log n) time, and adding or removing an edge takes
-// O(log^2 n), amortized. A call that fails changes nothing.
+// Nodes are numbered from 0. Asking whether two are connected takes O(log n) time, and adding or
+// removing an edge takes O(log^2 n), amortized. A call that fails changes nothing.
 
 pub module
 
@@ -78,6 +78,15 @@ pub fn Graph.add_node(edit self) -> Int fails Problem {
     result == (old self).node_count() and @node_count() == result + 1
   }
 
+  // The node's piece gets an identifier that has never been used, and nothing else changes.
+  claim identical(@bundles, old @bundles)
+  claim if succeeds { @register.next_id > old @register.next_id }
+  claim if succeeds {
+    every id: PieceId {
+      @size_of(id) == if id == old @register.next_id { some(1) } else { (old self).size_of(id) }
+    }
+  }
+
   if @node_count() >= max_nodes { fail :too_many_nodes }
   @push_node()
   @node_count() - 1
@@ -134,7 +143,7 @@ pub fn Graph.remove_edge(edit self, a: Int, b: Int) -> ignorable Split? fails Pr
     }
   }
 
-  // Losing an edge that has a parallel one, never announces a split.
+  // Losing an edge that has a parallel one never announces a split.
   claim if succeeds and (old self).multiplicity(a, b) > 1 { result is none }
 
   ends = @ends(a, b)
