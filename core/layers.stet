@@ -6,14 +6,14 @@
 // - Both ends of a spare are in one tree of its layer. So when a forest edge goes, only the layers
 //   that it was in can have a replacement.
 // - A tree in layer i has at most n / 2^i nodes. So an edge can rise only log2(n) times.
-// Beyond its first few, a hunt for a replacement raises each edge that it looks at in vain, and
-// that pays for the hunt.
+// Hunts for a replacement share an allowance of looks. Once that's spent, a hunt raises each edge
+// that it looks at in vain, and that pays for the hunt.
 
 import ./forest { Arcs, Forest, Tree }
 
-// How many spares a hunt looks at in one layer before it starts raising edges. A look costs far
-// less than raising a tree, and most hunts end within this many. Any constant keeps the time bound.
-const default_patience = 1024
+// How many looks each node and each hunt add to the allowance, which holds at most this many for
+// each node. A look costs far less than raising an edge. Any constant keeps the time bound.
+const default_patience = 64
 
 pub type EdgeId = index of Layers.edges
 
@@ -33,6 +33,8 @@ type Layer { forest: Forest = Forest.new(), first_spares: List<EdgeId?> = [] }
 
 pub type Layers {
   patience: Size,
+  allowance: Int = 0,
+  max_allowance: Int = 0,
   layers: List<Layer>,
   edges: List<Edge> = [],
   free_edges: List<EdgeId> = [],
@@ -51,7 +53,11 @@ pub fn Layers.new(patience: Size = default_patience) -> Layers {
 // The forest whose trees are the graph's pieces.
 pub fn Layers.spanning(self) -> read Forest { @layers[0].forest }
 
-pub fn Layers.add_node(edit self, node: u32) { @layers[0].forest.include(node) }
+pub fn Layers.add_node(edit self, node: u32) {
+  @layers[0].forest.include(node)
+  @max_allowance += @patience
+  @allowance += @patience
+}
 
 pub fn Layers.add_edge(edit self, a: u32, b: u32) -> (EdgeId, Insertion) {
   require a != b
@@ -79,6 +85,7 @@ pub fn Layers.remove_edge(edit self, edge: EdgeId) -> Removal {
 
   [a, b] = edge.ends
   tree = @spanning().tree_of(a)
+  @allowance = min(@allowance + @patience, @max_allowance)
   for level, arcs in replace(edit edge.arcs, []) { @layers[level].forest.cut(arcs) }
   for level in reverse 0..=Int(edge.level) {
     if @find_replacement(level, @smaller_tree(level, a, b)) is some(replacement) {
@@ -99,14 +106,13 @@ fn Layers.smaller_tree(self, level: Int, a: u32, b: u32) -> Tree {
 
 // Finds a spare of this level that leaves the tree, which has to be the smaller side of a cut.
 fn Layers.find_replacement(edit self, level: Int, tree: Tree) -> EdgeId? {
-  var looked_at = 0
   for rank in 0..@layers[level].forest.count_nodes_with_spares(tree) {
     node = @layers[level].forest.nth_node_with_spares(tree, rank)
     var next = @layers[level].first_spares[node]
     while next is some(spare) {
-      if looked_at == @patience { return @raise_until_replacement(level, tree) }
+      if @allowance == 0 { return @raise_until_replacement(level, tree) }
       if @leaves(spare, tree, from: node) { return spare }
-      looked_at += 1
+      @allowance -= 1
       next = @edges[spare].neighbors_at(node).next
     }
   }

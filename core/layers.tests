@@ -63,7 +63,7 @@ test "a ring survives the loss of one edge, but not of two" {
 }
 
 test "a hunt that finds nothing raises the smaller side, so the next has nothing to look at" {
-  var layers = lone_nodes(50, patience: 100)
+  var layers = lone_nodes(50, patience: 2)
   small = layers.add_clique(0, 20)
   large = layers.add_clique(20, 30)
   (a, b) = each((0, 20), (20, 0))
@@ -81,6 +81,18 @@ test "a hunt that ends within its patience raises nothing" {
   expect layers.remove_edge(bridges[0]) is :replaced(_)
   expect layers.remove_edge(bridges[1]) is :split(_)
   expect edges.all(edge => layers.edges[edge].level == 0)
+}
+
+test "hunts that keep finding nothing spend the allowance, and then raise the smaller side" {
+  var layers = lone_nodes(50)
+  small = layers.add_clique(0, 20)
+  _ = layers.add_clique(20, 30)
+  for hunt in 1..=20 {
+    expect layers.remove_edge(layers.add(0, 20)) is :split(_)
+    if hunt <= 5 { expect small.all(edge => layers.edges[edge].level == 0) }
+  }
+
+  expect small.all(edge => layers.edges[edge].level == 1)
 }
 
 test "the layers stay sound as edges come and go" (seed: u32) {
