@@ -8,7 +8,7 @@ pub module
 
 import ./core/forest { Tree }
 import ./core/layers { EdgeId, Layers }
-import ./core/pieces as register { Pieces, Side, is_merge, is_split }
+import ./core/pieces as register { Pieces, Side, Slot, is_merge, is_split }
 
 // The forest uses 32-bit indexes, of which a node can need four, and a pair of joined nodes one.
 pub const max_nodes = 1_000_000_000
@@ -45,10 +45,10 @@ Problem is Shown {
 type Bundle { count: Size, edge: EdgeId? }
 
 pub type Graph {
-  register: Pieces = Pieces.new(),
+  register: Pieces = Pieces.new(0),
   layers: Layers = Layers.new(),
   // Indexed by Tree. An entry for a tree that no longer exists is stale until it's overwritten.
-  tree_pieces: List<PieceId> = [],
+  tree_pieces: List<Slot> = [],
   bundles: Map<(u32, u32), Bundle> = Map(),
   // Each parallel edge counts, and so does each loop.
   pub readonly edge_count: Size = 0,
@@ -124,8 +124,10 @@ pub fn Graph.add_edge(edit self, a: Int, b: Int) -> ignorable Merge? fails Probl
   (edge, insertion) = @layers.add_edge(ends.0, ends.1)
   @bundles[ends] = Bundle { count: 1, edge }
   :joined(tree_a, tree_b) = insertion else return none
-  merge = @register.merge(@piece_in(tree_a), @piece_in(tree_b))
-  @label(ends.0, merge.kept.id)
+  (kept, absorbed) = @register.keeper_first(@piece_in(tree_a), @piece_in(tree_b))
+  merge = @register.merge(kept, absorbed)
+  @label(ends.0, kept)
+  @compact_if_sparse()
   merge
 }
 
@@ -160,8 +162,10 @@ pub fn Graph.remove_edge(edit self, a: Int, b: Int) -> ignorable Split? fails Pr
       none
     }
     :split(tree) => {
-      split = @register.split(@piece_in(tree), @side_of(ends.0), @side_of(ends.1))
-      for id in [split.kept.id, split.detached.id] { @label(u32(@register.sides[id].member), id) }
+      slots = [@piece_in(tree), @register.next_slot()]
+      split = @register.split(slots[0], @side_of(ends.0), @side_of(ends.1))
+      for slot in slots { @label(@register.sides[slot].member, slot) }
+      @compact_if_sparse()
       split
     }
   }
@@ -174,8 +178,7 @@ pub fn Graph.is_connected(self, a: Int, b: Int) -> Bool fails Problem {
 
 // The piece that a node is in.
 pub fn Graph.piece_of(self, node: Int) -> Piece fails Problem {
-  id = @piece_in(@tree_of(@node(node)))
-  Piece { id, size: @size_of(id) else panic("each tree is labeled with a current piece") }
+  @register.piece_at(@piece_in(@tree_of(@node(node))))
 }
 
 // The number of nodes in a piece, or none if no piece has that identifier now.
@@ -184,8 +187,8 @@ pub fn Graph.size_of(self, id: PieceId) -> Size? { @register.size_of(id) }
 // Lists a piece's nodes in increasing order, or returns none if no piece has that identifier now.
 // Its time depends on the size of that piece, and not on the rest of the graph.
 pub fn Graph.nodes_in(self, id: PieceId) -> List<Int>? {
-  side = try @register.sides.get(id)
-  tree = @tree_of(u32(side.member))
+  side = try @register.side_of(id)
+  tree = @tree_of(side.member)
   var nodes = List.filled_by(side.size, rank => Int(@layers.spanning().nth_node(tree, rank)))
   nodes.sort_by_int(node => node)
   nodes
@@ -196,7 +199,7 @@ pub fn Graph.pieces(self) -> List<Piece> {
   claim result.sum(piece => piece.size) == @node_count() and result.size == @piece_count()
   claim every piece in result { piece.size >= 1 and @size_of(piece.id) == piece.size }
 
-  @register.sides.map((id, side) => Piece { id, size: side.size })
+  @register.list()
 }
 
 // The number of parallel edges between two nodes.
@@ -209,7 +212,7 @@ pub fn Graph.edges_between(self, a: Int, b: Int) -> Size fails Problem {
 
 pub fn Graph.node_count(self) -> Size { @register.node_count }
 
-pub fn Graph.piece_count(self) -> Size { @register.sides.size }
+pub fn Graph.piece_count(self) -> Size { @register.count }
 
 fn Graph.push_node(edit self) {
   node = u32(@node_count())
@@ -232,16 +235,22 @@ fn Graph.ends(self, a: Int, b: Int) -> (u32, u32) fails Problem {
 fn Graph.tree_of(self, node: u32) -> Tree { @layers.spanning().tree_of(node) }
 
 fn Graph.side_of(self, node: u32) -> Side {
-  Side { member: node, size: @layers.spanning().size(@tree_of(node)) }
+  Side { member: node, size: u32(@layers.spanning().size(@tree_of(node))) }
 }
 
-fn Graph.piece_in(self, tree: Tree) -> PieceId { @tree_pieces[Int(tree)] }
+fn Graph.piece_in(self, tree: Tree) -> Slot { @tree_pieces[Int(tree)] }
 
 // Records which piece a node's tree is. This has to follow every link or cut, which changes a Tree.
-fn Graph.label(edit self, node: u32, id: PieceId) {
+fn Graph.label(edit self, node: u32, slot: Slot) {
   at = Int(@tree_of(node))
-  @tree_pieces.grow_to(at + 1, id)
-  @tree_pieces[at] = id
+  @tree_pieces.grow_to(at + 1, slot)
+  @tree_pieces[at] = slot
+}
+
+fn Graph.compact_if_sparse(edit self) {
+  if not @register.is_sparse() { return }
+  @register.compact()
+  for slot in 0..@register.count { @label(@register.sides[slot].member, u32(slot)) }
 }
 
 // The claims above are written in terms of these definitions, which are never compiled.

@@ -1,32 +1,37 @@
-fn lone_nodes(count: Size) -> Pieces {
-  var pieces = Pieces {}
-  for _ in 0..count { _ = pieces.add_node() }
-  pieces
-}
-
 fn piece(id: Int, size: Size) -> Piece { Piece { id: PieceId(id), size } }
 
 test "in a merge the larger piece keeps its identifier, and in a tie the older one does" {
-  var pieces = lone_nodes(3)
-  (a, b) = each((PieceId(1), PieceId(2)), (PieceId(2), PieceId(1)))
-  expect pieces.merge(a, b) == Merge { kept: piece(1, 2), absorbed: piece(2, 1) }
+  var pieces = Pieces.new(3)
+  (a, b) = each((1, 2), (2, 1))
+  expect pieces.merge(u32(a), u32(b)) == Merge { kept: piece(1, 2), absorbed: piece(2, 1) }
 
-  (c, d) = each((PieceId(0), PieceId(1)), (PieceId(1), PieceId(0)))
-  expect pieces.merge(c, d) == Merge { kept: piece(1, 3), absorbed: piece(0, 1) }
+  (c, d) = each((0, 1), (1, 0))
+  expect pieces.merge(u32(c), u32(d)) == Merge { kept: piece(1, 3), absorbed: piece(0, 1) }
   expect pieces.size_of(PieceId(1)) == 3 and pieces.size_of(PieceId(0)) is none
 }
 
 test "in a split the larger side keeps the identifier, and in a tie the lower member does" {
-  var pieces = lone_nodes(3)
-  _ = pieces.merge(PieceId(0), PieceId(1))
-  whole = pieces.merge(PieceId(0), PieceId(2)).kept.id
+  var pieces = Pieces.new(3)
+  _ = pieces.merge(0, 1)
+  _ = pieces.merge(0, 2)
 
-  split = pieces.split(whole, Side { member: 0, size: 1 }, Side { member: 2, size: 2 })
+  split = pieces.split(0, Side { member: 0, size: 1 }, Side { member: 2, size: 2 })
   expect split == Split { kept: piece(0, 2), detached: piece(3, 1) }
-  expect pieces.sides[whole].member == 2
+  expect pieces.sides[0].member == 2
 
   (a, b) = each((1, 2), (2, 1))
-  tie = pieces.split(whole, Side { member: a, size: 1 }, Side { member: b, size: 1 })
+  tie = pieces.split(0, Side { member: u32(a), size: 1 }, Side { member: u32(b), size: 1 })
   expect tie == Split { kept: piece(0, 1), detached: piece(4, 1) }
-  expect pieces.sides[whole].member == 1
+  expect pieces.sides[0].member == 1
+}
+
+test "a compaction changes the pieces' slots, but not their identifiers" {
+  var pieces = Pieces.new(5)
+  _ = pieces.merge(0, 1)
+  _ = pieces.merge(3, 4)
+  pieces.compact()
+  expect pieces.add_node() == 3
+  expect pieces.list() == [piece(0, 2), piece(2, 1), piece(3, 2), piece(5, 1)]
+  expect pieces.list().all(listed => pieces.size_of(listed.id) == listed.size)
+  expect pieces.size_of(PieceId(each(Int.min_value(), -1, 1, 4, 6, Int.max_value()))) is none
 }
