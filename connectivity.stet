@@ -6,9 +6,9 @@
 
 pub module
 
-import ./core/forest { Tree }
-import ./core/layers { EdgeId, Layers }
-import ./core/pieces as register { Pieces, Side, Slot, is_merge, is_split }
+import bitset { BitSet }
+import ./core/layers { Layers }
+import ./core/pieces as register { Pieces, is_merge, is_split }
 
 // The forest uses 32-bit indexes, of which a node can need four, and a pair of joined nodes one.
 pub const max_nodes = 1_000_000_000
@@ -41,33 +41,24 @@ Problem is Shown {
   }
 }
 
-// The parallel edges between two nodes, which the forest sees as one. It doesn't see a loop at all.
-type Bundle { count: Size, edge: EdgeId? }
-
 pub type Graph {
-  register: Pieces = Pieces.new(0),
-  layers: Layers = Layers.new(),
-  // Indexed by Tree. An entry for a tree that no longer exists is stale until it's overwritten.
-  tree_pieces: List<Slot> = [],
-  bundles: Map<(u32, u32), Bundle> = Map(),
+  // These see one edge between each pair of joined nodes, and no loops.
+  layers: Layers,
+  // The number of edges between two nodes that the layers don't see.
+  extras: Map<(u32, u32), Size> = Map(),
+  // The lower end of each pair that has ever been in `extras`, which spares most removals a lookup.
+  had_extras: BitSet = BitSet.new(),
+  joined_pairs: Size = 0,
   // Each parallel edge counts, and so does each loop.
   pub readonly edge_count: Size = 0,
 }
-  claim every _, bundle in @bundles { bundle.count >= 1 }
-  claim @edge_count == @bundles.values().sum(bundle => bundle.count)
+  claim every _, count in @extras { count >= 1 }
 
 // Makes a graph with no edges, in which node i is alone in piece i.
 pub fn Graph.new(node_count: NodeCount = 0) -> Graph {
   claim result.node_count() == node_count and result.edge_count == 0
 
-  var graph = Graph {}
-  for node in 0..node_count {
-    invariant graph.node_count() == node and graph.edge_count == 0
-
-    graph.push_node()
-  }
-
-  graph
+  Graph { layers: Layers.new(node_count) }
 }
 
 // Adds a node, as a piece of its own, and returns its number.
@@ -79,16 +70,17 @@ pub fn Graph.add_node(edit self) -> Int fails Problem {
   }
 
   // The node's piece gets an identifier that has never been used, and nothing else changes.
-  claim identical(@bundles, old @bundles)
-  claim if succeeds { @register.next_id > old @register.next_id }
+  claim every a: Int, b: Int { @multiplicity(a, b) == (old self).multiplicity(a, b) }
+  claim if succeeds { @register().next_id > (old self).register().next_id }
   claim if succeeds {
     every id: PieceId {
-      @size_of(id) == if id == old @register.next_id { some(1) } else { (old self).size_of(id) }
+      @size_of(id)
+        == if id == (old self).register().next_id { some(1) } else { (old self).size_of(id) }
     }
   }
 
   if @node_count() >= max_nodes { fail :too_many_nodes }
-  @push_node()
+  @layers.add_node()
   @node_count() - 1
 }
 
@@ -96,39 +88,27 @@ pub fn Graph.add_node(edit self) -> Int fails Problem {
 // identifier, or the older if they're the same size. Parallel edges and loops are allowed.
 pub fn Graph.add_edge(edit self, a: Int, b: Int) -> ignorable Merge? fails Problem {
   claim if not (old self).has_nodes(a, b) { fails }
-  claim if (old self).has_nodes(a, b) and old @bundles.size < max_joined_pairs { succeeds }
+  claim if (old self).has_nodes(a, b) and old @joined_pairs < max_joined_pairs { succeeds }
   claim if fails { identical(self, old self) }
   claim if succeeds { @multiplicity(a, b) == (old self).multiplicity(a, b) + 1 }
   claim if succeeds { @has_same_edges_apart_from(a, b, old self) }
   claim if succeeds {
     match result {
-      some(merge) => is_merge(old @register, @register, merge)
-      none => identical(@register, old @register)
+      some(merge) => is_merge((old self).register(), @register(), merge)
+      none => identical(@register(), (old self).register())
     }
   }
 
-  ends = @ends(a, b)
-  if edit @bundles.get(ends) is some(bundle) {
-    bundle.count += 1
-    @edge_count += 1
-    return none
-  }
-
-  if @bundles.size >= max_joined_pairs { fail :too_many_edges }
+  (low, high) = @ends(a, b)
+  is_new = if a == b { not @extras.has((low, high)) } else { @layers.find_edge(low, high) is none }
+  if is_new and @joined_pairs >= max_joined_pairs { fail :too_many_edges }
+  @joined_pairs += Int(is_new)
   @edge_count += 1
-  if a == b {
-    @bundles[ends] = Bundle { count: 1, edge: none }
-    return none
-  }
+  if is_new and a != b { return @layers.add_edge(low, high) }
 
-  (edge, insertion) = @layers.add_edge(ends.0, ends.1)
-  @bundles[ends] = Bundle { count: 1, edge }
-  :joined(tree_a, tree_b) = insertion else return none
-  (kept, absorbed) = @register.keeper_first(@piece_in(tree_a), @piece_in(tree_b))
-  merge = @register.merge(kept, absorbed)
-  @label(ends.0, kept)
-  @compact_if_sparse()
-  merge
+  @extras.get_or_insert((low, high), 0) += 1
+  @had_extras.add(low)
+  none
 }
 
 // Removes one edge between two nodes, and returns the split if no other way joins them. The larger
@@ -140,35 +120,30 @@ pub fn Graph.remove_edge(edit self, a: Int, b: Int) -> ignorable Split? fails Pr
   claim if succeeds { @has_same_edges_apart_from(a, b, old self) }
   claim if succeeds {
     match result {
-      some(split) => is_split(old @register, @register, split)
-      none => identical(@register, old @register)
+      some(split) => is_split((old self).register(), @register(), split)
+      none => identical(@register(), (old self).register())
     }
   }
 
   // Losing an edge that has a parallel one never announces a split.
   claim if succeeds and (old self).multiplicity(a, b) > 1 { result is none }
 
-  ends = @ends(a, b)
-  edit bundle = @bundles.get(ends) else fail :no_such_edge(a, b)
-  @edge_count -= 1
-  bundle.count -= 1
-  if bundle.count > 0 { return none }
+  (low, high) = @ends(a, b)
+  if @had_extras.has(low) and edit @extras.get((low, high)) is some(count) {
+    @edge_count -= 1
+    count -= 1
+    if count == 0 {
+      @extras.swap_remove((low, high))
+      @joined_pairs -= Int(a == b)
+    }
 
-  edge = try @bundles.swap_remove(ends)?.edge
-  match @layers.remove_edge(edge) {
-    :spare => none
-    :replaced(tree) => {
-      @label(ends.0, @piece_in(tree))
-      none
-    }
-    :split(tree) => {
-      slots = [@piece_in(tree), @register.next_slot()]
-      split = @register.split(slots[0], @side_of(ends.0), @side_of(ends.1))
-      for slot in slots { @label(@register.sides[slot].member, slot) }
-      @compact_if_sparse()
-      split
-    }
+    return none
   }
+
+  standing = @layers.find_edge(low, high) else fail :no_such_edge(a, b)
+  @joined_pairs -= 1
+  @edge_count -= 1
+  @layers.remove_edge(low, high, standing)
 }
 
 // Whether a path joins two nodes. A node is always connected to itself.
@@ -178,18 +153,17 @@ pub fn Graph.is_connected(self, a: Int, b: Int) -> Bool fails Problem {
 
 // The piece that a node is in.
 pub fn Graph.piece_of(self, node: Int) -> Piece fails Problem {
-  @register.piece_at(@piece_in(@tree_of(@node(node))))
+  @register().piece_at(@tree_of(@node(node)))
 }
 
 // The number of nodes in a piece, or none if no piece has that identifier now.
-pub fn Graph.size_of(self, id: PieceId) -> Size? { @register.size_of(id) }
+pub fn Graph.size_of(self, id: PieceId) -> Size? { @register().size_of(id) }
 
 // Lists a piece's nodes in increasing order, or returns none if no piece has that identifier now.
 // Its time depends on the size of that piece, and not on the rest of the graph.
 pub fn Graph.nodes_in(self, id: PieceId) -> List<Int>? {
-  side = try @register.side_of(id)
-  tree = @tree_of(side.member)
-  var nodes = List.filled_by(side.size, rank => Int(@layers.spanning().nth_node(tree, rank)))
+  side = try @register().side_of(id)
+  var nodes = @layers.spanning().nodes_with(side.member)
   nodes.sort_by_int(node => node)
   nodes
 }
@@ -199,7 +173,7 @@ pub fn Graph.pieces(self) -> List<Piece> {
   claim result.sum(piece => piece.size) == @node_count() and result.size == @piece_count()
   claim every piece in result { piece.size >= 1 and @size_of(piece.id) == piece.size }
 
-  @register.list()
+  @register().list()
 }
 
 // The number of parallel edges between two nodes.
@@ -207,18 +181,15 @@ pub fn Graph.edges_between(self, a: Int, b: Int) -> Size fails Problem {
   claim succeeds == @has_nodes(a, b)
   claim if succeeds { result == @multiplicity(a, b) }
 
-  @bundles.get(@ends(a, b))?.count else 0
+  (low, high) = @ends(a, b)
+  (@extras.get((low, high)) else 0) + Int(@layers.find_edge(low, high) is not none)
 }
 
-pub fn Graph.node_count(self) -> Size { @register.node_count }
+pub fn Graph.node_count(self) -> Size { @register().node_count }
 
-pub fn Graph.piece_count(self) -> Size { @register.count }
+pub fn Graph.piece_count(self) -> Size { @register().count }
 
-fn Graph.push_node(edit self) {
-  node = u32(@node_count())
-  @layers.add_node(node)
-  @label(node, @register.add_node())
-}
+fn Graph.register(self) -> read Pieces { @layers.spanning().pieces }
 
 // Checks a caller's number for a node.
 fn Graph.node(self, number: Int) -> u32 fails Problem {
@@ -232,26 +203,7 @@ fn Graph.ends(self, a: Int, b: Int) -> (u32, u32) fails Problem {
   (min(first, second), max(first, second))
 }
 
-fn Graph.tree_of(self, node: u32) -> Tree { @layers.spanning().tree_of(node) }
-
-fn Graph.side_of(self, node: u32) -> Side {
-  Side { member: node, size: u32(@layers.spanning().size(@tree_of(node))) }
-}
-
-fn Graph.piece_in(self, tree: Tree) -> Slot { @tree_pieces[Int(tree)] }
-
-// Records which piece a node's tree is. This has to follow every link or cut, which changes a Tree.
-fn Graph.label(edit self, node: u32, slot: Slot) {
-  at = Int(@tree_of(node))
-  @tree_pieces.grow_to(at + 1, slot)
-  @tree_pieces[at] = slot
-}
-
-fn Graph.compact_if_sparse(edit self) {
-  if not @register.is_sparse() { return }
-  @register.compact()
-  for slot in 0..@register.count { @label(@register.sides[slot].member, u32(slot)) }
-}
+fn Graph.tree_of(self, node: u32) -> register.Slot { @layers.spanning().tree_of(node) }
 
 // The claims above are written in terms of these definitions, which are never compiled.
 
@@ -261,9 +213,10 @@ spec fn Graph.has_nodes(self, a: Int, b: Int) -> Bool {
 
 // The number of edges between two nodes.
 spec fn Graph.multiplicity(self, a: Int, b: Int) -> Int {
+  if not @has_nodes(a, b) { return 0 }
   low = u32.of(min(a, b)) else return 0
   high = u32.of(max(a, b)) else return 0
-  @bundles.get((low, high))?.count else 0
+  (@extras.get((low, high)) else 0) + Int(@layers.find_edge(low, high) is not none)
 }
 
 spec fn Graph.has_same_edges_apart_from(self, a: Int, b: Int, before: Graph) -> Bool {

@@ -1,91 +1,335 @@
-// A forest whose trees can be linked and cut in logarithmic time.
+// One layer's edges: the links, which make a forest, and the spares, each of which has both ends in
+// one tree. Each tree is a piece in the forest's register, and is labeled with its slot there.
 //
-// Each tree is kept as its Euler tour, which is the round trip that goes along every edge once in
-// each direction. A tour has one item for each of those arcs, and one for each node, at any one of
-// its visits. It may start anywhere.
+// A large tree has an Euler tour, so that it can be linked and cut in logarithmic time. A small one
+// has none. Its nodes are loose, and it's walked whenever it changes.
 
-import ./sequences { Id, Sequences }
+import bitset { BitSet }
+import ./neighbors { Neighbors, Unlinked }
+import ./pieces { Merge, Pieces, Side, Slot, Split, keeper_first }
+import ./tours { Arc, Mark, Tours, block_capacity, home, is_home, min_children }
 
-// Stands for a tree until the next link or cut in its forest. It's a small number, so it can also
-// index a list.
-pub type Tree = Id
+// The most nodes in a small tree. Its tour would be one leaf, even when joined to another's.
+const max_small = min(min_children, block_capacity / 4)
 
-// Where an edge is in its tree's tour.
-pub type Arcs { there: Id, back: Id }
-
-// `visits` has each node's item. A node that has never been included has none.
-pub type Forest { tours: Sequences, visits: List<Id?> }
-
-pub fn Forest.new() -> Forest { Forest { tours: Sequences.new(), visits: [] } }
-
-// Adds a node as a tree of its own, unless it's already in the forest.
-pub fn Forest.include(edit self, node: u32) {
-  @visits.grow_to(Int(node) + 1, none)
-  if @visits[node] is not none { return }
-
-  visit = @tours.add(node)
-  @tours.set_mark(visit, :node, true)
-  @visits[node] = visit
+pub type Forest {
+  pub readonly pieces: Pieces,
+  neighbors: Neighbors,
+  tours: Tours,
+  // The homes of the nodes that have spares.
+  with_spares: BitSet = BitSet.new(),
 }
 
-pub fn Forest.tree_of(self, node: u32) -> Tree { @tours.root_of(@visit(node)) }
+pub type Ends = (u32, u32)
 
-pub fn Forest.size(self, tree: Tree) -> Size { @tours.count(tree, :node) }
+pub type Role = link | spare
 
-pub fn Forest.nth_node(self, tree: Tree, rank: Size) -> u32 {
-  @tours.tag_of(@tours.nth_marked(tree, :node, rank))
-}
+// A tree that has just lost a link, and has to be rejoined or split before any other changes. Each
+// side's member is its end of that link. The detached side is labeled with the register's next
+// slot.
+pub data Cut { whole: Slot, kept: Side, detached: Side }
 
-// Adds an edge between nodes of two different trees. `top_edge` finds it by its number if `is_top`.
-pub fn Forest.link(edit self, a: u32, b: u32, edge: u32, is_top: Bool) -> Arcs {
-  @include(a)
-  @include(b)
-  arcs = Arcs { there: @tours.add(edge), back: @tours.add(edge) }
-  @tours.set_mark(arcs.there, :top_edge, is_top)
-
-  // The new tour leaves a's at a, goes around b's from b, and comes back.
-  (before_a, after_a) = @tours.split(@visit(a))
-  (before_b, after_b) = @tours.split(@visit(b))
-  var tour = @tours.join(@visit(a), arcs.there)
-  for next in [some(@visit(b)), after_b, before_b, some(arcs.back), after_a, before_a] {
-    if next is some(stretch) { tour = @tours.join(tour, stretch) }
+pub fn Forest.new(node_count: Size) -> Forest {
+  Forest {
+    pieces: Pieces.new(node_count),
+    neighbors: Neighbors.new(node_count),
+    tours: Tours.new(node_count),
   }
-
-  arcs
 }
 
-// Removes an edge. What lies between its arcs is the tour of one side, and the rest is the other's.
-pub fn Forest.cut(edit self, arcs: Arcs) {
-  (before, after) = @tours.split(arcs.there)
-  comes_back_later = after == @tours.root_of(arcs.back)
-  (before_back, after_back) = @tours.split(arcs.back)
-  _ = if comes_back_later {
-    @tours.join_any(before, after_back)
+pub fn Forest.add_node(edit self) {
+  @tours.add_node(@pieces.add_node())
+  @neighbors.add_node()
+}
+
+pub inline fn Forest.tree_of(self, node: u32) -> Slot { @tours.label_of(node) }
+
+pub inline fn Forest.role_of(self, a: u32, b: u32) -> Role? {
+  if (try @neighbors.find(a, b)) < @neighbors.links(a).size { :link } else { :spare }
+}
+
+// Lists the nodes of a tree, in no particular order.
+pub fn Forest.nodes_with(self, member: u32) -> List<Int> {
+  var nodes = List<Int>()
+  if @tours.is_loose(member) {
+    each_in_small_tree(@neighbors, member, node => nodes.push(node))
   } else {
-    @tours.join_any(before_back, after)
+    nodes.reserve_exact(@tours.size_of(member))
+    @tours.each_node(member, node => nodes.push(node))
   }
 
-  @tours.free(arcs.there)
-  @tours.free(arcs.back)
+  nodes
 }
 
-// Returns one of a tree's top edges, which are those that aren't in the layer above too.
-pub fn Forest.top_edge(self, tree: Tree) -> u32? {
-  if @tours.count(tree, :top_edge) == 0 { return none }
-  @tours.tag_of(@tours.nth_marked(tree, :top_edge, 0))
+pub fn Forest.add_spare(edit self, a: u32, b: u32) {
+  @list_spare(a, b)
+  @list_spare(b, a)
 }
 
-pub fn Forest.clear_top(edit self, arcs: Arcs) { @tours.set_mark(arcs.there, :top_edge, false) }
-
-// Records whether a node has any edges in this layer that aren't in the forest.
-pub fn Forest.set_has_spares(edit self, node: u32, has_spares: Bool) {
-  @tours.set_mark(@visit(node), :spare_edges, has_spares)
+pub fn Forest.remove_spare(edit self, a: u32, b: u32) {
+  @unlist_spare(a, b)
+  @unlist_spare(b, a)
 }
 
-pub fn Forest.count_nodes_with_spares(self, tree: Tree) -> Size { @tours.count(tree, :spare_edges) }
-
-pub fn Forest.nth_node_with_spares(self, tree: Tree, rank: Size) -> u32 {
-  @tours.tag_of(@tours.nth_marked(tree, :spare_edges, rank))
+// Adds a link between nodes of two different trees.
+pub fn Forest.link(edit self, a: u32, b: u32, tree_a: Slot, tree_b: Slot) -> Merge {
+  (kept, absorbed) = @pieces.keeper_first(tree_a, tree_b)
+  merge = @pieces.merge(kept, absorbed)
+  (host, guest) = if kept == tree_a { (a, b) } else { (b, a) }
+  @attach(host, guest, kept, merge.kept.size)
+  if @pieces.is_sparse() { @compact() }
+  merge
 }
 
-fn Forest.visit(self, node: u32) -> Id { @visits[node] else panic("the node has been included") }
+// Removes a link.
+pub fn Forest.cut(edit self, a: u32, b: u32) -> Cut {
+  whole = @tree_of(a)
+  (from_a, from_b) = (@neighbors.remove_link(a, b), @neighbors.remove_link(b, a))
+  (kept, detached) = if @tours.is_loose(a) {
+    @cut_small_tree(a, b, whole)
+  } else {
+    @tours.cut(from_a.arc, from_b.arc, whole)
+    sides = keeper_first(@side_of_cut(a, from_a, whole), @side_of_cut(b, from_b, whole))
+    @label(sides.1, @pieces.next_slot())
+    sides
+  }
+
+  if not is_home(from_a.unused) { @tours.free(from_a.unused) }
+  if not is_home(from_b.unused) { @tours.free(from_b.unused) }
+  Cut { whole, kept, detached }
+}
+
+// Mends a cut with a link from its detached side to its kept one.
+pub fn Forest.rejoin(edit self, cut: Cut, inside: u32, outside: u32) {
+  @attach(outside, inside, cut.whole, cut.kept.size + cut.detached.size)
+}
+
+// Makes a cut final.
+pub fn Forest.split(edit self, cut: Cut) -> Split {
+  for side in [cut.kept, cut.detached] {
+    if side.size <= max_small and not @tours.is_loose(side.member) { @tours.dissolve(side.member) }
+  }
+
+  split = @pieces.split(cut.whole, cut.kept, cut.detached)
+  if @pieces.is_sparse() { @compact() }
+  split
+}
+
+// Looks for a spare that leaves a cut's detached side, and returns its inner end first. Each look
+// in vain is taken from the allowance, and it gives up when that's 0.
+pub fn Forest.find_leaving(edit self, cut: Cut, edit allowance: Int) -> Ends? {
+  // The cut's own end is in the cache, and often has one.
+  var found = @leaving_from(cut.detached.member, cut, edit allowance)
+  if found is not none or cut.detached.size == 1 { return found }
+
+  @search(cut.detached.member, :spares, (edit forest, node) => {
+    found = forest.leaving_from(node, cut, edit allowance)
+    found is not none or allowance == 0
+  })
+
+  found
+}
+
+// Removes the spares of a cut's detached side, and adds them to a list, until it finds one that
+// leaves that side.
+pub fn Forest.remove_until_leaving(edit self, cut: Cut, edit removed: List<Ends>) -> Ends? {
+  var found: Ends? = none
+  @search(cut.detached.member, :spares, (edit forest, node) => {
+    while found is none and forest.neighbors.spares(node).last() is some(last) {
+      far_end: u32 = last
+      if forest.tree_of(far_end) == cut.whole {
+        found = (node, far_end)
+      } else {
+        removed.push((node, far_end))
+        forest.remove_spare(node, far_end)
+      }
+    }
+
+    found is not none
+  })
+
+  found
+}
+
+// Lists the links of a tree that no earlier call has listed, each from both of its ends.
+pub fn Forest.raise_links(edit self, member: u32) -> List<Ends> {
+  var raised = List<Ends>()
+  @search(member, :top_links, (edit forest, node) => {
+    for far_end in forest.neighbors.raise_links(node) { raised.push((node, far_end)) }
+    false
+  })
+
+  raised
+}
+
+inline fn Forest.leaving_from(self, node: u32, cut: Cut, edit allowance: Int) -> Ends? {
+  for far_end in @neighbors.spares(node) {
+    if cut.detached.size == 1 or @tree_of(far_end) == cut.whole { return (node, far_end) }
+    if allowance == 0 { break }
+    allowance -= 1
+  }
+
+  none
+}
+
+// Visits the nodes of a tree that may have what a mark stands for, until a visit returns true.
+inline fn Forest.search(edit self, member: u32, mark: Mark, visit: fn(edit Forest, u32) -> Bool) {
+  var nodes = [u32(0); block_capacity]
+  if @tours.is_loose(member) {
+    var count = 0
+    each_in_small_tree(@neighbors, member, node => {
+      nodes[count] = node
+      count += Int(@is_candidate(home(node), mark))
+    })
+
+    _ = nodes[..count].any(node => visit(edit self, node))
+    return
+  }
+
+  // The first leaf stays marked until the end, so that the search stops when it comes around.
+  @tours.set_marks(member)
+  first = @tours.leaf_of(member)
+  var leaf = first
+  loop {
+    var count = 0
+    for arc in @tours.children_of(leaf) {
+      nodes[count] = arc / 2
+      count += Int(@is_candidate(arc, mark))
+    }
+
+    if nodes[..count].any(node => visit(edit self, node)) { return }
+    if leaf != first and (count == 0 or mark is :top_links) { @tours.clear_mark(leaf, mark) }
+    leaf = @tours.next_marked(leaf, mark)
+    if leaf == first { return }
+  }
+}
+
+inline fn Forest.is_candidate(self, arc: Arc, mark: Mark) -> Bool {
+  if mark is :spares { @with_spares.has(arc) } else { is_home(arc) }
+}
+
+inline fn Forest.list_spare(edit self, node: u32, far_end: u32) {
+  if @neighbors.spares(node).is_empty() {
+    @with_spares.add(home(node))
+    @tours.set_marks(node)
+  }
+
+  @neighbors.add_spare(node, far_end)
+}
+
+inline fn Forest.unlist_spare(edit self, node: u32, far_end: u32) {
+  @neighbors.remove_spare(node, far_end)
+  if @neighbors.spares(node).is_empty() { @with_spares.remove(home(node)) }
+}
+
+// Links a guest's tree to a host's that's at least as large, and gives it the host's label.
+fn Forest.attach(edit self, host: u32, guest: u32, label: Slot, joined_size: Size) {
+  if joined_size <= max_small { @label_small_tree(guest, label) }
+  (there, back) = (@list_link(host, guest), @list_link(guest, host))
+  if joined_size <= max_small { return }
+
+  if not @tours.is_loose(guest) {
+    @tours.join(host, guest, there, back)
+    @tours.label_tour(host, label)
+    return
+  }
+
+  var arcs = [back; block_capacity]
+  arcs[0] = there
+  count = if is_home(back) { 2 } else { 1 + @trace(host, guest, edit arcs[1..]) }
+  if @tours.is_loose(host) {
+    // The host's side ends with `there`, which is in the tour already.
+    rest = @trace(guest, host, edit arcs[count..]) - 1
+    @tours.add_tour(arcs[..count + rest], label)
+  } else {
+    @tours.add_detour(host, arcs[..count])
+  }
+}
+
+inline fn Forest.list_link(edit self, node: u32, far_end: u32) -> Arc {
+  arc = if @neighbors.links(node).is_empty() { home(node) } else { @tours.new_arc() }
+  @neighbors.add_link(node, far_end, arc)
+  arc
+}
+
+// Having crossed a link, goes around all that's beyond it and back. Returns the number of arcs.
+fn Forest.trace(self, from: u32, to: u32, edit arcs: [Arc]) -> Size {
+  var previous = from, node = to, count: Size = 0
+  while node != from {
+    links = @neighbors.links(node)
+    after = @neighbors.position(node, previous) + 1
+    at = after * u32(after < links.size)
+    arcs[count] = @neighbors.arc(node, at)
+    count += 1
+    (previous, node) = (node, links[at])
+  }
+
+  count
+}
+
+// Labels the sides of a small tree that has lost a link, and returns the kept one first.
+inline fn Forest.cut_small_tree(edit self, a: u32, b: u32, whole: Slot) -> (Side, Side) {
+  // The end with fewer links is likelier to be detached, so that its walk is the only one.
+  (near, far) = if @neighbors.links(a).size < @neighbors.links(b).size { (a, b) } else { (b, a) }
+  size = @label_small_tree(near, @pieces.next_slot())
+  rest = Side { member: far, size: @pieces.sides[whole].size - size }
+  (kept, detached) = keeper_first(Side { member: near, size }, rest)
+  if kept.member == near {
+    @label_small_tree(near, whole)
+    @label_small_tree(far, @pieces.next_slot())
+  }
+
+  (kept, detached)
+}
+
+// Gives an end its home again, after a tour was cut, and returns its side.
+inline fn Forest.side_of_cut(edit self, end: u32, unlinked: Unlinked, whole: Slot) -> Side {
+  if is_home(unlinked.unused) {
+    @tours.label_loose(end, whole)
+    return Side { member: end, size: 1 }
+  }
+
+  if is_home(unlinked.arc) { @tours.move_home(end, onto: unlinked.unused) }
+  Side { member: end, size: u32(@tours.size_of(end)) }
+}
+
+inline fn Forest.label(edit self, tree: Side, slot: Slot) {
+  if tree.size == 1 {
+    @tours.label_loose(tree.member, slot)
+  } else if @tours.is_loose(tree.member) {
+    @label_small_tree(tree.member, slot)
+  } else {
+    @tours.label_tour(tree.member, slot)
+  }
+}
+
+// Returns the tree's size.
+fn Forest.label_small_tree(edit self, member: u32, slot: Slot) -> ignorable u32 {
+  var size: u32 = 0
+  each_in_small_tree(@neighbors, member, node => {
+    @tours.label_loose(node, slot)
+    size += 1
+  })
+
+  size
+}
+
+inline fn each_in_small_tree(neighbors: Neighbors, member: u32, visit: fn(u32)) {
+  // Each node that has been found, and the one that it was reached from.
+  var found = [(member, member); max_small + 1], count = 1, done = 0
+  while done < count {
+    (node, previous) = found[done]
+    visit(node)
+    for next in neighbors.links(node) {
+      found[count] = (next, node)
+      count += Int(next != previous)
+    }
+
+    done += 1
+  }
+}
+
+fn Forest.compact(edit self) {
+  @pieces.compact()
+  for slot in 0..@pieces.count { @label(@pieces.sides[slot], u32(slot)) }
+}

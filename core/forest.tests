@@ -1,60 +1,82 @@
 import random
 
-data Linked { a: u32, b: u32, arcs: Arcs }
+// Lists a node's links and its spares, for the tests of the layers.
+pub fn edges_at(forest: Forest, node: u32) -> (List<u32>, List<u32>) {
+  (forest.neighbors.links(node), forest.neighbors.spares(node))
+}
 
-fn nodes_with(forest: Forest, node: u32) -> List<u32> {
-  tree = forest.tree_of(node)
-  List.filled_by(forest.size(tree), rank => forest.nth_node(tree, rank)).sorted()
+fn Forest.add(edit self, a: Int, b: Int) {
+  _ = @link(u32(a), u32(b), @tree_of(u32(a)), @tree_of(u32(b)))
+}
+
+fn path(node_count: Size) -> Forest {
+  var forest = Forest.new(node_count)
+  for node in 1..node_count { forest.add(node - 1, node) }
+  forest
 }
 
 // The plain version: it sweeps the edges until no more nodes are reached.
-fn reachable(edges: [Linked], start: u32) -> List<u32> {
+fn reachable(edges: [Ends], start: u32) -> List<Int> {
   var reached = Set.of([start])
-  while edges.first_where(edge => reached.has(edge.a) != reached.has(edge.b)) is some(edge) {
-    reached.add(edge.a)
-    reached.add(edge.b)
+  while edges.first_where(((a, b)) => reached.has(a) != reached.has(b)) is some((a, b)) {
+    reached.add(a)
+    reached.add(b)
   }
 
-  reached.keys().sorted()
+  reached.map(node => Int(node)).sorted()
 }
 
 test "after any links and cuts, a tree has just the nodes that its edges reach" (seed: u32) {
-  var forest = Forest.new(), edges = List<Linked>(), rng = random.new(seed)
-  for node in 0..24 { forest.include(u32(node)) }
+  node_count = max_small + 8
+  var forest = Forest.new(node_count), edges = List<Ends>(), rng = random.new(seed)
   for _ in 0..100 {
-    var a = u32(rng.below(24)), b = u32(rng.below(24))
+    var a = u32(rng.below(node_count)), b = u32(rng.below(node_count))
     if forest.tree_of(a) != forest.tree_of(b) {
-      edges.push(Linked { a, b, arcs: forest.link(a, b, 0, is_top: false) })
+      forest.add(a, b)
+      edges.push((a, b))
     } else if not edges.is_empty() and rng.chance(0.5) {
-      edge = edges.swap_remove(rng.below(edges.size))
-      forest.cut(edge.arcs)
-      (a, b) = (edge.a, edge.b)
+      (a, b) = edges.swap_remove(rng.below(edges.size))
+      _ = forest.split(forest.cut(a, b))
     }
 
-    for node in [a, b] { expect nodes_with(forest, node) == reachable(edges, node) }
+    for node in [a, b] {
+      nodes = reachable(edges, node)
+      expect forest.nodes_with(node).sorted() == nodes
+      expect forest.pieces.piece_at(forest.tree_of(node)).size == nodes.size
+      expect forest.tours.is_loose(node) == (nodes.size <= max_small)
+    }
   }
 }
 
-test "top edges and nodes with spares stay with their own side of a cut" {
-  var forest = Forest.new()
-  top = forest.link(0, 1, 10, is_top: true)
-  middle = forest.link(1, 2, 11, is_top: false)
-  _ = forest.link(2, 3, 12, is_top: false)
-  forest.set_has_spares(3, true)
-  forest.cut(middle)
+test "top links and spares stay with their own side of a cut" {
+  half = u32(each(3, 300))
+  var forest = path(2 * half), removed = List<Ends>()
+  forest.add_spare(0, 2)
+  forest.add_spare(2 * half - 3, 2 * half - 1)
+  cut = forest.cut(half - 1, half)
 
-  (left, right) = (forest.tree_of(0), forest.tree_of(2))
-  expect forest.top_edge(left) == 10 and forest.top_edge(right) is none
-  expect forest.count_nodes_with_spares(left) == 0 and forest.count_nodes_with_spares(right) == 1
-  expect forest.nth_node_with_spares(right, 0) == 3
+  expect forest.remove_until_leaving(cut, edit removed) is none
+  expect removed is [(a, b)] and min(a, b) == 2 * half - 3
+  expect forest.role_of(0, 2) == :spare and forest.role_of(2 * half - 3, 2 * half - 1) is none
 
-  forest.clear_top(top)
-  expect forest.top_edge(left) is none
+  raised = forest.raise_links(half)
+  expect Set.of(raised).size == 2 * (half - 1) and raised.all(ends => ends.0 >= half)
+  expect forest.raise_links(half).is_empty()
 }
 
-test "including a node again leaves it in its tree" {
-  var forest = Forest.new()
-  _ = forest.link(5, 2, 0, is_top: false)
-  forest.include(2)
-  expect nodes_with(forest, 2) == [2, 5]
+test "a hunt finds a spare wherever it is, after others have found nothing" {
+  var forest = path(900), allowance = 10
+  _ = forest.split(forest.cut(499, 500))
+  for inside in 500..900 {
+    forest.add(499, 500)
+    first = forest.cut(499, 500)
+    expect forest.find_leaving(first, edit allowance) is none
+    forest.rejoin(first, 500, 499)
+
+    forest.add_spare(0, u32(inside))
+    second = forest.cut(499, 500)
+    expect forest.find_leaving(second, edit allowance) == (u32(inside), 0)
+    forest.remove_spare(0, u32(inside))
+    _ = forest.split(second)
+  }
 }

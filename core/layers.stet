@@ -9,189 +9,170 @@
 // Hunts for a replacement share an allowance of looks. Once that's spent, a hunt raises each edge
 // that it looks at in vain, and that pays for the hunt.
 
-import ./forest { Arcs, Forest, Tree }
+import ./forest { Cut, Ends, Forest, Role }
+import ./pieces { Merge, Split }
 
 // How many looks each node and each hunt add to the allowance, which holds at most this many for
 // each node. A look costs far less than raising an edge. Any constant keeps the time bound.
 const default_patience = 64
 
-pub type EdgeId = index of Layers.edges
+// A layer above the first has only the nodes that its edges need, and its own numbers for them.
+// `locals` is indexed by the graph's numbers, and `globals` by the layer's.
+type Numbering { locals: List<u32> = [], globals: List<u32> = [] }
 
-// A spare's place in the list of those at one node.
-type Neighbors { previous: EdgeId? = none, next: EdgeId? = none }
-
-type Edge {
-  ends: [u32; 2],
-  level: u8 = 0,
-  // A forest edge has arcs in each layer up to its level, and a spare has none.
-  arcs: List<Arcs> = [],
-  neighbors: [Neighbors; 2] = [Neighbors {}; 2],
-}
-
-// `first_spares` has the start of each node's list of spares.
-type Layer { forest: Forest = Forest.new(), first_spares: List<EdgeId?> = [] }
+const absent = u32.max_value()
 
 pub type Layers {
   patience: Size,
-  allowance: Int = 0,
-  max_allowance: Int = 0,
-  layers: List<Layer>,
-  edges: List<Edge> = [],
-  free_edges: List<EdgeId> = [],
+  allowance: Int,
+  // Both are indexed by level. Layer 0 uses the graph's own numbers, and not its Numbering.
+  forests: List<Forest>,
+  numberings: List<Numbering> = [Numbering {}],
+  // The level of each edge that has been raised, with its lower end first.
+  levels: Map<Ends, u8> = Map(),
 }
 
-// What adding an edge did. The trees are those that its ends were in before.
-pub type Insertion = spare | joined(Tree, Tree)
+// Where an edge is.
+pub data Standing { level: u8, role: Role }
 
-// What removing an edge did. The tree is the one that it was in before.
-pub type Removal = spare | replaced(Tree) | split(Tree)
-
-pub fn Layers.new(patience: Size = default_patience) -> Layers {
-  Layers { patience, layers: [Layer {}] }
+pub fn Layers.new(node_count: Size, patience: Size = default_patience) -> Layers {
+  Layers { patience, allowance: patience * node_count, forests: [Forest.new(node_count)] }
 }
 
 // The forest whose trees are the graph's pieces.
-pub fn Layers.spanning(self) -> read Forest { @layers[0].forest }
+pub fn Layers.spanning(self) -> read Forest { @forests[0] }
 
-pub fn Layers.add_node(edit self, node: u32) {
-  @layers[0].forest.include(node)
-  @max_allowance += @patience
+pub fn Layers.add_node(edit self) {
+  @forests[0].add_node()
   @allowance += @patience
 }
 
-pub fn Layers.add_edge(edit self, a: u32, b: u32) -> (EdgeId, Insertion) {
+pub inline fn Layers.find_edge(self, a: u32, b: u32) -> Standing? {
+  if not @levels.is_empty() and @levels.get(sorted(a, b)) is some(level) {
+    return Standing { level, role: @spanning().role_of(a, b) else :spare }
+  }
+
+  Standing { level: 0, role: try @spanning().role_of(a, b) }
+}
+
+// Adds an edge between two nodes that have none.
+pub inline fn Layers.add_edge(edit self, a: u32, b: u32) -> Merge? {
   require a != b
 
-  edge = @free_edges.pop() else EdgeId(@edges.size)
-  added = Edge { ends: [a, b] }
-  if Int(edge) == @edges.size { @edges.push(added) } else { @edges[edge] = added }
-
-  (tree_a, tree_b) = (@spanning().tree_of(a), @spanning().tree_of(b))
-  if tree_a == tree_b {
-    @list_spare(edge)
-    return (edge, :spare)
-  }
-
-  @link_to_level(edge)
-  (edge, :joined(tree_a, tree_b))
-}
-
-pub fn Layers.remove_edge(edit self, edge: EdgeId) -> Removal {
-  @free_edges.push(edge)
-  if edge.arcs.is_empty() {
-    @unlist_spare(edge)
-    return :spare
-  }
-
-  [a, b] = edge.ends
-  tree = @spanning().tree_of(a)
-  @allowance = min(@allowance + @patience, @max_allowance)
-  for level, arcs in replace(edit edge.arcs, []) { @layers[level].forest.cut(arcs) }
-  for level in reverse 0..=Int(edge.level) {
-    if @find_replacement(level, @smaller_tree(level, a, b)) is some(replacement) {
-      @unlist_spare(replacement)
-      @link_to_level(replacement)
-      return :replaced(tree)
-    }
-  }
-
-  :split(tree)
-}
-
-fn Layers.smaller_tree(self, level: Int, a: u32, b: u32) -> Tree {
-  forest = @layers[level].forest
+  edit forest = @forests[0]
   (tree_a, tree_b) = (forest.tree_of(a), forest.tree_of(b))
-  if forest.size(tree_a) <= forest.size(tree_b) { tree_a } else { tree_b }
-}
-
-// Finds a spare of this level that leaves the tree, which has to be the smaller side of a cut.
-fn Layers.find_replacement(edit self, level: Int, tree: Tree) -> EdgeId? {
-  for rank in 0..@layers[level].forest.count_nodes_with_spares(tree) {
-    node = @layers[level].forest.nth_node_with_spares(tree, rank)
-    var next = @layers[level].first_spares[node]
-    while next is some(spare) {
-      if @allowance == 0 { return @raise_until_replacement(level, tree) }
-      if @leaves(spare, tree, from: node) { return spare }
-      @allowance -= 1
-      next = @edges[spare].neighbors_at(node).next
-    }
-  }
-
+  if tree_a != tree_b { return forest.link(a, b, tree_a, tree_b) }
+  forest.add_spare(a, b)
   none
 }
 
-// Finds a spare of this level that leaves the tree, and raises those that turn out not to. Only the
-// smaller side of a cut is sure to fit in the layer above.
-fn Layers.raise_until_replacement(edit self, level: Int, tree: Tree) -> EdgeId? {
-  if level + 1 == @layers.size { @layers.push(Layer {}) }
+pub inline fn Layers.remove_edge(edit self, a: u32, b: u32, standing: Standing) -> Split? {
+  Standing { level, role } = standing
+  if level > 0 { @levels.swap_remove(sorted(a, b)) }
+  if role is :spare {
+    @forests[level].remove_spare(@local(level, a), @local(level, b))
+    return none
+  }
+
+  @allowance = min(@allowance + @patience, @patience * @spanning().pieces.node_count)
+  known = if level > 0 { @cut_upper_layers(a, b, level) } else { none }
+  cut = @forests[0].cut(a, b)
+  if @mend(0, cut, known) is none { @forests[0].split(cut) } else { none }
+}
+
+// Takes a link out of each layer from its own down to layer 1, and returns any replacement.
+fn Layers.cut_upper_layers(edit self, a: u32, b: u32, top: u8) -> Ends? {
+  var replacement: Ends? = none
+  for level in reverse 1..=Int(top) {
+    cut = @forests[level].cut(@local(level, a), @local(level, b))
+    replacement = @mend(level, cut, replacement)
+    if replacement is none { _ = @forests[level].split(cut) }
+  }
+
+  replacement
+}
+
+// Mends a cut with the replacement that a higher layer found, or else hunts for one in this layer.
+// Returns the one that it used.
+inline fn Layers.mend(edit self, level: Int, cut: Cut, known: Ends?) -> Ends? {
+  if known is some(ends) {
+    (a, b) = (@local(level, ends.0), @local(level, ends.1))
+    (inside, outside) = if @forests[level].tree_of(b) == cut.whole { (a, b) } else { (b, a) }
+    @forests[level].rejoin(cut, inside, outside)
+    return known
+  }
+
+  (inside, outside) = try @find_replacement(level, cut)
+  @forests[level].remove_spare(inside, outside)
+  @forests[level].rejoin(cut, inside, outside)
+  (@global(level, inside), @global(level, outside))
+}
+
+// Finds a spare of this level that leaves the smaller side of a cut.
+inline fn Layers.find_replacement(edit self, level: Int, cut: Cut) -> Ends? {
+  found = @forests[level].find_leaving(cut, edit @allowance)
+  if found is none and @allowance == 0 { @raise_until_replacement(level, cut) } else { found }
+}
+
+// Finds a spare of this level that leaves the smaller side of a cut, and raises those that turn out
+// not to. Only the smaller side is sure to fit in the layer above.
+fn Layers.raise_until_replacement(edit self, level: Int, cut: Cut) -> Ends? {
+  var in_vain = List<Ends>()
+  found = @forests[level].remove_until_leaving(cut, edit in_vain)
+  if in_vain.is_empty() { return found }
+
+  if level + 1 == @forests.size {
+    @forests.push(Forest.new(0))
+    @numberings.push(Numbering {})
+  }
 
   // The tree goes up first, so that the ends of a spare are connected when it follows.
-  while @layers[level].forest.top_edge(tree) is some(number) {
-    edge = EdgeId(number)
-    @layers[level].forest.clear_top(edge.arcs[level])
-    edge.level += 1
-    @link_to_level(edge)
+  for link in @forests[level].raise_links(cut.detached.member) {
+    (a, b) = @ends_above(level, link)
+    edit above = @forests[level + 1]
+    (tree_a, tree_b) = (above.tree_of(a), above.tree_of(b))
+    if tree_a == tree_b { continue }  // It's there already.
+    _ = above.link(a, b, tree_a, tree_b)
+    @record_rise(level, link)
   }
 
-  while @layers[level].forest.count_nodes_with_spares(tree) > 0 {
-    node = @layers[level].forest.nth_node_with_spares(tree, 0)
-    while @layers[level].first_spares[node] is some(spare) {
-      if @leaves(spare, tree, from: node) { return spare }
-      @unlist_spare(spare)
-      spare.level += 1
-      @list_spare(spare)
-    }
+  for spare in in_vain {
+    (a, b) = @ends_above(level, spare)
+    @forests[level + 1].add_spare(a, b)
+    @record_rise(level, spare)
   }
 
-  none
+  found
 }
 
-// Whether a spare at one of a tree's nodes has its other end outside that tree.
-fn Layers.leaves(self, spare: EdgeId, tree: Tree, from: u32) -> Bool {
-  far_end = spare.ends[1 - @edges[spare].side_of(from)]
-  @layers[spare.level].forest.tree_of(far_end) != tree
+fn Layers.record_rise(edit self, level: Int, ends: Ends) {
+  @levels[sorted(@global(level, ends.0), @global(level, ends.1))] = u8(level + 1)
 }
 
-// Puts an edge in the forest of each layer up to its level that doesn't have it yet.
-fn Layers.link_to_level(edit self, edge: EdgeId) {
-  [a, b] = edge.ends
-  for level in edge.arcs.size..=Int(edge.level) {
-    arcs = @layers[level].forest.link(a, b, u32(edge), is_top: level == edge.level)
-    edge.arcs.push(arcs)
+// Returns the numbers that an edge's ends have in the layer above.
+fn Layers.ends_above(edit self, level: Int, ends: Ends) -> Ends {
+  (@include(level + 1, @global(level, ends.0)), @include(level + 1, @global(level, ends.1)))
+}
+
+// Adds a node to a layer, unless it's there, and returns its number in that layer.
+fn Layers.include(edit self, level: Int, node: u32) -> u32 {
+  edit numbering = @numberings[level]
+  numbering.locals.grow_to(Int(node) + 1, absent)
+  if numbering.locals[node] == absent {
+    numbering.locals[node] = u32(numbering.globals.size)
+    numbering.globals.push(node)
+    @forests[level].add_node()
   }
+
+  numbering.locals[node]
 }
 
-// Puts a spare at the start of each of its ends' lists, in the layer of its level.
-fn Layers.list_spare(edit self, spare: EdgeId) {
-  edit layer = @layers[spare.level]
-  for side in 0..2 {
-    node = spare.ends[side]
-    layer.first_spares.grow_to(Int(node) + 1, none)
-    next = replace(edit layer.first_spares[node], spare)
-    spare.neighbors[side] = Neighbors { next }
-    if next is some(other) {
-      @edges[other].neighbors_at(node).previous = spare
-    } else {
-      layer.forest.set_has_spares(node, true)
-    }
-  }
+inline fn Layers.local(self, level: Int, node: u32) -> u32 {
+  if level == 0 { node } else { @numberings[level].locals[node] }
 }
 
-fn Layers.unlist_spare(edit self, spare: EdgeId) {
-  edit layer = @layers[spare.level]
-  for side in 0..2 {
-    node = spare.ends[side]
-    Neighbors { previous, next } = spare.neighbors[side]
-    if next is some(other) { @edges[other].neighbors_at(node).previous = previous }
-    if previous is some(other) {
-      @edges[other].neighbors_at(node).next = next
-    } else {
-      layer.first_spares[node] = next
-      if next is none { layer.forest.set_has_spares(node, false) }
-    }
-  }
+inline fn Layers.global(self, level: Int, node: u32) -> u32 {
+  if level == 0 { node } else { @numberings[level].globals[node] }
 }
 
-fn Edge.side_of(self, node: u32) -> Int { Int(@ends[1] == node) }
-
-fn Edge.neighbors_at(self, node: u32) -> edit Neighbors { @neighbors[@side_of(node)] }
+fn sorted(a: u32, b: u32) -> Ends { (min(a, b), max(a, b)) }

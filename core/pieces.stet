@@ -15,7 +15,7 @@ pub data Split { kept: Piece, detached: Piece }
 // A set of connected nodes, given by any one of them and by how many there are.
 pub data Side { member: u32, size: u32 }
 
-// Where a piece is in the register, until that's next compacted. It's at most twice the node count.
+// Where a piece is in the register, until that's next compacted. It fits in 31 bits.
 pub type Slot = u32
 
 // The pieces are in the order of their identifiers, so a new one goes at the end, and there's no
@@ -136,7 +136,7 @@ pub fn Pieces.split(edit self, slot: Slot, a: Side, b: Side) -> Split {
 }
 
 // Whether enough pieces are gone to pay for a compaction. Ask this after each split and merge.
-pub fn Pieces.is_sparse(self) -> Bool { @sides.size >= min(16 * @count + 64, 2 * @node_count) }
+pub fn Pieces.is_sparse(self) -> Bool { @sides.size >= min(16 * @count, 2 * @node_count) + 64 }
 
 // Forgets the pieces that are gone, which gives the rest new slots.
 pub fn Pieces.compact(edit self) {

@@ -113,6 +113,21 @@ pub fn Tours.children_of(self, block: BlockId) -> [u32] {
   @children[block][..@blocks[block].child_count]
 }
 
+// Visits each node in a node's tour.
+pub fn Tours.each_node(self, member: u32, visit: fn(u32)) {
+  var left: List<BlockId> = [@root_of(member)]
+  while left.pop() is some(block) {
+    if @blocks[block].height > 0 {
+      left.extend(@children_of(block))
+      continue
+    }
+
+    for arc in @children_of(block) {
+      if is_home(arc) { visit(arc / 2) }
+    }
+  }
+}
+
 // Makes a tour of at most a block's worth of arcs.
 pub fn Tours.add_tour(edit self, arcs: [Arc], label: Label) {
   leaf = @new_block(Block { parent: label_flag + label })
