@@ -11,7 +11,9 @@ import hint
 import masks
 import ./tours { Arc, home }
 
-type Width = Int where 8 <= it <= 32
+const max_width = 32
+
+type Width = Int where 8 <= it <= max_width
 
 // A row with more words than this isn't searched, but has its neighbors in `positions`.
 const max_searched = 64
@@ -26,7 +28,7 @@ const long_flag: u32 = 1 << 31
 type LongRow { node: u32, counts: Counts, words: List<u32> }
 
 pub type Neighbors {
-  // Each node has this many of `words`.
+  // Each node has this many of `words`. It doubles if too many nodes need long rows.
   width: Width = 8,
   words: List<u32>,
   long_rows: List<LongRow> = [],
@@ -236,6 +238,32 @@ fn Neighbors.tidy(edit self, index: u32, neighbor: u32, changed: [u32; 3], is_re
     @resize(node, @width - 1)
   } else if used < size / 4 {
     @resize(node, 2 * used)
+  } else if @is_crowded() {
+    @widen()
+  }
+}
+
+// Whether more than about one node in sixteen has a long row.
+fn Neighbors.is_crowded(self) -> Bool {
+  @width < max_width and (@long_rows.size - 4) * 16 * @width > @words.size
+}
+
+// Doubles the width, and takes back the long rows that then fit.
+fn Neighbors.widen(edit self) {
+  narrow = @width
+  node_count = @words.size / narrow
+  @words.grow_by(@words.size, 0)
+  @width = 2 * narrow
+
+  // A row is copied to both halves of its new place, since its arcs go at the end.
+  for node in reverse 0..node_count {
+    @words.copy_items(node * narrow, (2 * node + 1) * narrow, narrow)
+    @words.copy_items(node * narrow, 2 * node * narrow, narrow)
+  }
+
+  for index in reverse 0..@long_rows.size {
+    LongRow { node, counts, .. } = @long_rows[index]
+    if counts.words() < @width { @resize(node, @width - 1) }
   }
 }
 

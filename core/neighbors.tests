@@ -85,3 +85,8 @@ test "a hub that loses its neighbors gives back its long row and its positions" 
   for neighbor in 0..500 { neighbors.remove_spare(0, u32(neighbor)) }
   expect neighbors.positions.is_empty() and neighbors.long_rows.is_empty()
 }
+
+test "rows are widened when many nodes outgrow them" {
+  (choices, width) = each((9, 16), (40, 32))
+  expect churn(30, choices, 1).width == width
+}
