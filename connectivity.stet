@@ -198,9 +198,10 @@ fn Graph.node(self, number: Int) -> u32 fails Problem {
 }
 
 // Checks an edge's ends, and puts the lower first, so that their order never matters.
-fn Graph.ends(self, a: Int, b: Int) -> (u32, u32) fails Problem {
+inline fn Graph.ends(self, a: Int, b: Int) -> (u32, u32) fails Problem {
   (first, second) = (@node(a), @node(b))
-  (min(first, second), max(first, second))
+  low = min(first, second)
+  (low, first + second - low)
 }
 
 fn Graph.tree_of(self, node: u32) -> register.Slot { @layers.spanning().tree_of(node) }

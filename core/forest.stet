@@ -4,21 +4,15 @@
 // A large tree has an Euler tour, so that it can be linked and cut in logarithmic time. A small one
 // has none. Its nodes are loose, and it's walked whenever it changes.
 
-import bitset { BitSet }
+import masks
 import ./neighbors { Neighbors, Unlinked }
 import ./pieces { Merge, Pieces, Side, Slot, Split, keeper_first }
-import ./tours { Arc, Mark, Tours, block_capacity, home, is_home, min_children }
+import ./tours { Arc, Mark, Tours, block_capacity, is_home, min_children, node_at }
 
 // The most nodes in a small tree. Its tour would be one leaf, even when joined to another's.
 const max_small = min(min_children, block_capacity / 4)
 
-pub type Forest {
-  pub readonly pieces: Pieces,
-  neighbors: Neighbors,
-  tours: Tours,
-  // The homes of the nodes that have spares.
-  with_spares: BitSet = BitSet.new(),
-}
+pub type Forest { pub readonly pieces: Pieces, neighbors: Neighbors, tours: Tours }
 
 pub type Ends = (u32, u32)
 
@@ -61,14 +55,14 @@ pub fn Forest.nodes_with(self, member: u32) -> List<Int> {
   nodes
 }
 
-pub fn Forest.add_spare(edit self, a: u32, b: u32) {
-  @list_spare(a, b)
-  @list_spare(b, a)
+pub inline fn Forest.add_spare(edit self, a: u32, b: u32) {
+  if not @neighbors.add_spare(a, b) { @tours.set_flag(a, true) }
+  if not @neighbors.add_spare(b, a) { @tours.set_flag(b, true) }
 }
 
-pub fn Forest.remove_spare(edit self, a: u32, b: u32) {
-  @unlist_spare(a, b)
-  @unlist_spare(b, a)
+pub inline fn Forest.remove_spare(edit self, a: u32, b: u32) {
+  @neighbors.remove_spare(a, b)
+  @neighbors.remove_spare(b, a)
 }
 
 // Adds a link between nodes of two different trees.
@@ -76,7 +70,7 @@ pub fn Forest.link(edit self, a: u32, b: u32, tree_a: Slot, tree_b: Slot) -> Mer
   (kept, absorbed) = @pieces.keeper_first(tree_a, tree_b)
   merge = @pieces.merge(kept, absorbed)
   (host, guest) = if kept == tree_a { (a, b) } else { (b, a) }
-  @attach(host, guest, kept, merge.kept.size)
+  @attach(host, guest, kept, merge.kept.size, was_spare: false)
   if @pieces.is_sparse() { @compact() }
   merge
 }
@@ -100,8 +94,8 @@ pub fn Forest.cut(edit self, a: u32, b: u32) -> Cut {
 }
 
 // Mends a cut with a link from its detached side to its kept one.
-pub fn Forest.rejoin(edit self, cut: Cut, inside: u32, outside: u32) {
-  @attach(outside, inside, cut.whole, cut.kept.size + cut.detached.size)
+pub fn Forest.rejoin(edit self, cut: Cut, inside: u32, outside: u32, was_spare: Bool) {
+  @attach(outside, inside, cut.whole, cut.kept.size + cut.detached.size, was_spare)
 }
 
 // Makes a cut final.
@@ -174,58 +168,51 @@ inline fn Forest.leaving_from(self, node: u32, cut: Cut, edit allowance: Int) ->
 
 // Visits the nodes of a tree that may have what a mark stands for, until a visit returns true.
 inline fn Forest.search(edit self, member: u32, mark: Mark, visit: fn(edit Forest, u32) -> Bool) {
-  var nodes = [u32(0); block_capacity]
   if @tours.is_loose(member) {
-    var count = 0
+    var nodes = [member; max_small], count = 0
     each_in_small_tree(@neighbors, member, node => {
       nodes[count] = node
-      count += Int(@is_candidate(home(node), mark))
+      count += Int(mark is :top_links or not @neighbors.spares(node).is_empty())
     })
 
     _ = nodes[..count].any(node => visit(edit self, node))
     return
   }
 
-  // The first leaf stays marked until the end, so that the search stops when it comes around.
+  // The first leaf stays marked, so that the search stops when it comes around.
   @tours.set_marks(member)
   first = @tours.leaf_of(member)
   var leaf = first
   loop {
-    var count = 0
-    for arc in @tours.children_of(leaf) {
-      nodes[count] = arc / 2
-      count += Int(@is_candidate(arc, mark))
+    var lanes = @tours.candidates(leaf, mark)
+    if leaf != first and (lanes == 0 or mark is :top_links) { @tours.clear_mark(leaf, mark) }
+    while lanes != 0 {
+      node = node_at(@tours.children_of(leaf)[masks.first_set_bit(lanes)])
+      lanes = masks.clear_first_set_bit(lanes)
+      if mark is :spares and @neighbors.spares(node).is_empty() {
+        @neighbors.clear_flag(node)
+        @tours.set_flag(node, false)
+      } else if visit(edit self, node) {
+        return
+      }
     }
 
-    if nodes[..count].any(node => visit(edit self, node)) { return }
-    if leaf != first and (count == 0 or mark is :top_links) { @tours.clear_mark(leaf, mark) }
     leaf = @tours.next_marked(leaf, mark)
     if leaf == first { return }
   }
 }
 
-inline fn Forest.is_candidate(self, arc: Arc, mark: Mark) -> Bool {
-  if mark is :spares { @with_spares.has(arc) } else { is_home(arc) }
-}
-
-inline fn Forest.list_spare(edit self, node: u32, far_end: u32) {
-  if @neighbors.spares(node).is_empty() {
-    @with_spares.add(home(node))
-    @tours.set_marks(node)
-  }
-
-  @neighbors.add_spare(node, far_end)
-}
-
-inline fn Forest.unlist_spare(edit self, node: u32, far_end: u32) {
-  @neighbors.remove_spare(node, far_end)
-  if @neighbors.spares(node).is_empty() { @with_spares.remove(home(node)) }
-}
-
 // Links a guest's tree to a host's that's at least as large, and gives it the host's label.
-fn Forest.attach(edit self, host: u32, guest: u32, label: Slot, joined_size: Size) {
+fn Forest.attach(
+  edit self,
+  host: u32,
+  guest: u32,
+  label: Slot,
+  joined_size: Size,
+  was_spare: Bool,
+) {
   if joined_size <= max_small { @label_small_tree(guest, label) }
-  (there, back) = (@list_link(host, guest), @list_link(guest, host))
+  (there, back) = (@list_link(host, guest, was_spare), @list_link(guest, host, was_spare))
   if joined_size <= max_small { return }
 
   if not @tours.is_loose(guest) {
@@ -246,9 +233,9 @@ fn Forest.attach(edit self, host: u32, guest: u32, label: Slot, joined_size: Siz
   }
 }
 
-inline fn Forest.list_link(edit self, node: u32, far_end: u32) -> Arc {
-  arc = if @neighbors.links(node).is_empty() { home(node) } else { @tours.new_arc() }
-  @neighbors.add_link(node, far_end, arc)
+inline fn Forest.list_link(edit self, node: u32, far_end: u32, was_spare: Bool) -> Arc {
+  arc = @neighbors.add_link(node, far_end, @tours.free_arc, was_spare)
+  if not is_home(arc) { _ = @tours.new_arc() }
   arc
 }
 
@@ -289,7 +276,10 @@ inline fn Forest.side_of_cut(edit self, end: u32, unlinked: Unlinked, whole: Slo
     return Side { member: end, size: 1 }
   }
 
-  if is_home(unlinked.arc) { @tours.move_home(end, onto: unlinked.unused) }
+  if is_home(unlinked.arc) {
+    @tours.move_home(@neighbors.arc(end, 0), onto: unlinked.unused)
+  }
+
   Side { member: end, size: u32(@tours.size_of(end)) }
 }
 

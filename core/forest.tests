@@ -71,7 +71,7 @@ test "a hunt finds a spare wherever it is, after others have found nothing" {
     forest.add(499, 500)
     first = forest.cut(499, 500)
     expect forest.find_leaving(first, edit allowance) is none
-    forest.rejoin(first, 500, 499)
+    forest.rejoin(first, 500, 499, was_spare: false)
 
     forest.add_spare(0, u32(inside))
     second = forest.cut(499, 500)

@@ -98,13 +98,12 @@ inline fn Layers.mend(edit self, level: Int, cut: Cut, known: Ends?) -> Ends? {
   if known is some(ends) {
     (a, b) = (@local(level, ends.0), @local(level, ends.1))
     (inside, outside) = if @forests[level].tree_of(b) == cut.whole { (a, b) } else { (b, a) }
-    @forests[level].rejoin(cut, inside, outside)
+    @forests[level].rejoin(cut, inside, outside, was_spare: false)
     return known
   }
 
   (inside, outside) = try @find_replacement(level, cut)
-  @forests[level].remove_spare(inside, outside)
-  @forests[level].rejoin(cut, inside, outside)
+  @forests[level].rejoin(cut, inside, outside, was_spare: true)
   (@global(level, inside), @global(level, outside))
 }
 

@@ -9,17 +9,17 @@
 
 import hint
 import masks
-import ./tours { Arc, home }
+import ./branchless { pick }
+import ./tours { Arc, home, spares_flag }
 
 const max_width = 32
-
-type Width = Int where 8 <= it <= max_width
 
 // A row with more words than this isn't searched, but has its neighbors in `positions`.
 const max_searched = 64
 
-// `all` counts both links and spares.
-data Counts { links: u32, all: u32 }
+// `all` counts both links and spares. `flagged` is 1 if the node's home has `spares_flag`, or
+// else 0. It's set with any spare, and stays until a hunt finds none.
+data Counts { links: u32, all: u32, flagged: u32 }
 
 // The last of a node's words has its Counts, a byte for each, or this plus its long row's index.
 const long_flag: u32 = 1 << 31
@@ -29,7 +29,7 @@ type LongRow { node: u32, counts: Counts, words: List<u32> }
 
 pub type Neighbors {
   // Each node has this many of `words`. It doubles if too many nodes need long rows.
-  width: Width = 8,
+  width: u8 = 8,
   words: List<u32>,
   long_rows: List<LongRow> = [],
   positions: Map<(u32, u32), u32> = Map(),
@@ -58,7 +58,10 @@ pub inline fn Neighbors.spares(self, node: u32) -> [u32] {
 }
 
 // The arc that leaves a node along the link at a position.
-pub inline fn Neighbors.arc(self, node: u32, at: u32) -> Arc { arc_in(@row(node).0, node, at) }
+pub inline fn Neighbors.arc(self, node: u32, at: u32) -> Arc {
+  (row, counts) = @row(node)
+  arc_in(row, counts.home(node), at)
+}
 
 // A neighbor's position among a node's links and spares.
 pub inline fn Neighbors.find(self, node: u32, neighbor: u32) -> u32? {
@@ -87,12 +90,26 @@ pub inline fn Neighbors.position(self, node: u32, neighbor: u32) -> u32 {
   @find(node, neighbor) else panic("an edge is listed at both of its ends")
 }
 
-pub inline fn Neighbors.add_spare(edit self, node: u32, neighbor: u32) {
+// Returns whether the node's home was flagged already.
+pub inline fn Neighbors.add_spare(edit self, node: u32, neighbor: u32) -> ignorable Bool {
+  var was_flagged = false
   @change(node, neighbor, 1, (edit row, edit counts) => {
     row[counts.all] = neighbor
     counts.all += 1
+    was_flagged = replace(edit counts.flagged, 1) == 1
     [counts.all - 1; 3]
   })
+
+  was_flagged
+}
+
+pub fn Neighbors.clear_flag(edit self, node: u32) {
+  header = @header(node)
+  if header < long_flag {
+    @header(node) = Counts { ..unpack(header), flagged: 0 }.packed()
+  } else {
+    @long_rows[header - long_flag].counts.flagged = 0
+  }
 }
 
 pub inline fn Neighbors.remove_spare(edit self, node: u32, neighbor: u32) {
@@ -104,17 +121,29 @@ pub inline fn Neighbors.remove_spare(edit self, node: u32, neighbor: u32) {
   })
 }
 
-// Adds a top link. The arc has to be the node's home just if it has no other link.
-pub inline fn Neighbors.add_link(edit self, node: u32, neighbor: u32, arc: Arc) {
-  is_first = arc == home(node)
-  @change(node, neighbor, 2 - Int(is_first), (edit row, edit counts) => {
-    Counts { links, all } = counts
-    row[all] = row[links]
-    row[if is_first { 0 } else { row.size - links }] = arc  // A home is overwritten next.
+// Adds a top link, and returns its arc. That's the node's home if it has no other link, or else the
+// one that's offered.
+pub inline fn Neighbors.add_link(
+  edit self,
+  node: u32,
+  neighbor: u32,
+  offered: Arc,
+  was_spare: Bool,
+) -> Arc {
+  spare_at = if was_spare { @position(node, neighbor) } else { 0 }
+  var arc = offered
+  @change(node, neighbor, 2 - Int(was_spare), (edit row, edit counts) => {
+    Counts { links, all, .. } = counts
+    hole = if was_spare { spare_at } else { all }
+    row[hole] = row[links]
+    row[arc_position(row, links)] = offered
     row[links] = neighbor
-    counts = Counts { links: links + 1, all: all + 1 }
-    [links, all, all]
+    arc = pick(links == 0, counts.home(node), offered)
+    (counts.links, counts.all) = (links + 1, all + u32(not was_spare))
+    [links, hole, hole]
   })
+
+  arc
 }
 
 pub inline fn Neighbors.remove_link(edit self, node: u32, neighbor: u32) -> Unlinked {
@@ -129,14 +158,14 @@ pub inline fn Neighbors.remove_link(edit self, node: u32, neighbor: u32) -> Unli
   @change(node, neighbor, 0, (edit row, edit counts) => {
     (last_link, last) = (counts.links - 1, counts.all - 1)
     filler = if last_raised != at { last_raised } else { last_link }
-    unlinked.arc = arc_in(row, node, at)
-    unlinked.unused = arc_in(row, node, if at == 0 { filler } else { at })
+    unlinked.arc = arc_in(row, home(node), at)
+    unlinked.unused = arc_in(row, home(node), pick(at == 0, filler, at))
 
     // The last entry of each kind fills the hole that the one before it leaves.
     if last_raised != at { move_link(edit row, last_raised, at) }
     move_link(edit row, last_link, last_raised)
     row[last_link] = row[last]
-    counts = Counts { links: last_link, all: last }
+    (counts.links, counts.all) = (last_link, last)
     [at, last_raised, last_link]
   })
 
@@ -150,23 +179,29 @@ pub fn Neighbors.raise_links(edit self, node: u32) -> List<u32> {
   @links(node)[first_top..]
 }
 
-inline fn arc_in(row: [u32], node: u32, at: u32) -> Arc {
-  stored = row[row.size - max(at, 1)]
-  if at == 0 { home(node) } else { stored }
+inline fn arc_in(row: [u32], first: Arc, at: u32) -> Arc {
+  pick(at == 0, first, row[arc_position(row, at)])
 }
+
+// The first link has no arc in the row, so this gives its own position, which spares a branch.
+inline fn arc_position(row: [u32], at: u32) -> Int { (row.size - at) * Int(at != 0) }
 
 // Moves a link toward the front. It leaves its arc behind if it becomes the first.
 inline fn move_link(edit row: [u32], from: u32, to: u32) {
   neighbor = row[from]
-  row[if to == 0 { 0 } else { row.size - to }] = row[row.size - max(from, 1)]
+  row[arc_position(row, to)] = row[arc_position(row, from)]
   row[to] = neighbor
 }
 
-fn unpack(header: u32) -> Counts { Counts { links: header & 0xff, all: header >> 8 } }
+fn unpack(header: u32) -> Counts {
+  Counts { links: header & 0xff, all: (header >> 8) & 0xff, flagged: (header >> 16) & 1 }
+}
 
-fn Counts.packed(self) -> u32 { @all * 256 + @links }
+fn Counts.packed(self) -> u32 { (@flagged << 16) | (@all << 8) | @links }
 
-fn Counts.arcs(self) -> Size { max(@links, 1) - 1 }
+fn Counts.home(self, node: u32) -> Arc { home(node) | (@flagged * spares_flag) }
+
+fn Counts.arcs(self) -> Size { @links - u32(@links > 0) }
 
 fn Counts.words(self) -> Size { @all + @arcs() }
 
@@ -250,10 +285,10 @@ fn Neighbors.is_crowded(self) -> Bool {
 
 // Doubles the width, and takes back the long rows that then fit.
 fn Neighbors.widen(edit self) {
-  narrow = @width
+  narrow = Int(@width)
   node_count = @words.size / narrow
   @words.grow_by(@words.size, 0)
-  @width = 2 * narrow
+  @width *= 2
 
   // A row is copied to both halves of its new place, since its arcs go at the end.
   for node in reverse 0..node_count {

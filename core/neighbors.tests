@@ -1,16 +1,26 @@
 import random
 
 // The plain version of one node's row. `arcs` has each link's arc.
-type Plain { arcs: Map<u32, Arc> = Map(), top: Set<u32> = Set(), spares: Set<u32> = Set() }
+type Plain {
+  arcs: Map<u32, Arc> = Map(),
+  top: Set<u32> = Set(),
+  spares: Set<u32> = Set(),
+  is_flagged: Bool = false,
+}
+
+fn Plain.flagged(self, arc: Arc) -> Arc {
+  if @is_flagged and arc % 2 == 0 { arc + spares_flag } else { arc }
+}
 
 fn add(edit neighbors: Neighbors, edit plain: Plain, node: u32, neighbor: u32, is_link: Bool) {
   if is_link {
     arc = if plain.arcs.is_empty() { home(node) } else { 2 * neighbor + 1 }
-    neighbors.add_link(node, neighbor, arc)
+    was_spare = plain.spares.swap_remove(neighbor)
+    expect neighbors.add_link(node, neighbor, 2 * neighbor + 1, was_spare) == plain.flagged(arc)
     plain.arcs[neighbor] = arc
     plain.top.add(neighbor)
   } else {
-    neighbors.add_spare(node, neighbor)
+    expect neighbors.add_spare(node, neighbor) == replace(edit plain.is_flagged, true)
     plain.spares.add(neighbor)
   }
 }
@@ -34,7 +44,7 @@ fn expect_match(neighbors: Neighbors, plain: Plain, node: u32) {
   expect neighbors.links(node).sorted() == plain.arcs.keys().sorted()
   expect neighbors.spares(node).sorted() == plain.spares.keys().sorted()
   for at, neighbor in neighbors.links(node) {
-    expect neighbors.arc(node, u32(at)) == plain.arcs[neighbor]
+    expect neighbors.arc(node, u32(at)) == plain.flagged(plain.arcs[neighbor])
   }
 
   for at, neighbor in neighbors.links(node).list() + neighbors.spares(node) {
@@ -55,7 +65,9 @@ fn churn(node_count: Size, choices: Size, seed: u32) -> Neighbors {
       expect (neighbors.find(node, neighbor) is not none) == is_there
       if is_there == rng.chance(fullness) { continue }
 
-      if is_there {
+      if plain.spares.has(neighbor) and rng.chance(0.2) {
+        add(edit neighbors, edit plain, node, neighbor, is_link: true)
+      } else if is_there {
         remove(edit neighbors, edit plain, node, neighbor)
       } else {
         add(edit neighbors, edit plain, node, neighbor, is_link: rng.chance(0.5))
@@ -63,6 +75,11 @@ fn churn(node_count: Size, choices: Size, seed: u32) -> Neighbors {
 
       if rng.chance(0.1) {
         expect Set.of(neighbors.raise_links(node)) == replace(edit plain.top, Set())
+      }
+
+      if plain.spares.is_empty() and rng.chance(0.5) {
+        neighbors.clear_flag(node)
+        plain.is_flagged = false
       }
 
       if step % 8 == 0 { expect_match(neighbors, plain, node) }

@@ -22,6 +22,9 @@ const max_merged = block_capacity * 7 / 8
 // A node's home is twice its number. The other arcs, of which there are fewer, have odd numbers.
 pub type Arc = u32
 
+// This is added to a home, in its leaf, if the node may have spares.
+pub const spares_flag: u32 = 1 << 31
+
 // What the owner calls a tree. It's less than `label_flag`.
 pub type Label = u32
 
@@ -58,7 +61,7 @@ pub type Tours {
   blocks: List<Block> = [],
   children: List<[u32; block_capacity]> = [],
   free_blocks: List<BlockId> = [],
-  free_arc: Arc = 1,
+  pub readonly free_arc: Arc = 1,
   // The blocks that a call has left with too few children, or too many. Parents come last.
   unbalanced: List<BlockId> = [],
 }
@@ -66,6 +69,10 @@ pub type Tours {
 pub fn home(node: u32) -> Arc { 2 * node }
 
 pub fn is_home(arc: Arc) -> Bool { arc % 2 == 0 }
+
+pub fn node_at(arc: Arc) -> u32 { unflagged(arc) / 2 }
+
+fn unflagged(arc: Arc) -> Arc { arc & ~spares_flag }
 
 // Starts with loose nodes, each labeled with its own number.
 pub fn Tours.new(node_count: Size) -> Tours {
@@ -123,7 +130,7 @@ pub fn Tours.each_node(self, member: u32, visit: fn(u32)) {
     }
 
     for arc in @children_of(block) {
-      if is_home(arc) { visit(arc / 2) }
+      if is_home(arc) { visit(node_at(arc)) }
     }
   }
 }
@@ -145,16 +152,34 @@ pub fn Tours.add_detour(edit self, node: u32, arcs: [Arc]) {
 pub fn Tours.dissolve(edit self, node: u32) {
   leaf = @leaf_of(node)
   Block { parent, child_count, .. } = @blocks[leaf]
-  for arc in @children[leaf][..child_count] { @places[arc] = parent }
+  for arc in @children[leaf][..child_count] { @places[unflagged(arc)] = parent }
   @free_block(leaf)
 }
 
-// Puts a node's home, which isn't in a tour, in the place of another arc.
-pub fn Tours.move_home(edit self, node: u32, onto: Arc) {
+// Puts a home, which isn't in a tour, in the place of another arc.
+pub fn Tours.move_home(edit self, arc: Arc, onto: Arc) {
   Gap { block, at } = @gap_before(onto)
-  @children[block][at] = home(node)
-  @places[home(node)] = block
-  @set_marks(node)
+  @children[block][at] = arc
+  @places[unflagged(arc)] = block
+  @set_marks(node_at(arc))
+}
+
+pub fn Tours.set_flag(edit self, node: u32, may_have_spares: Bool) {
+  if @is_loose(node) { return }
+  Gap { block, at } = @gap_before(home(node))
+  @children[block][at] = home(node) + spares_flag * u32(may_have_spares)
+  if may_have_spares { @set_marks(node) }
+}
+
+// Has a bit for each of a leaf's homes that a search has to look at.
+pub inline fn Tours.candidates(self, leaf: BlockId, mark: Mark) -> u64 {
+  row = @children[leaf]
+  lanes = match mark {
+    :spares => masks.bitmask_x64(lane => row[lane] >= spares_flag)
+    :top_links => masks.bitmask_x64(lane => is_home(row[lane]))
+  }
+
+  lanes & ((u64(1) << @blocks[leaf].child_count) - 1)
 }
 
 // Joins the tours of two nodes, by an arc from the first to the second and one that comes back.
@@ -474,7 +499,7 @@ fn Tours.replace_run(edit self, gap: Gap, replaced: Size, run: [u32]) -> Int {
 // Tells a run of children that they're in a block, and returns the number of arcs below them.
 inline fn Tours.adopt(edit self, block: BlockId, start: Size, end: Size) -> Int {
   if @blocks[block].height == 0 {
-    for arc in @children[block][start..end] { @places[arc] = block }
+    for arc in @children[block][start..end] { @places[unflagged(arc)] = block }
     return end - start
   }
 
@@ -555,5 +580,5 @@ inline fn Tours.gap_after(self, block: BlockId) -> Gap {
 // What's past a block's last child is stale, but the first match is never there.
 inline fn Tours.position(self, block: BlockId, child: u32) -> Size {
   row = @children[block]
-  masks.bitmask_x64(lane => row[lane] == child).trailing_zeros()
+  masks.bitmask_x64(lane => unflagged(row[lane]) == child).trailing_zeros()
 }
