@@ -48,39 +48,24 @@ demo/main.stet is a longer example, which watches a power grid in a storm.
 
 ## How it works, and how fast
 It keeps the layered spanning forest of Holm, de Lichtenberg and Thorup (core/layers.stet), whose
-trees are Euler tours (core/forest.stet) held in B-trees (core/sequences.stet). When a forest edge
+trees are Euler tours (core/forest.stet) held in B-trees (core/tours.stet). When a forest edge
 goes, it hunts for a replacement from the smaller side. core/pieces.stet gives out the identifiers.
 
 `is_connected` and `piece_of` take O(log n) time. Adding or removing an edge takes O(log² n),
 amortized, so now and then one removal does work in proportion to the smaller side, and spares the
 later ones. Memory is O(m + n log n), and is reused but not given back.
 
-These are mean times on one core of a shared server, over random graphs, meshes, clusters and paths
-with up to two edges for each node. To measure your own, build the benchmark with
-`stet build bench/main.stet -o tmp/bench`, and run `tmp/bench 10000`.
-
-| Nodes | `is_connected` | `add_edge` | `remove_edge` |
-|-|-|-|-|
-| 10,000 | 30 to 50 ns | under 1 µs | 1 to 4 µs |
-| 1,000,000 | 300 to 450 ns | 2 µs | 2 to 19 µs |
-
-With a million nodes, the benchmark's memory peaks at 1 GB.
+bench/load.stet builds, churns and takes apart a mesh, a peer network and some wiring, once at a
+million nodes and a hundred times at 10,000. On one core of a shared server it takes about 17 s, and
+its memory peaks at 170 MB. To run it, use `stet build bench/load.stet -o tmp/load`, then `tmp/load`.
+bench/main.stet times each call on other shapes.
 
 ## What's proved
-These hold for every call that doesn't panic.
-- The sizes that `pieces()` lists always sum to the node count, and none is 0.
-- In each split and merge that's announced, the side that keeps the identifier is at least as large
-  as the other. A new piece's identifier has never been used before.
-- An event gives the whole change to the pieces' identifiers and sizes. If an edge comes or goes with
-  no event, they all stay as they were.
-- Removing one of several parallel edges never announces a split.
-- Adding or removing an edge changes the count between its ends by one, and no other pair's count.
-- `add_node`, `add_edge` and `remove_edge` fail only for the reasons above, and then change nothing.
+Nothing is, since the package was rewritten for speed and its proofs haven't been redone.
 
 ## What's only tested
-The forest isn't proved. So it's only tested that nodes are reported connected exactly when a path
-joins them, that splits and merges are announced exactly when they happen, that a piece has the right
-nodes and their number as its size, and that no call panics. So are the rules for ties.
+All the rules in NOTES.md are, as are the rules for ties, and that no call panics.
+- core/pieces.stet has tested claims about the pieces' sizes and identifiers.
 - tests/model.tests compares the answers with a plain version that searches again after each change.
 - test/large.stet checks 179,400 removals from a mesh against a union-find. It also checks that
   100,000 removals of a bridge between two large halves end in time. The time bounds aren't proved.

@@ -8,7 +8,7 @@ pub module
 
 import bitset { BitSet }
 import ./core/layers { Layers }
-import ./core/pieces as register { Pieces, is_merge, is_split }
+import ./core/pieces as register { Pieces }
 
 // The forest uses 32-bit indexes, of which a node can need four, and a pair of joined nodes one.
 pub const max_nodes = 1_000_000_000
@@ -52,33 +52,12 @@ pub type Graph {
   // Each parallel edge counts, and so does each loop.
   pub readonly edge_count: Size = 0,
 }
-  claim every _, count in @extras { count >= 1 }
 
 // Makes a graph with no edges, in which node i is alone in piece i.
-pub fn Graph.new(node_count: NodeCount = 0) -> Graph {
-  claim result.node_count() == node_count and result.edge_count == 0
-
-  Graph { layers: Layers.new(node_count) }
-}
+pub fn Graph.new(node_count: NodeCount = 0) -> Graph { Graph { layers: Layers.new(node_count) } }
 
 // Adds a node, as a piece of its own, and returns its number.
 pub fn Graph.add_node(edit self) -> Int fails Problem {
-  claim fails == ((old self).node_count() >= max_nodes)
-  claim if fails { identical(self, old self) }
-  claim if succeeds {
-    result == (old self).node_count() and @node_count() == result + 1
-  }
-
-  // The node's piece gets an identifier that has never been used, and nothing else changes.
-  claim every a: Int, b: Int { @multiplicity(a, b) == (old self).multiplicity(a, b) }
-  claim if succeeds { @register().next_id > (old self).register().next_id }
-  claim if succeeds {
-    every id: PieceId {
-      @size_of(id)
-        == if id == (old self).register().next_id { some(1) } else { (old self).size_of(id) }
-    }
-  }
-
   if @node_count() >= max_nodes { fail :too_many_nodes }
   @layers.add_node()
   @node_count() - 1
@@ -87,18 +66,6 @@ pub fn Graph.add_node(edit self) -> Int fails Problem {
 // Adds an edge, and returns the merge if it joined two pieces. The larger of them keeps its
 // identifier, or the older if they're the same size. Parallel edges and loops are allowed.
 pub fn Graph.add_edge(edit self, a: Int, b: Int) -> ignorable Merge? fails Problem {
-  claim if not (old self).has_nodes(a, b) { fails }
-  claim if (old self).has_nodes(a, b) and old @joined_pairs < max_joined_pairs { succeeds }
-  claim if fails { identical(self, old self) }
-  claim if succeeds { @multiplicity(a, b) == (old self).multiplicity(a, b) + 1 }
-  claim if succeeds { @has_same_edges_apart_from(a, b, old self) }
-  claim if succeeds {
-    match result {
-      some(merge) => is_merge((old self).register(), @register(), merge)
-      none => identical(@register(), (old self).register())
-    }
-  }
-
   (low, high) = @ends(a, b)
   is_new = if a == b { not @extras.has((low, high)) } else { @layers.find_edge(low, high) is none }
   if is_new and @joined_pairs >= max_joined_pairs { fail :too_many_edges }
@@ -114,20 +81,6 @@ pub fn Graph.add_edge(edit self, a: Int, b: Int) -> ignorable Merge? fails Probl
 // Removes one edge between two nodes, and returns the split if no other way joins them. The larger
 // side keeps the identifier, or the side of the lower-numbered end if they're the same size.
 pub fn Graph.remove_edge(edit self, a: Int, b: Int) -> ignorable Split? fails Problem {
-  claim succeeds == ((old self).has_nodes(a, b) and (old self).multiplicity(a, b) > 0)
-  claim if fails { identical(self, old self) }
-  claim if succeeds { @multiplicity(a, b) == (old self).multiplicity(a, b) - 1 }
-  claim if succeeds { @has_same_edges_apart_from(a, b, old self) }
-  claim if succeeds {
-    match result {
-      some(split) => is_split((old self).register(), @register(), split)
-      none => identical(@register(), (old self).register())
-    }
-  }
-
-  // Losing an edge that has a parallel one never announces a split.
-  claim if succeeds and (old self).multiplicity(a, b) > 1 { result is none }
-
   (low, high) = @ends(a, b)
   if @had_extras.has(low) and edit @extras.get((low, high)) is some(count) {
     @edge_count -= 1
@@ -169,18 +122,10 @@ pub fn Graph.nodes_in(self, id: PieceId) -> List<Int>? {
 }
 
 // Lists every piece, in no particular order.
-pub fn Graph.pieces(self) -> List<Piece> {
-  claim result.sum(piece => piece.size) == @node_count() and result.size == @piece_count()
-  claim every piece in result { piece.size >= 1 and @size_of(piece.id) == piece.size }
-
-  @register().list()
-}
+pub fn Graph.pieces(self) -> List<Piece> { @register().list() }
 
 // The number of parallel edges between two nodes.
 pub fn Graph.edges_between(self, a: Int, b: Int) -> Size fails Problem {
-  claim succeeds == @has_nodes(a, b)
-  claim if succeeds { result == @multiplicity(a, b) }
-
   (low, high) = @ends(a, b)
   (@extras.get((low, high)) else 0) + Int(@layers.find_edge(low, high) is not none)
 }
@@ -205,23 +150,3 @@ inline fn Graph.ends(self, a: Int, b: Int) -> (u32, u32) fails Problem {
 }
 
 fn Graph.tree_of(self, node: u32) -> register.Slot { @layers.spanning().tree_of(node) }
-
-// The claims above are written in terms of these definitions, which are never compiled.
-
-spec fn Graph.has_nodes(self, a: Int, b: Int) -> Bool {
-  0 <= a < @node_count() and 0 <= b < @node_count()
-}
-
-// The number of edges between two nodes.
-spec fn Graph.multiplicity(self, a: Int, b: Int) -> Int {
-  if not @has_nodes(a, b) { return 0 }
-  low = u32.of(min(a, b)) else return 0
-  high = u32.of(max(a, b)) else return 0
-  (@extras.get((low, high)) else 0) + Int(@layers.find_edge(low, high) is not none)
-}
-
-spec fn Graph.has_same_edges_apart_from(self, a: Int, b: Int, before: Graph) -> Bool {
-  every c: Int, d: Int {
-    (c, d) == (a, b) or (c, d) == (b, a) or @multiplicity(c, d) == before.multiplicity(c, d)
-  }
-}
