@@ -7,7 +7,6 @@
 //
 // The first link's arc is the node's home. A raised link is known to be in the layer above too.
 
-import hint
 import masks
 import ./branchless { pick }
 import ./tours { Arc, home, spares_flag }
@@ -235,7 +234,6 @@ inline fn Neighbors.change(
     return
   }
 
-  hint.cold_path()
   index = @long_row_with_room(node, room)
   edit long = @long_rows[index]
   changed = apply(edit long.words, edit long.counts)
@@ -243,14 +241,12 @@ inline fn Neighbors.change(
 }
 
 fn Neighbors.find_in_long_row(self, index: u32, neighbor: u32) -> u32? {
-  hint.no_inline()
   long = @long_rows[index]
   if long.words.size > max_searched { return @positions.get((long.node, neighbor)) }
   u32(try long.words[..long.counts.all].find(neighbor))
 }
 
 fn Neighbors.long_row_with_room(edit self, node: u32, room: Size) -> u32 {
-  hint.no_inline()
   (row, counts) = @row(node)
   if counts.words() + room > row.size { @resize(node, counts.words() * 3 / 2) }
   @header(node) - long_flag
@@ -258,7 +254,6 @@ fn Neighbors.long_row_with_room(edit self, node: u32, room: Size) -> u32 {
 
 // Brings a long row's positions up to date after a change, and shrinks the row if it's mostly room.
 fn Neighbors.tidy(edit self, index: u32, neighbor: u32, changed: [u32; 3], is_removal: Bool) {
-  hint.no_inline()
   long = @long_rows[index]
   (node, size, used) = (long.node, long.words.size, long.counts.words())
   if size > max_searched {
