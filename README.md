@@ -56,7 +56,7 @@ amortized, so now and then one removal does work in proportion to the smaller si
 later ones. Memory is O(m + n log n), and is reused but not given back.
 
 bench/load.stet builds, churns and takes apart a mesh, a peer network and some wiring, once at a
-million nodes and a hundred times at 10,000. On one core of a shared server it takes about 17 s, and
+million nodes and a hundred times at 10,000. On one core of a shared server it takes 17 to 22 s, and
 its memory peaks at 170 MB. To run it, use `stet build bench/load.stet -o tmp/load`, then `tmp/load`.
 bench/main.stet times each call on other shapes.
 
