@@ -52,8 +52,11 @@ trees are Euler tours (core/forest.stet) held in B-trees (core/tours.stet). When
 goes, it hunts for a replacement from the smaller side. core/pieces.stet gives out the identifiers.
 
 `is_connected` and `piece_of` take O(log n) time. Adding or removing an edge takes O(log² n),
-amortized, so now and then one removal does work in proportion to the smaller side, and spares the
-later ones. Memory is O(m + n log n), and is reused but not given back.
+amortized, so now and then a removal does work in proportion to the smaller side. Once such hunts
+have looked in vain at about as many edges as the graph has nodes, the next one moves that side up a
+layer, which spares the later ones. So if a bridge between two rings of 500,000 nodes, with a chord
+from every fourth node, is removed 1,000 times, the first 5 removals are slow and the rest aren't.
+Memory is O(m + n log n), and is reused but not given back.
 
 bench/load.stet builds, churns and takes apart a mesh, a peer network and some wiring, once at a
 million nodes and a hundred times at 10,000. On one core of a shared server it takes 17 to 22 s, and

@@ -12,7 +12,13 @@ import ./tours { Arc, Mark, Tours, block_capacity, is_home, min_children, node_a
 // The most nodes in a small tree. Its tour would be one leaf, even when joined to another's.
 const max_small = min(min_children, block_capacity / 4)
 
-pub type Forest { pub readonly pieces: Pieces, neighbors: Neighbors, tours: Tours }
+pub type Forest {
+  pub readonly pieces: Pieces,
+  neighbors: Neighbors,
+  tours: Tours,
+  // The leaves and nodes that searches of large trees have visited.
+  pub readonly visits: Size = 0,
+}
 
 pub type Ends = (u32, u32)
 
@@ -184,19 +190,25 @@ inline fn Forest.search(edit self, member: u32, mark: Mark, visit: fn(edit Fores
   first = @tours.leaf_of(member)
   var leaf = first
   loop {
-    var lanes = @tours.candidates(leaf, mark)
-    if leaf != first and (lanes == 0 or mark is :top_links) { @tours.clear_mark(leaf, mark) }
+    var lanes = @tours.candidates(leaf, mark), has_more = leaf == first
+    @visits += 1
     while lanes != 0 {
       node = node_at(@tours.children_of(leaf)[masks.first_set_bit(lanes)])
       lanes = masks.clear_first_set_bit(lanes)
-      if mark is :spares and @neighbors.spares(node).is_empty() {
+      @visits += 1
+      if visit(edit self, node) { return }
+      if mark is :top_links { continue }
+
+      // This comes after the visit, so that a hunt which takes the spares leaves no flags behind.
+      if @neighbors.spares(node).is_empty() {
         @neighbors.clear_flag(node)
         @tours.set_flag(node, false)
-      } else if visit(edit self, node) {
-        return
+      } else {
+        has_more = true
       }
     }
 
+    if not has_more { @tours.clear_mark(leaf, mark) }
     leaf = @tours.next_marked(leaf, mark)
     if leaf == first { return }
   }

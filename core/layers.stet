@@ -12,9 +12,14 @@
 import ./forest { Cut, Ends, Forest, Role }
 import ./pieces { Merge, Split }
 
-// How many looks each node and each hunt add to the allowance, which holds at most this many for
-// each node. A look costs far less than raising an edge. Any constant keeps the time bound.
+// How many looks each hunt adds to the allowance. A look costs far less than raising an edge.
 const default_patience = 64
+
+// By default, the allowance holds about one look for each node, which costs less than one large
+// raise. Any multiple keeps the amortized bound, but lets that many more removals be slow.
+fn max_allowance(patience: Size, node_count: Size) -> Int {
+  patience * (node_count / default_patience + 32)
+}
 
 // A layer above the first has only the nodes that its edges need, and its own numbers for them.
 // `locals` is indexed by the graph's numbers, and `globals` by the layer's.
@@ -25,6 +30,8 @@ const absent = u32.max_value()
 pub type Layers {
   patience: Size,
   allowance: Int,
+  // The spares that hunts have looked at in vain.
+  looks: Int = 0,
   // Both are indexed by level. Layer 0 uses the graph's own numbers, and not its Numbering.
   forests: List<Forest>,
   numberings: List<Numbering> = [Numbering {}],
@@ -36,15 +43,19 @@ pub type Layers {
 pub data Standing { level: u8, role: Role }
 
 pub fn Layers.new(node_count: Size, patience: Size = default_patience) -> Layers {
-  Layers { patience, allowance: patience * node_count, forests: [Forest.new(node_count)] }
+  allowance = max_allowance(patience, node_count)
+  Layers { patience, allowance, forests: [Forest.new(node_count)] }
 }
 
 // The forest whose trees are the graph's pieces.
 pub fn Layers.spanning(self) -> read Forest { @forests[0] }
 
+// The work of all the hunts so far, so that a test can limit it without a clock.
+pub fn Layers.steps(self) -> Int { @looks + @forests.sum(forest => forest.visits) }
+
 pub fn Layers.add_node(edit self) {
   @forests[0].add_node()
-  @allowance += @patience
+  @add_to_allowance()
 }
 
 pub inline fn Layers.find_edge(self, a: u32, b: u32) -> Standing? {
@@ -74,10 +85,14 @@ pub inline fn Layers.remove_edge(edit self, a: u32, b: u32, standing: Standing) 
     return none
   }
 
-  @allowance = min(@allowance + @patience, @patience * @spanning().pieces.node_count)
+  @add_to_allowance()
   known = if level > 0 { @cut_upper_layers(a, b, level) } else { none }
   cut = @forests[0].cut(a, b)
   if @mend(0, cut, known) is none { @forests[0].split(cut) } else { none }
+}
+
+fn Layers.add_to_allowance(edit self) {
+  @allowance = min(@allowance + @patience, max_allowance(@patience, @spanning().pieces.node_count))
 }
 
 // Takes a link out of each layer from its own down to layer 1, and returns any replacement.
@@ -109,7 +124,9 @@ inline fn Layers.mend(edit self, level: Int, cut: Cut, known: Ends?) -> Ends? {
 
 // Finds a spare of this level that leaves the smaller side of a cut.
 inline fn Layers.find_replacement(edit self, level: Int, cut: Cut) -> Ends? {
+  allowed = @allowance
   found = @forests[level].find_leaving(cut, edit @allowance)
+  @looks += allowed - @allowance
   if found is none and @allowance == 0 { @raise_until_replacement(level, cut) } else { found }
 }
 
@@ -119,6 +136,7 @@ fn Layers.raise_until_replacement(edit self, level: Int, cut: Cut) -> Ends? {
   var in_vain = List<Ends>()
   found = @forests[level].remove_until_leaving(cut, edit in_vain)
   if in_vain.is_empty() { return found }
+  @looks += in_vain.size
 
   if level + 1 == @forests.size {
     @forests.push(Forest.new(0))

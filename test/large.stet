@@ -53,9 +53,11 @@ fn sizes_of_splits(node_count: Size, removals: [(Int, Int)]) -> List<(Int, Int)?
   splits.reversed()
 }
 
-// Bridges two well-wired halves at a new place each time, and removes that bridge. Searching a half
-// for each removal would take billions of steps, so this can't end in time if the package does.
+// Bridges two well-wired halves at a new place each time, and removes that bridge. This catches
+// work that test/hunts.stet doesn't count. Its limit goes by how long the graph took to build, so
+// that it suits any machine.
 fn flap_bridge(half: Size, flaps: Size) {
+  began = Clock.monotonic()
   var graph = Graph.new(2 * half), rng = random.new(2)
   for first in [0, half] {
     for i in 0..half {
@@ -64,12 +66,13 @@ fn flap_bridge(half: Size, flaps: Size) {
     }
   }
 
-  start = Clock.monotonic()
+  built = Clock.monotonic()
+  limit = min((built - began) * 200, 120s)
   for _ in 0..flaps {
     (a, b) = (rng.below(half), half + rng.below(half))
     verify(graph.add_edge(a, b)?.kept.size == 2 * half, "a bridge merges the halves")
     verify(graph.remove_edge(a, b)?.detached.size == half, "losing it splits them")
-    verify(Clock.monotonic() - start < 120s, "a removal doesn't search its whole side")
+    verify(Clock.monotonic() - built < limit, "a removal doesn't search its whole side")
   }
 }
 
