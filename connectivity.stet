@@ -8,13 +8,14 @@ pub module
 
 import bitset { BitSet }
 import ./core/layers { Layers }
+import ./core/limits
 import ./core/pieces as register { Pieces }
 
 // The forest uses 32-bit indexes, of which a node can need four, and a pair of joined nodes one.
-pub const max_nodes = 1_000_000_000
+pub const max_nodes = limits.max_nodes
 pub const max_joined_pairs = 4_000_000_000
 
-pub type NodeCount = Int where 0 <= it <= max_nodes
+pub type NodeCount = limits.NodeCount
 
 // Names a piece. Nodes that are added, and sides that split off, get the next unused number.
 pub type PieceId = register.PieceId

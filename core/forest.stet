@@ -5,8 +5,9 @@
 // has none. Its nodes are loose, and it's walked whenever it changes.
 
 import masks
+import ./limits { NodeCount }
 import ./neighbors { Neighbors, Unlinked }
-import ./pieces { Merge, Pieces, Side, Slot, Split, keeper_first }
+import ./pieces { Merge, Pieces, Side, Slot, Split, is_merge, is_new_node, is_split, keeper_first }
 import ./tours { Arc, Mark, Tours, block_capacity, is_home, min_children, node_at }
 
 // The most nodes in a small tree. Its tour would be one leaf, even when joined to another's.
@@ -19,6 +20,7 @@ pub type Forest {
   // The leaves and nodes that searches of large trees have visited.
   pub readonly visits: Size = 0,
 }
+  claim @pieces.has_room()
 
 pub type Ends = (u32, u32)
 
@@ -29,7 +31,7 @@ pub type Role = link | spare
 // slot.
 pub data Cut { whole: Slot, kept: Side, detached: Side }
 
-pub fn Forest.new(node_count: Size) -> Forest {
+pub fn Forest.new(node_count: NodeCount) -> Forest {
   Forest {
     pieces: Pieces.new(node_count),
     neighbors: Neighbors.new(node_count),
@@ -38,6 +40,8 @@ pub fn Forest.new(node_count: Size) -> Forest {
 }
 
 pub fn Forest.add_node(edit self) {
+  claim is_new_node(old @pieces, @pieces)
+
   @tours.add_node(@pieces.add_node())
   @neighbors.add_node()
 }
@@ -73,11 +77,15 @@ pub inline fn Forest.remove_spare(edit self, a: u32, b: u32) {
 
 // Adds a link between nodes of two different trees.
 pub fn Forest.link(edit self, a: u32, b: u32, tree_a: Slot, tree_b: Slot) -> Merge {
+  claim is_merge(old @pieces, @pieces, result)
+  claim (old @pieces).is_in_use(tree_a) and (old @pieces).is_in_use(tree_b)
+  claim result.is_of((old @pieces).piece_at(tree_a), (old @pieces).piece_at(tree_b))
+
   (kept, absorbed) = @pieces.keeper_first(tree_a, tree_b)
   merge = @pieces.merge(kept, absorbed)
   (host, guest) = if kept == tree_a { (a, b) } else { (b, a) }
   @attach(host, guest, kept, merge.kept.size, was_spare: false)
-  if @pieces.is_sparse() { @compact() }
+  if @pieces.compact_if_sparse() { @label_all() }
   merge
 }
 
@@ -106,12 +114,14 @@ pub fn Forest.rejoin(edit self, cut: Cut, inside: u32, outside: u32, was_spare: 
 
 // Makes a cut final.
 pub fn Forest.split(edit self, cut: Cut) -> Split {
+  claim is_split(old @pieces, @pieces, result) and result.kept.id == (old @pieces).id_at(cut.whole)
+
   for side in [cut.kept, cut.detached] {
     if side.size <= max_small and not @tours.is_loose(side.member) { @tours.dissolve(side.member) }
   }
 
   split = @pieces.split(cut.whole, cut.kept, cut.detached)
-  if @pieces.is_sparse() { @compact() }
+  if @pieces.compact_if_sparse() { @label_all() }
   split
 }
 
@@ -331,7 +341,6 @@ inline fn each_in_small_tree(neighbors: Neighbors, member: u32, visit: fn(u32)) 
   }
 }
 
-fn Forest.compact(edit self) {
-  @pieces.compact()
+fn Forest.label_all(edit self) {
   for slot in 0..@pieces.count { @label(@pieces.sides[slot], u32(slot)) }
 }

@@ -10,6 +10,7 @@
 // that it looks at in vain, and that pays for the hunt.
 
 import ./forest { Cut, Ends, Forest, Role }
+import ./limits { NodeCount }
 import ./pieces { Merge, Split }
 
 // How many looks each hunt adds to the allowance. A look costs far less than raising an edge.
@@ -42,7 +43,7 @@ pub type Layers {
 // Where an edge is.
 pub data Standing { level: u8, role: Role }
 
-pub fn Layers.new(node_count: Size, patience: Size = default_patience) -> Layers {
+pub fn Layers.new(node_count: NodeCount, patience: Size = default_patience) -> Layers {
   allowance = max_allowance(patience, node_count)
   Layers { patience, allowance, forests: [Forest.new(node_count)] }
 }

@@ -1,6 +1,10 @@
 // The register of pieces: their identifiers and sizes, and who keeps an identifier in a split or a
 // merge. It knows nothing of edges, and is only told that a piece came apart or two were joined.
 
+must only panic explicitly
+
+import ./limits { NodeCount, Unflagged, max_nodes }
+
 // Names a piece. Identifiers count up from 0, and one that has been retired is never used again.
 pub type PieceId = distinct Int
 
@@ -15,41 +19,56 @@ pub data Split { kept: Piece, detached: Piece }
 // A set of connected nodes, given by any one of them and by how many there are.
 pub data Side { member: u32, size: u32 }
 
-// Where a piece is in the register, until that's next compacted. It fits in 31 bits.
-pub type Slot = u32
+// Where a piece is in the register, until that's next compacted.
+pub type Slot = Unflagged
 
 // The pieces are in the order of their identifiers, so a new one goes at the end, and there's no
 // hash table to keep up.
 pub type Pieces {
   // Indexed by Slot. A piece that's gone has a size of 0.
   pub readonly sides: List<Side>,
-  // The identifiers of the pieces that the last compaction kept. The rest count up to `next_id`.
+  // The identifiers of the pieces that the last compaction kept. The rest count up to `ids_used`.
   old_ids: List<PieceId> = [],
   pub readonly count: Size,
-  pub readonly node_count: Size,
-  pub readonly next_id: PieceId,
+  pub readonly node_count: NodeCount,
+  pub readonly ids_used: Size,
 }
-  tested claim @sides.sum(side => Int(side.size)) == @node_count
-  tested claim @sides.count(side => side.size > 0) == @count
-  tested claim @old_ids.size <= @sides.size
-  tested claim every i in 0..@old_ids.size, j in 0..i { @old_ids[j] < @old_ids[i] }
-  tested claim every id in @old_ids { id < @next_id - PieceId(@sides.size - @old_ids.size) }
+  claim @sides.sum(side => Int(side.size)) == @node_count
+  claim @sides.count(side => side.size > 0) == @count
+  claim @old_ids.size <= @sides.size <= @ids_used
+  claim @sides.size <= max_slots(@node_count)
+  claim every i in 0..@old_ids.size, j in 0..i { @old_ids[j] < @old_ids[i] }
+  claim every id in @old_ids { 0 <= Int(id) < @ids_used - (@sides.size - @old_ids.size) }
+
+// A register that has this many slots has to be compacted before it gets another.
+fn max_slots(node_count: NodeCount) -> Int { 2 * node_count + 64 }
 
 // Starts with node i alone in piece i, which is in slot i.
-pub fn Pieces.new(node_count: Size) -> Pieces {
+pub fn Pieces.new(node_count: NodeCount) -> Pieces {
+  claim result.node_count == node_count and result.count == node_count and result.has_room()
+  claim every id: PieceId {
+    result.size_of(id) == if 0 <= Int(id) < node_count { some(1) } else { none }
+  }
+
   sides = List.filled_by(node_count, node => Side { member: u32(node), size: 1 })
-  Pieces { sides, count: node_count, node_count, next_id: PieceId(node_count) }
+  Pieces { sides, count: node_count, node_count, ids_used: node_count }
 }
 
 // The slot that the next new piece will have.
 pub fn Pieces.next_slot(self) -> Slot { u32(@sides.size) }
 
+pub fn Pieces.is_in_use(self, slot: Slot) -> Bool { slot < @sides.size and @sides[slot].size > 0 }
+
 pub fn Pieces.piece_at(self, slot: Slot) -> Piece {
+  require @is_in_use(slot)
+  claim result.id == @id_at(slot) and result.size == @sides[slot].size
+  claim @size_of(result.id) == result.size
+
   Piece { id: @id_at(slot), size: @sides[slot].size }
 }
 
-fn Pieces.id_at(self, slot: Slot) -> PieceId {
-  if slot < @old_ids.size { @old_ids[slot] } else { @next_id - PieceId(@sides.size - slot) }
+pub fn Pieces.id_at(self, slot: Size) -> PieceId {
+  if slot < @old_ids.size { @old_ids[slot] } else { PieceId(@ids_used - @sides.size + slot) }
 }
 
 pub fn Pieces.side_of(self, id: PieceId) -> Side? {
@@ -58,20 +77,40 @@ pub fn Pieces.side_of(self, id: PieceId) -> Side? {
 }
 
 fn Pieces.slot_of(self, id: PieceId) -> Size? {
-  if id >= @next_id { return none }
-  if id >= @next_id - PieceId(@sides.size - @old_ids.size) {
-    return @sides.size - Int(@next_id - id)
+  claim if result is some(slot) { slot < @sides.size and @id_at(slot) == id }
+  claim every slot in 0..@sides.size { @id_at(slot) != id or result == slot }
+
+  if Int(id) >= @ids_used { return none }
+  if Int(id) >= @ids_used - (@sides.size - @old_ids.size) {
+    return @sides.size - (@ids_used - Int(id))
   }
 
   slot = @old_ids.partition_point(old_id => old_id < id)
   if @old_ids.get(slot) == id { slot } else { none }
 }
 
-pub fn Pieces.size_of(self, id: PieceId) -> Size? { (try @side_of(id)).size }
+pub fn Pieces.size_of(self, id: PieceId) -> Size? {
+  claim if result is some(size) { size >= 1 and 0 <= Int(id) < @ids_used }
+
+  (try @side_of(id)).size
+}
 
 pub fn Pieces.list(self) -> List<Piece> {
+  claim result.sum(piece => piece.size) == @node_count and result.size == @count
+  claim every piece in result { @size_of(piece.id) == piece.size }
+  claim every id: PieceId { @size_of(id) is none or result.any(piece => piece.id == id) }
+  claim every i in 0..result.size, j in 0..i { result[j].id < result[i].id }
+
   var pieces = List<Piece>()
   for slot, side in @sides {
+    invariant pieces.sum(piece => piece.size) == @sides[..slot].sum(done => Int(done.size))
+    invariant pieces.size == @sides[..slot].count(done => done.size > 0)
+    invariant every piece in pieces { @size_of(piece.id) == piece.size and piece.id < @id_at(slot) }
+    invariant every i in 0..pieces.size, j in 0..i { pieces[j].id < pieces[i].id }
+    invariant every i in 0..slot {
+      @sides[i].size == 0 or pieces.any(piece => piece.id == @id_at(i))
+    }
+
     if side.size > 0 { pieces.push(@piece_at(u32(slot))) }
   }
 
@@ -80,15 +119,12 @@ pub fn Pieces.list(self) -> List<Piece> {
 
 // Registers the next node, whose number is the node count, as a piece of its own.
 pub fn Pieces.add_node(edit self) -> Slot {
-  tested claim @next_id > old @next_id
-  tested claim @node_count == old @node_count + 1 and @size_of(old @next_id) == 1
-  tested claim every other: PieceId {
-    other == old @next_id or @size_of(other) == (old self).size_of(other)
-  }
+  require @node_count < max_nodes
+  claim is_new_node(old self, self) and @has_room()
 
   slot = @next_slot()
   @sides.push(Side { member: u32(@node_count), size: 1 })
-  @next_id += PieceId(1)
+  @ids_used += 1
   @count += 1
   @node_count += 1
   slot
@@ -97,6 +133,8 @@ pub fn Pieces.add_node(edit self) -> Slot {
 // Puts first the piece that would keep its identifier in a merge, which is the larger, or the older
 // if they're the same size.
 pub fn Pieces.keeper_first(self, a: Slot, b: Slot) -> (Slot, Slot) {
+  require a < @sides.size, b < @sides.size
+
   (size_a, size_b) = (@sides[a].size, @sides[b].size)
   if size_a > size_b or (size_a == size_b and a < b) { (a, b) } else { (b, a) }
 }
@@ -109,10 +147,9 @@ pub fn keeper_first(a: Side, b: Side) -> (Side, Side) {
 
 // Joins two pieces.
 pub fn Pieces.merge(edit self, a: Slot, b: Slot) -> Merge {
-  require a != b, @sides[a].size > 0, @sides[b].size > 0
-  tested claim is_merge(old self, self, result)
-  tested claim (result.kept.id, result.absorbed.id) == (@id_at(a), @id_at(b))
-    or (result.kept.id, result.absorbed.id) == (@id_at(b), @id_at(a))
+  require a != b, @is_in_use(a), @is_in_use(b)
+  claim is_merge(old self, self, result) and @sides.size == old @sides.size
+  claim result.is_of((old self).piece_at(a), (old self).piece_at(b))
 
   (kept, gone) = @keeper_first(a, b)
   absorbed = @piece_at(gone)
@@ -123,47 +160,105 @@ pub fn Pieces.merge(edit self, a: Slot, b: Slot) -> Merge {
 
 // Divides a piece. The side that doesn't keep its identifier gets the next slot.
 pub fn Pieces.split(edit self, slot: Slot, a: Side, b: Side) -> Split {
-  require a.size >= 1, b.size >= 1, @sides[slot].size == a.size + b.size
-  tested claim is_split(old self, self, result) and result.kept.id == @id_at(slot)
+  require slot < @sides.size, a.size >= 1, b.size >= 1, @sides[slot].size == a.size + b.size
+  proved require @has_room()
+  claim is_split(old self, self, result) and result.kept.id == (old self).id_at(slot)
+  claim @side_of(result.kept.id) == keeper_first(a, b).0
+  claim @side_of(result.detached.id) == keeper_first(a, b).1
 
   (kept, detached) = keeper_first(a, b)
-  new_piece = Piece { id: @next_id, size: detached.size }
+  new_piece = Piece { id: PieceId(@ids_used), size: detached.size }
   @sides[slot] = kept
   @sides.push(detached)
-  @next_id += PieceId(1)
+  @ids_used += 1
   @count += 1
   Split { kept: @piece_at(slot), detached: new_piece }
 }
 
-// Whether enough pieces are gone to pay for a compaction. Ask this after each split and merge.
-pub fn Pieces.is_sparse(self) -> Bool { @sides.size >= min(16 * @count, 2 * @node_count) + 64 }
+// Compacts the register if enough pieces are gone to pay for that, and returns whether it did. Call
+// this after each split and merge.
+pub inline fn Pieces.compact_if_sparse(edit self) -> Bool {
+  is_sparse = @sides.size >= min(16 * @count + 64, max_slots(@node_count))
+  if is_sparse { @compact() }
+  is_sparse
+}
 
 // Forgets the pieces that are gone, which gives the rest new slots.
-pub fn Pieces.compact(edit self) {
-  tested claim every id: PieceId { @size_of(id) == (old self).size_of(id) }
+fn Pieces.compact(edit self) {
+  claim every id: PieceId { @side_of(id) == (old self).side_of(id) }
+  claim every id: PieceId { @size_of(id) == (old self).size_of(id) }
+  claim @sides.size == @count and @has_room()
+
+  // The slot that each kept piece had.
+  spec var origins = List<Int>()
 
   var ids = List<PieceId>()
   ids.reserve_exact(@count)
   for slot, side in @sides {
-    if side.size > 0 { ids.push(@id_at(u32(slot))) }
+    spec kept = @sides[..slot].filter(done => done.size > 0)
+
+    invariant ids.size == kept.size and origins.size == kept.size
+    invariant every i, origin in origins {
+      0 <= origin < slot and ids[i] == @id_at(origin) and kept[i] == @sides[origin]
+    }
+
+    invariant every i in 0..origins.size, j in 0..i { origins[j] < origins[i] }
+    invariant every i in 0..slot { @sides[i].size == 0 or origins.has(i) }
+
+    if side.size > 0 {
+      ids.push(@id_at(slot))
+      spec origins = origins + [slot]
+    }
   }
 
   @old_ids = ids
   @sides.retain(side => side.size > 0)
+  prove every i, origin in origins {
+    @sides[i] == (old @sides)[origin] and @old_ids[i] == (old self).id_at(origin)
+  }
+
+  prove every i in 0..@old_ids.size, j in 0..i { @old_ids[j] < @old_ids[i] }
+  prove every id: PieceId { @side_of(id) == (old self).side_of(id) } by {
+    if @slot_of(id) is some(slot) { prove (old self).slot_of(id) == origins[slot] }
+    if (old self).slot_of(id) is some(origin) and origins.find(origin) is some(slot) {
+      prove @id_at(slot) == id
+    }
+  }
 }
 
-// The event tells the whole change: the absorbed piece is gone, a piece that was at least as large
-// has grown by its size, and the rest are as they were.
+pub spec fn Pieces.has_room(self) -> Bool { @sides.size < max_slots(@node_count) }
+
+// These are the two pieces that were merged, as they were before.
+pub spec fn Merge.is_of(self, a: Piece, b: Piece) -> Bool {
+  @kept.size == a.size + b.size
+    and ((@kept.id == a.id and @absorbed == b) or (@kept.id == b.id and @absorbed == a))
+}
+
+// There's one more node, in a piece whose identifier has never been used, and the rest are as they
+// were.
+pub spec fn is_new_node(before: Pieces, after: Pieces) -> Bool {
+  after.node_count == before.node_count + 1
+    and after.count == before.count + 1
+    and after.ids_used == before.ids_used + 1
+    and after.size_of(PieceId(before.ids_used)) == 1
+    and every other: PieceId {
+      other == PieceId(before.ids_used) or after.size_of(other) == before.size_of(other)
+    }
+}
+
+// The event tells the whole change: the absorbed piece is gone, a piece that was larger, or as
+// large and older, has grown by its size, and the rest are as they were.
 pub spec fn is_merge(before: Pieces, after: Pieces, merge: Merge) -> Bool {
   Merge { kept, absorbed } = merge
   before.size_of(absorbed.id) == absorbed.size
     and after.size_of(absorbed.id) is none
     and before.size_of(kept.id) is some(kept_before)
-    and kept_before >= absorbed.size
+    and (kept_before > absorbed.size or (kept_before == absorbed.size and kept.id < absorbed.id))
     and kept.size == kept_before + absorbed.size
     and after.size_of(kept.id) == kept.size
     and after.node_count == before.node_count
-    and after.next_id == before.next_id
+    and after.count == before.count - 1
+    and after.ids_used == before.ids_used
     and every other: PieceId {
       other == kept.id or other == absorbed.id or after.size_of(other) == before.size_of(other)
     }
@@ -178,7 +273,9 @@ pub spec fn is_split(before: Pieces, after: Pieces, split: Split) -> Bool {
     and kept.size >= detached.size
     and after.size_of(kept.id) == kept.size
     and after.size_of(detached.id) == detached.size
-    and before.next_id <= detached.id < after.next_id
+    and detached.id == PieceId(before.ids_used)
+    and after.ids_used == before.ids_used + 1
+    and after.count == before.count + 1
     and after.node_count == before.node_count
     and every other: PieceId {
       other == kept.id or other == detached.id or after.size_of(other) == before.size_of(other)
