@@ -7,9 +7,10 @@
 pub module
 
 import bitset { BitSet }
+import ./core/forest { is_pair }
 import ./core/layers { Layers }
 import ./core/limits
-import ./core/pieces as register { Pieces }
+import ./core/pieces as register { Pieces, is_merge, is_new_node, is_split }
 
 // The forest uses 32-bit indexes, of which a node can need four, and a pair of joined nodes one.
 pub const max_nodes = limits.max_nodes
@@ -42,23 +43,65 @@ Problem is Shown {
   }
 }
 
+// An edge's ends, with the lower first.
+type Pair = (u32, u32)
+
 pub type Graph {
   // These see one edge between each pair of joined nodes, and no loops.
   layers: Layers,
   // The number of edges between two nodes that the layers don't see.
-  extras: Map<(u32, u32), Size> = Map(),
+  extras: Map<Pair, Size> = Map(),
   // The lower end of each pair that has ever been in `extras`, which spares most removals a lookup.
   had_extras: BitSet = BitSet.new(),
   joined_pairs: Size = 0,
   // Each parallel edge counts, and so does each loop.
   pub readonly edge_count: Size = 0,
+  // Each edge that has been added and not removed, and the pairs that they join.
+  edges: ProofOnly<List<Pair>> = proof_only([]),
+  pairs: ProofOnly<SpecSet<Pair>> = proof_only(SpecSet<Pair>()),
 }
+  claim @layers.is_sound()
+  claim every (low, high), count in @extras {
+    count >= 1
+      and @had_extras.has(low)
+      and low <= high < @layers.pieces().node_count
+      and (low == high or @layers.has_edge(low, high))
+  }
+  claim every low: u32, high: u32 {
+    @edges.count_of((low, high))
+      == (@extras.get((low, high)) else 0) + Int(low < high and @layers.has_edge(low, high))
+  }
+  claim every pair: Pair { @pairs.has(pair) == (@edges.count_of(pair) > 0) }
+  claim @edge_count == @edges.size
+  claim @joined_pairs == @pairs.size() and @joined_pairs <= max_joined_pairs
+  // An identifier that has been retired is never used again.
+  claim every pub method {
+    @ids_used() >= (old self).ids_used() and every id: PieceId {
+      Int(id) >= (old self).ids_used() or @size_of(id) is none or (old self).size_of(id) is not none
+    }
+  }
 
 // Makes a graph with no edges, in which node i is alone in piece i.
-pub fn Graph.new(node_count: NodeCount = 0) -> Graph { Graph { layers: Layers.new(node_count) } }
+pub fn Graph.new(node_count: NodeCount = 0) -> Graph {
+  claim result.node_count() == node_count and result.edge_count == 0
+  claim every a: Int, b: Int { result.multiplicity(a, b) == 0 }
+  claim every id: PieceId {
+    result.size_of(id) == if 0 <= Int(id) < node_count { some(1) } else { none }
+  }
+
+  Graph { layers: Layers.new(node_count) }
+}
 
 // Adds a node, as a piece of its own, and returns its number.
 pub fn Graph.add_node(edit self) -> Int fails Problem {
+  claim if (old self).node_count() == max_nodes { fails :too_many_nodes } else { succeeds }
+  claim if fails { identical(self, old self) }
+  claim if succeeds {
+    result == (old self).node_count() and is_new_node((old self).register(), @register())
+  }
+
+  claim every a: Int, b: Int { @multiplicity(a, b) == (old self).multiplicity(a, b) }
+
   if @node_count() >= max_nodes { fail :too_many_nodes }
   @layers.add_node()
   @node_count() - 1
@@ -67,11 +110,32 @@ pub fn Graph.add_node(edit self) -> Int fails Problem {
 // Adds an edge, and returns the merge if it joined two pieces. The larger of them keeps its
 // identifier, or the older if they're the same size. Parallel edges and loops are allowed.
 pub fn Graph.add_edge(edit self, a: Int, b: Int) -> ignorable Merge? fails Problem {
+  spec before = old self
+
+  claim if before.missing_end(a, b) is some(end) {
+    fails :no_such_node(node) and node == end
+  } else if before.multiplicity(a, b) == 0 and before.pairs.size() == max_joined_pairs {
+    fails :too_many_edges
+  } else {
+    succeeds
+  }
+
+  claim if fails { identical(self, before) }
+  claim if succeeds { @has_changed_by(1, a, b, before) }
+  claim if succeeds {
+    match result {
+      some(merge) => is_merge(before.register(), @register(), merge)
+      none => identical(@register(), before.register())
+    }
+  }
+
   (low, high) = @ends(a, b)
   is_new = if a == b { not @extras.has((low, high)) } else { @layers.find_edge(low, high) is none }
   if is_new and @joined_pairs >= max_joined_pairs { fail :too_many_edges }
   @joined_pairs += Int(is_new)
   @edge_count += 1
+  @edges = proof_only(@edges + [(low, high)])
+  @pairs = proof_only(@pairs.with_key((low, high)))
   if is_new and a != b { return @layers.add_edge(low, high) }
 
   @extras.get_or_insert((low, high), 0) += 1
@@ -82,13 +146,37 @@ pub fn Graph.add_edge(edit self, a: Int, b: Int) -> ignorable Merge? fails Probl
 // Removes one edge between two nodes, and returns the split if no other way joins them. The larger
 // side keeps the identifier, or the side of the lower-numbered end if they're the same size.
 pub fn Graph.remove_edge(edit self, a: Int, b: Int) -> ignorable Split? fails Problem {
+  spec before = old self
+
+  claim if before.missing_end(a, b) is some(end) {
+    fails :no_such_node(node) and node == end
+  } else if before.multiplicity(a, b) == 0 {
+    fails :no_such_edge(c, d) and (c, d) == (a, b)
+  } else {
+    succeeds
+  }
+
+  claim if fails { identical(self, before) }
+  claim if succeeds { @has_changed_by(-1, a, b, before) }
+  claim if succeeds {
+    match result {
+      some(split) => is_split(before.register(), @register(), split)
+      none => identical(@register(), before.register())
+    }
+  }
+
+  // Losing a loop, or an edge that has a parallel one, never announces a split.
+  claim if succeeds and (a == b or before.multiplicity(a, b) > 1) { result is none }
+
   (low, high) = @ends(a, b)
   if @had_extras.has(low) and edit @extras.get((low, high)) is some(count) {
     @edge_count -= 1
+    @edges = proof_only(without_one(@edges, (low, high)))
     count -= 1
     if count == 0 {
       @extras.swap_remove((low, high))
       @joined_pairs -= Int(a == b)
+      @pairs = proof_only(if a == b { @pairs.without((low, high)) } else { @pairs })
     }
 
     return none
@@ -97,21 +185,35 @@ pub fn Graph.remove_edge(edit self, a: Int, b: Int) -> ignorable Split? fails Pr
   standing = @layers.find_edge(low, high) else fail :no_such_edge(a, b)
   @joined_pairs -= 1
   @edge_count -= 1
+  @edges = proof_only(without_one(@edges, (low, high)))
+  @pairs = proof_only(@pairs.without((low, high)))
   @layers.remove_edge(low, high, standing)
 }
 
 // Whether a path joins two nodes. A node is always connected to itself.
 pub fn Graph.is_connected(self, a: Int, b: Int) -> Bool fails Problem {
+  claim if @missing_end(a, b) is some(end) {
+    fails :no_such_node(node) and node == end
+  } else {
+    succeeds
+  }
+
   @tree_of(@node(a)) == @tree_of(@node(b))
 }
 
 // The piece that a node is in.
 pub fn Graph.piece_of(self, node: Int) -> Piece fails Problem {
+  claim if @has(node) { succeeds } else { fails :no_such_node(named) and named == node }
+
   @register().piece_at(@tree_of(@node(node)))
 }
 
 // The number of nodes in a piece, or none if no piece has that identifier now.
-pub fn Graph.size_of(self, id: PieceId) -> Size? { @register().size_of(id) }
+pub fn Graph.size_of(self, id: PieceId) -> Size? {
+  claim if result is some(size) { size >= 1 and Int(id) < @ids_used() }
+
+  @register().size_of(id)
+}
 
 // Lists a piece's nodes in increasing order, or returns none if no piece has that identifier now.
 // Its time depends on the size of that piece, and not on the rest of the graph.
@@ -123,10 +225,25 @@ pub fn Graph.nodes_in(self, id: PieceId) -> List<Int>? {
 }
 
 // Lists every piece, in no particular order.
-pub fn Graph.pieces(self) -> List<Piece> { @register().list() }
+pub fn Graph.pieces(self) -> List<Piece> {
+  claim result.sum(piece => piece.size) == @node_count() and result.size == @piece_count()
+  claim every piece in result { piece.size >= 1 and @size_of(piece.id) == piece.size }
+  claim every id: PieceId { @size_of(id) is none or result.any(piece => piece.id == id) }
+  claim every i in 0..result.size, j in 0..i { result[i].id != result[j].id }
+
+  @register().list()
+}
 
 // The number of parallel edges between two nodes.
 pub fn Graph.edges_between(self, a: Int, b: Int) -> Size fails Problem {
+  claim if @missing_end(a, b) is some(end) {
+    fails :no_such_node(node) and node == end
+  } else {
+    succeeds
+  }
+
+  claim if succeeds { result == @multiplicity(a, b) }
+
   (low, high) = @ends(a, b)
   (@extras.get((low, high)) else 0) + Int(@layers.find_edge(low, high) is not none)
 }
@@ -135,7 +252,9 @@ pub fn Graph.node_count(self) -> Size { @register().node_count }
 
 pub fn Graph.piece_count(self) -> Size { @register().count }
 
-fn Graph.register(self) -> read Pieces { @layers.spanning().pieces }
+internal fn Graph.hunt_steps(self) -> Int { @layers.steps() }
+
+fn Graph.register(self) -> read Pieces { @layers.pieces() }
 
 // Checks a caller's number for a node.
 fn Graph.node(self, number: Int) -> u32 fails Problem {
@@ -144,10 +263,44 @@ fn Graph.node(self, number: Int) -> u32 fails Problem {
 }
 
 // Checks an edge's ends, and puts the lower first, so that their order never matters.
-inline fn Graph.ends(self, a: Int, b: Int) -> (u32, u32) fails Problem {
+inline fn Graph.ends(self, a: Int, b: Int) -> Pair fails Problem {
   (first, second) = (@node(a), @node(b))
   low = min(first, second)
   (low, first + second - low)
 }
 
 fn Graph.tree_of(self, node: u32) -> register.Slot { @layers.spanning().tree_of(node) }
+
+// The claims above are written in terms of these definitions, which are never compiled.
+
+spec fn Graph.has(self, node: Int) -> Bool { 0 <= node < @node_count() }
+
+// The first of two numbers that isn't a node.
+spec fn Graph.missing_end(self, a: Int, b: Int) -> Int? {
+  if not @has(a) { a } else if not @has(b) { b } else { none }
+}
+
+// The identifiers below this have been given out, and no others.
+spec fn Graph.ids_used(self) -> Int { @register().ids_used }
+
+// The number of edges between two nodes.
+spec fn Graph.multiplicity(self, a: Int, b: Int) -> Int {
+  if @has(a) and @has(b) { @edges.count_of((u32(min(a, b)), u32(max(a, b)))) } else { 0 }
+}
+
+// One pair's count and the total have changed by this much, and no other pair's has changed.
+spec fn Graph.has_changed_by(self, change: Int, a: Int, b: Int, before: Graph) -> Bool {
+  @edge_count == before.edge_count + change and every c: Int, d: Int {
+    @multiplicity(c, d) == before.multiplicity(c, d) + if is_pair(c, d, a, b) { change } else { 0 }
+  }
+}
+
+spec fn without_one(edges: [Pair], pair: Pair) -> List<Pair> {
+  claim every other: Pair {
+    result.count_of(other) == max(edges.count_of(other) - Int(other == pair), 0)
+  }
+
+  claim result.size == edges.size - Int(edges.count_of(pair) > 0)
+
+  if edges.find(pair) is some(at) { edges.without(at) } else { edges }
+}

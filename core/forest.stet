@@ -5,9 +5,12 @@
 // has none. Its nodes are loose, and it's walked whenever it changes.
 
 import masks
-import ./limits { NodeCount }
+import ./limits { NodeCount, max_nodes }
 import ./neighbors { Neighbors, Unlinked }
-import ./pieces { Merge, Pieces, Side, Slot, Split, is_merge, is_new_node, is_split, keeper_first }
+import ./pieces {
+  Merge, Piece, Pieces, Side, Slot, Split, is_merge, is_new_node, is_split, keeper_first,
+}
+import ./row { Role }
 import ./tours { Arc, Mark, Tours, block_capacity, is_home, min_children, node_at }
 
 // The most nodes in a small tree. Its tour would be one leaf, even when joined to another's.
@@ -20,18 +23,27 @@ pub type Forest {
   // The leaves and nodes that searches of large trees have visited.
   pub readonly visits: Size = 0,
 }
-  claim @pieces.has_room()
+  claim @pieces.has_room() and @pieces.node_count == @neighbors.rows.size
+  // An edge is listed at both of its ends, which differ.
+  claim every a: u32, b: u32 { @neighbors.role(a, b) == @neighbors.role(b, a) }
+  claim every node: u32 { @neighbors.role(node, node) is none }
 
 pub type Ends = (u32, u32)
-
-pub type Role = link | spare
 
 // A tree that has just lost a link, and has to be rejoined or split before any other changes. Each
 // side's member is its end of that link. The detached side is labeled with the register's next
 // slot.
 pub data Cut { whole: Slot, kept: Side, detached: Side }
 
+// The nodes of a tree that has no tour.
+type SmallTree { found: [u32; max_small + 1], count: Size } where count <= max_small + 1
+
+inline fn SmallTree.nodes(self) -> [u32] { @found[..@count] }
+
 pub fn Forest.new(node_count: NodeCount) -> Forest {
+  claim result.pieces == Pieces.new(node_count)
+    and every a: u32, b: u32 { result.role(a, b) is none }
+
   Forest {
     pieces: Pieces.new(node_count),
     neighbors: Neighbors.new(node_count),
@@ -40,6 +52,8 @@ pub fn Forest.new(node_count: NodeCount) -> Forest {
 }
 
 pub fn Forest.add_node(edit self) {
+  proved require @pieces.node_count < max_nodes
+  claim @has_same_edges(old self)
   claim is_new_node(old @pieces, @pieces)
 
   @tours.add_node(@pieces.add_node())
@@ -49,14 +63,19 @@ pub fn Forest.add_node(edit self) {
 pub inline fn Forest.tree_of(self, node: u32) -> Slot { @tours.label_of(node) }
 
 pub inline fn Forest.role_of(self, a: u32, b: u32) -> Role? {
-  if (try @neighbors.find(a, b)) < @neighbors.links(a).size { :link } else { :spare }
+  proved require @has(a)
+  claim result == @role(a, b)
+
+  @neighbors.role_of(a, b)
 }
 
 // Lists the nodes of a tree, in no particular order.
 pub fn Forest.nodes_with(self, member: u32) -> List<Int> {
+  proved require @has(member)
+
   var nodes = List<Int>()
   if @tours.is_loose(member) {
-    each_in_small_tree(@neighbors, member, node => nodes.push(node))
+    for node in @small_tree(member).nodes() { nodes.push(node) }
   } else {
     nodes.reserve_exact(@tours.size_of(member))
     @tours.each_node(member, node => nodes.push(node))
@@ -66,17 +85,25 @@ pub fn Forest.nodes_with(self, member: u32) -> List<Int> {
 }
 
 pub inline fn Forest.add_spare(edit self, a: u32, b: u32) {
+  proved require @can_join(a, b)
+  claim @is_after(old self, a, b, :spare) and identical(@pieces, old @pieces)
+
   if not @neighbors.add_spare(a, b) { @tours.set_flag(a, true) }
   if not @neighbors.add_spare(b, a) { @tours.set_flag(b, true) }
 }
 
 pub inline fn Forest.remove_spare(edit self, a: u32, b: u32) {
+  proved require @role(a, b) == :spare
+  claim @is_after(old self, a, b, none) and identical(@pieces, old @pieces)
+
   @neighbors.remove_spare(a, b)
   @neighbors.remove_spare(b, a)
 }
 
 // Adds a link between nodes of two different trees.
 pub fn Forest.link(edit self, a: u32, b: u32, tree_a: Slot, tree_b: Slot) -> Merge {
+  proved require @can_join(a, b)
+  claim @is_after(old self, a, b, :link)
   claim is_merge(old @pieces, @pieces, result)
   claim (old @pieces).is_in_use(tree_a) and (old @pieces).is_in_use(tree_b)
   claim result.is_of((old @pieces).piece_at(tree_a), (old @pieces).piece_at(tree_b))
@@ -91,6 +118,12 @@ pub fn Forest.link(edit self, a: u32, b: u32, tree_a: Slot, tree_b: Slot) -> Mer
 
 // Removes a link.
 pub fn Forest.cut(edit self, a: u32, b: u32) -> Cut {
+  proved require @role(a, b) == :link
+  claim @is_after(old self, a, b, none) and identical(@pieces, old @pieces)
+  claim result.whole == (old self).tree_of(a) and @has_sides(result)
+  claim is_pair(result.kept.member, result.detached.member, a, b)
+  claim keeper_first(result.kept, result.detached).0 == result.kept
+
   whole = @tree_of(a)
   (from_a, from_b) = (@neighbors.remove_link(a, b), @neighbors.remove_link(b, a))
   (kept, detached) = if @tours.is_loose(a) {
@@ -109,11 +142,16 @@ pub fn Forest.cut(edit self, a: u32, b: u32) -> Cut {
 
 // Mends a cut with a link from its detached side to its kept one.
 pub fn Forest.rejoin(edit self, cut: Cut, inside: u32, outside: u32, was_spare: Bool) {
+  proved require @can_link(inside, outside, was_spare)
+  claim @is_after(old self, inside, outside, :link) and identical(@pieces, old @pieces)
+
   @attach(outside, inside, cut.whole, cut.kept.size + cut.detached.size, was_spare)
 }
 
 // Makes a cut final.
 pub fn Forest.split(edit self, cut: Cut) -> Split {
+  proved require @has_sides(cut)
+  claim @has_same_edges(old self)
   claim is_split(old @pieces, @pieces, result) and result.kept.id == (old @pieces).id_at(cut.whole)
 
   for side in [cut.kept, cut.detached] {
@@ -128,11 +166,19 @@ pub fn Forest.split(edit self, cut: Cut) -> Split {
 // Looks for a spare that leaves a cut's detached side, and returns its inner end first. Each look
 // in vain is taken from the allowance, and it gives up when that's 0.
 pub fn Forest.find_leaving(edit self, cut: Cut, edit allowance: Int) -> Ends? {
+  proved require @has_sides(cut)
+  claim @has_same_edges(old self) and identical(@pieces, old @pieces)
+  claim if result is some((a, b)) { @role(a, b) == :spare }
+
   // The cut's own end is in the cache, and often has one.
   var found = @leaving_from(cut.detached.member, cut, edit allowance)
   if found is not none or cut.detached.size == 1 { return found }
 
   @search(cut.detached.member, :spares, (edit forest, node) => {
+    invariant @has_same_edges(old self) and identical(@pieces, old @pieces)
+    invariant if found is some((a, b)) { @role(a, b) == :spare }
+
+    forest.check(node)
     found = forest.leaving_from(node, cut, edit allowance)
     found is not none or allowance == 0
   })
@@ -143,18 +189,18 @@ pub fn Forest.find_leaving(edit self, cut: Cut, edit allowance: Int) -> Ends? {
 // Removes the spares of a cut's detached side, and adds them to a list, until it finds one that
 // leaves that side.
 pub fn Forest.remove_until_leaving(edit self, cut: Cut, edit removed: List<Ends>) -> Ends? {
+  proved require @has_sides(cut) and removed.is_empty()
+  claim @lacks_only(removed, old self) and identical(@pieces, old @pieces)
+  claim if result is some((a, b)) { @role(a, b) == :spare }
+
+  before: ProofOnly<Forest> = proof_only(self)
   var found: Ends? = none
   @search(cut.detached.member, :spares, (edit forest, node) => {
-    while found is none and forest.neighbors.spares(node).last() is some(last) {
-      far_end: u32 = last
-      if forest.tree_of(far_end) == cut.whole {
-        found = (node, far_end)
-      } else {
-        removed.push((node, far_end))
-        forest.remove_spare(node, far_end)
-      }
-    }
+    invariant @lacks_only(removed, old self) and identical(@pieces, old @pieces)
+    invariant if found is some((a, b)) { @role(a, b) == :spare }
 
+    forest.check(node)
+    found = forest.remove_from(node, cut, edit removed, before)
     found is not none
   })
 
@@ -163,16 +209,60 @@ pub fn Forest.remove_until_leaving(edit self, cut: Cut, edit removed: List<Ends>
 
 // Lists the links of a tree that no earlier call has listed, each from both of its ends.
 pub fn Forest.raise_links(edit self, member: u32) -> List<Ends> {
+  proved require @has(member)
+  claim @has_same_edges(old self) and identical(@pieces, old @pieces)
+  claim every (a, b) in result { @role(a, b) == :link }
+
   var raised = List<Ends>()
   @search(member, :top_links, (edit forest, node) => {
-    for far_end in forest.neighbors.raise_links(node) { raised.push((node, far_end)) }
+    invariant @has_same_edges(old self) and identical(@pieces, old @pieces)
+    invariant every (a, b) in raised { (old self).role(a, b) == :link }
+
+    forest.check(node)
+    for far_end in forest.neighbors.raise_links(node) {
+      invariant every (a, b) in raised { (old self).role(a, b) == :link }
+
+      raised.push((node, far_end))
+    }
+
     false
   })
 
   raised
 }
 
+inline fn Forest.check(self, node: u32) {
+  if node >= @pieces.node_count { panic("a tour has only its forest's nodes") }
+}
+
+fn Forest.remove_from(
+  edit self,
+  node: u32,
+  cut: Cut,
+  edit removed: List<Ends>,
+  before: ProofOnly<Forest>,
+) -> Ends? {
+  proved require @has(node) and @lacks_only(removed, before)
+  claim @lacks_only(removed, before) and identical(@pieces, old @pieces)
+  claim if result is some((a, b)) { @role(a, b) == :spare }
+
+  spares = copy @neighbors.spares(node)
+  for left, far_end in reverse spares {
+    invariant every i in 0..left { @role(node, spares[i]) == :spare }
+    invariant @lacks_only(removed, before) and identical(@pieces, old @pieces)
+
+    if @tree_of(far_end) == cut.whole { return (node, far_end) }
+    removed.push((node, far_end))
+    @remove_spare(node, far_end)
+  }
+
+  none
+}
+
 inline fn Forest.leaving_from(self, node: u32, cut: Cut, edit allowance: Int) -> Ends? {
+  proved require @has(node)
+  claim if result is some((a, b)) { @role(a, b) == :spare }
+
   for far_end in @neighbors.spares(node) {
     if cut.detached.size == 1 or @tree_of(far_end) == cut.whole { return (node, far_end) }
     if allowance == 0 { break }
@@ -185,13 +275,11 @@ inline fn Forest.leaving_from(self, node: u32, cut: Cut, edit allowance: Int) ->
 // Visits the nodes of a tree that may have what a mark stands for, until a visit returns true.
 inline fn Forest.search(edit self, member: u32, mark: Mark, visit: fn(edit Forest, u32) -> Bool) {
   if @tours.is_loose(member) {
-    var nodes = [member; max_small], count = 0
-    each_in_small_tree(@neighbors, member, node => {
-      nodes[count] = node
-      count += Int(mark is :top_links or not @neighbors.spares(node).is_empty())
-    })
+    tree = @small_tree(member)
+    for node in tree.nodes() {
+      if visit(edit self, node) { return }
+    }
 
-    _ = nodes[..count].any(node => visit(edit self, node))
     return
   }
 
@@ -233,8 +321,12 @@ fn Forest.attach(
   joined_size: Size,
   was_spare: Bool,
 ) {
+  proved require @can_link(host, guest, was_spare)
+  claim @is_after(old self, host, guest, :link) and identical(@pieces, old @pieces)
+
   if joined_size <= max_small { @label_small_tree(guest, label) }
-  (there, back) = (@list_link(host, guest, was_spare), @list_link(guest, host, was_spare))
+  there = list_link(edit @neighbors, edit @tours, host, guest, was_spare)
+  back = list_link(edit @neighbors, edit @tours, guest, host, was_spare)
   if joined_size <= max_small { return }
 
   if not @tours.is_loose(guest) {
@@ -255,16 +347,29 @@ fn Forest.attach(
   }
 }
 
-inline fn Forest.list_link(edit self, node: u32, far_end: u32, was_spare: Bool) -> Arc {
-  arc = @neighbors.add_link(node, far_end, @tours.free_arc, was_spare)
-  if not is_home(arc) { _ = @tours.new_arc() }
+inline fn list_link(
+  edit neighbors: Neighbors,
+  edit tours: Tours,
+  node: u32,
+  far_end: u32,
+  was_spare: Bool,
+) -> Arc {
+  proved require node < neighbors.rows.size and far_end < neighbors.rows.size
+  proved require neighbors.role(node, far_end) == if was_spare { some(Role.spare) } else { none }
+
+  arc = neighbors.add_link(node, far_end, tours.free_arc, was_spare)
+  if not is_home(arc) { _ = tours.new_arc() }
   arc
 }
 
 // Having crossed a link, goes around all that's beyond it and back. Returns the number of arcs.
 fn Forest.trace(self, from: u32, to: u32, edit arcs: [Arc]) -> Size {
+  proved require @role(to, from) == :link
+
   var previous = from, node = to, count: Size = 0
   while node != from {
+    invariant @role(node, previous) == :link
+
     links = @neighbors.links(node)
     after = @neighbors.position(node, previous) + 1
     at = after * u32(after < links.size)
@@ -278,6 +383,8 @@ fn Forest.trace(self, from: u32, to: u32, edit arcs: [Arc]) -> Size {
 
 // Labels the sides of a small tree that has lost a link, and returns the kept one first.
 inline fn Forest.cut_small_tree(edit self, a: u32, b: u32, whole: Slot) -> (Side, Side) {
+  proved require @has(a) and @has(b)
+
   // The end with fewer links is likelier to be detached, so that its walk is the only one.
   (near, far) = if @neighbors.links(a).size < @neighbors.links(b).size { (a, b) } else { (b, a) }
   size = @label_small_tree(near, @pieces.next_slot())
@@ -293,7 +400,9 @@ inline fn Forest.cut_small_tree(edit self, a: u32, b: u32, whole: Slot) -> (Side
 
 // Gives an end its home again, after a tour was cut, and returns its side.
 inline fn Forest.side_of_cut(edit self, end: u32, unlinked: Unlinked, whole: Slot) -> Side {
-  if is_home(unlinked.unused) {
+  proved require @has(end)
+
+  if @neighbors.links(end).is_empty() {
     @tours.label_loose(end, whole)
     return Side { member: end, size: 1 }
   }
@@ -306,6 +415,8 @@ inline fn Forest.side_of_cut(edit self, end: u32, unlinked: Unlinked, whole: Slo
 }
 
 inline fn Forest.label(edit self, tree: Side, slot: Slot) {
+  proved require @has(tree.member)
+
   if tree.size == 1 {
     @tours.label_loose(tree.member, slot)
   } else if @tours.is_loose(tree.member) {
@@ -317,30 +428,94 @@ inline fn Forest.label(edit self, tree: Side, slot: Slot) {
 
 // Returns the tree's size.
 fn Forest.label_small_tree(edit self, member: u32, slot: Slot) -> ignorable u32 {
-  var size: u32 = 0
-  each_in_small_tree(@neighbors, member, node => {
-    @tours.label_loose(node, slot)
-    size += 1
-  })
+  proved require @has(member)
 
-  size
+  tree = @small_tree(member)
+  for node in tree.nodes() { @tours.label_loose(node, slot) }
+  u32(tree.count)
 }
 
-inline fn each_in_small_tree(neighbors: Neighbors, member: u32, visit: fn(u32)) {
+inline fn Forest.small_tree(self, member: u32) -> SmallTree {
+  proved require @has(member)
+  claim every node in result.found { @has(node) }
+
   // Each node that has been found, and the one that it was reached from.
-  var found = [(member, member); max_small + 1], count = 1, done = 0
+  var found = [member; max_small + 1], origins = [member; max_small + 1], count = 1, done = 0
   while done < count {
-    (node, previous) = found[done]
-    visit(node)
-    for next in neighbors.links(node) {
-      found[count] = (next, node)
+    invariant every node in found { @has(node) }
+
+    (node, previous) = (found[done], origins[done])
+    for next in @neighbors.links(node) {
+      invariant every each in found { @has(each) }
+
+      prove @role(next, node) == :link
+      (found[count], origins[count]) = (next, node)
       count += Int(next != previous)
     }
 
     done += 1
   }
+
+  SmallTree { found, count }
 }
 
 fn Forest.label_all(edit self) {
   for slot in 0..@pieces.count { @label(@pieces.sides[slot], u32(slot)) }
+}
+
+pub spec fn Forest.has(self, node: u32) -> Bool { node < @pieces.node_count }
+
+pub spec fn Forest.has_sides(self, cut: Cut) -> Bool {
+  @has(cut.kept.member) and @has(cut.detached.member)
+}
+
+// The edge between two nodes, if there is one.
+pub spec fn Forest.role(self, a: u32, b: u32) -> Role? { @neighbors.role(a, b) }
+
+pub spec fn Forest.can_join(self, a: u32, b: u32) -> Bool {
+  @has(a) and @has(b) and a != b and @role(a, b) is none
+}
+
+pub spec fn Forest.can_link(self, a: u32, b: u32, was_spare: Bool) -> Bool {
+  if was_spare { @role(a, b) == :spare } else { @can_join(a, b) }
+}
+
+pub spec fn Forest.has_same_edges(self, before: Forest) -> Bool {
+  every a: u32, b: u32 { @role(a, b) == before.role(a, b) }
+}
+
+// One pair of nodes has a new role, and each other has the role that it had.
+pub spec fn Forest.is_after(self, before: Forest, a: u32, b: u32, role: Role?) -> Bool {
+  every c: u32, d: u32 {
+    @role(c, d) == if is_pair(c, d, a, b) { role } else { before.role(c, d) }
+  }
+}
+
+// Whether c and d are a and b, in either order.
+pub spec fn is_pair(c: Int, d: Int, a: Int, b: Int) -> Bool {
+  (c == a and d == b) or (c == b and d == a)
+}
+
+pub spec fn has_pair(edges: [Ends], a: u32, b: u32) -> Bool {
+  edges.has((a, b)) or edges.has((b, a))
+}
+
+pub spec fn are_distinct(edges: [Ends]) -> Bool {
+  every i in 0..edges.size, j in 0..i {
+    not is_pair(edges[i].0, edges[i].1, edges[j].0, edges[j].1)
+  }
+}
+
+// These spares are gone, and each other edge is as it was.
+pub spec fn Forest.lacks_only(self, spares: [Ends], before: Forest) -> Bool {
+  are_distinct(spares)
+    and (every (a, b) in spares { before.role(a, b) == :spare })
+    and every a: u32, b: u32 {
+      @role(a, b) == if has_pair(spares, a, b) { none } else { before.role(a, b) }
+    }
+}
+
+pub spec fn Forest.piece_of(self, node: u32) -> Piece {
+  slot = @tree_of(node)
+  Piece { id: @pieces.id_at(slot), size: @pieces.sides.get(slot)?.size else 0 }
 }

@@ -9,9 +9,12 @@
 // Hunts for a replacement share an allowance of looks. Once that's spent, a hunt raises each edge
 // that it looks at in vain, and that pays for the hunt.
 
-import ./forest { Cut, Ends, Forest, Role }
-import ./limits { NodeCount }
-import ./pieces { Merge, Split }
+part proofs/layers
+
+import ./forest { Cut, Ends, Forest, are_distinct, has_pair, is_pair }
+import ./limits { NodeCount, max_nodes }
+import ./pieces { Merge, Pieces, Split, is_merge, is_new_node, is_split }
+import ./row { Role }
 
 // How many looks each hunt adds to the allowance. A look costs far less than raising an edge.
 const default_patience = 64
@@ -39,11 +42,22 @@ pub type Layers {
   // The level of each edge that has been raised, with its lower end first.
   levels: Map<Ends, u8> = Map(),
 }
+  claim @forests.size >= 1 and @numberings.size == @forests.size
+  claim every level in 1..@forests.size {
+    @numberings[level].is_valid(@forests[level].pieces.node_count, @forests[0].pieces.node_count)
+  }
+  claim every level in 2..@forests.size, node in @numberings[level].globals {
+    @numberings[level - 1].has(node)
+  }
+  claim every _, level in @levels { 1 <= level < @forests.size }
 
 // Where an edge is.
 pub data Standing { level: u8, role: Role }
 
 pub fn Layers.new(node_count: NodeCount, patience: Size = default_patience) -> Layers {
+  claim result.is_sound() and result.pieces() == Pieces.new(node_count)
+  claim every a: u32, b: u32 { not result.has_edge(a, b) }
+
   allowance = max_allowance(patience, node_count)
   Layers { patience, allowance, forests: [Forest.new(node_count)] }
 }
@@ -51,15 +65,23 @@ pub fn Layers.new(node_count: NodeCount, patience: Size = default_patience) -> L
 // The forest whose trees are the graph's pieces.
 pub fn Layers.spanning(self) -> read Forest { @forests[0] }
 
+pub fn Layers.pieces(self) -> read Pieces { @forests[0].pieces }
+
 // The work of all the hunts so far, so that a test can limit it without a clock.
 pub fn Layers.steps(self) -> Int { @looks + @forests.sum(forest => forest.visits) }
 
 pub fn Layers.add_node(edit self) {
+  proved require @is_sound() and @pieces().node_count < max_nodes
+  claim @is_sound() and @has_same_edges(old self) and is_new_node((old self).pieces(), @pieces())
+
   @forests[0].add_node()
   @add_to_allowance()
 }
 
 pub inline fn Layers.find_edge(self, a: u32, b: u32) -> Standing? {
+  proved require @is_sound() and @has(0, a)
+  claim result == @standing_of(a, b)
+
   if not @levels.is_empty() and @levels.get(sorted(a, b)) is some(level) {
     return Standing { level, role: @spanning().role_of(a, b) else :spare }
   }
@@ -69,7 +91,17 @@ pub inline fn Layers.find_edge(self, a: u32, b: u32) -> Standing? {
 
 // Adds an edge between two nodes that have none.
 pub inline fn Layers.add_edge(edit self, a: u32, b: u32) -> Merge? {
-  require a != b
+  spec before = (old self).spanning()
+
+  proved require @is_sound() and @has(0, a) and @has(0, b) and a != b and not @has_edge(a, b)
+  claim @is_sound() and @has_edge(a, b) and @differs_only_in(a, b, old self)
+  claim (result is none) == (before.tree_of(a) == before.tree_of(b))
+  claim if result is some(merge) {
+    is_merge(before.pieces, @pieces(), merge)
+      and merge.is_of(before.piece_of(a), before.piece_of(b))
+  } else {
+    identical(@pieces(), (old self).pieces())
+  }
 
   edit forest = @forests[0]
   (tree_a, tree_b) = (forest.tree_of(a), forest.tree_of(b))
@@ -79,6 +111,16 @@ pub inline fn Layers.add_edge(edit self, a: u32, b: u32) -> Merge? {
 }
 
 pub inline fn Layers.remove_edge(edit self, a: u32, b: u32, standing: Standing) -> Split? {
+  spec before = (old self).spanning()
+
+  proved require @is_sound() and @standing_of(a, b) == standing
+  claim @is_sound() and not @has_edge(a, b) and @keeps_others(a, b, old self)
+  claim if result is some(split) {
+    is_split(before.pieces, @pieces(), split) and split.kept.id == before.piece_of(a).id
+  } else {
+    identical(@pieces(), (old self).pieces())
+  }
+
   Standing { level, role } = standing
   if level > 0 { @levels.swap_remove(sorted(a, b)) }
   if role is :spare {
@@ -88,29 +130,73 @@ pub inline fn Layers.remove_edge(edit self, a: u32, b: u32, standing: Standing) 
 
   @add_to_allowance()
   known = if level > 0 { @cut_upper_layers(a, b, level) } else { none }
-  cut = @forests[0].cut(a, b)
-  if @mend(0, cut, known) is none { @forests[0].split(cut) } else { none }
+  cut = @cut(0, a, b)
+  replacement = @mend(0, cut, known, proof_only((a, b)))
+  proof removal_is_complete(self, a, b, replacement)
+  if replacement is none { @split(0, cut) } else { none }
 }
 
 fn Layers.add_to_allowance(edit self) {
-  @allowance = min(@allowance + @patience, max_allowance(@patience, @spanning().pieces.node_count))
+  @allowance = min(@allowance + @patience, max_allowance(@patience, @pieces().node_count))
 }
 
 // Takes a link out of each layer from its own down to layer 1, and returns any replacement.
 fn Layers.cut_upper_layers(edit self, a: u32, b: u32, top: u8) -> Ends? {
+  proved require 1 <= top < @forests.size and @is_removing(a, b, top, none)
+  claim @is_removing(a, b, 0, result) and @keeps_others(a, b, old self)
+  claim identical(@forests[0], (old @forests)[0])
+
   var replacement: Ends? = none
-  for level in reverse 1..=Int(top) {
-    cut = @forests[level].cut(@local(level, a), @local(level, b))
-    replacement = @mend(level, cut, replacement)
-    if replacement is none { _ = @forests[level].split(cut) }
+  for level in reverse 1..Int(top) + 1 {
+    invariant level <= @forests.size and @is_removing(a, b, level - 1, replacement)
+    invariant @keeps_others(a, b, old self) and identical(@forests[0], (old @forests)[0])
+
+    cut = @cut(level, a, b)
+    replacement = @mend(level, cut, replacement, proof_only((a, b)))
+    if replacement is none { _ = @split(level, cut) }
   }
 
   replacement
 }
 
+inline fn Layers.cut(edit self, level: Int, a: u32, b: u32) -> Cut {
+  proved require @role_at(level, a, b) == :link
+  claim @is_after(old self, level, a, b, none) and @keeps_below(level, old self)
+  claim @forests[level].has_sides(result)
+    and result.whole == (old @forests)[level].tree_of(@local(level, a))
+
+  @forests[level].cut(@local(level, a), @local(level, b))
+}
+
+inline fn Layers.split(edit self, level: Int, cut: Cut) -> Split {
+  spec before = (old @forests)[level].pieces
+
+  proved require @has_sides(level, cut)
+  claim @forests.size == old @forests.size and every a: u32, b: u32 { @is_unmoved(a, b, old self) }
+  claim every below in 0..level { identical(@forests[below], (old @forests)[below]) }
+  claim is_split(before, @forests[level].pieces, result)
+    and result.kept.id == before.id_at(cut.whole)
+
+  @forests[level].split(cut)
+}
+
 // Mends a cut with the replacement that a higher layer found, or else hunts for one in this layer.
 // Returns the one that it used.
-inline fn Layers.mend(edit self, level: Int, cut: Cut, known: Ends?) -> Ends? {
+inline fn Layers.mend(
+  edit self,
+  level: Int,
+  cut: Cut,
+  known: Ends?,
+  removed: ProofOnly<Ends>,
+) -> Ends? {
+  spec x = removed.0
+  spec y = removed.1
+
+  proved require @has_sides(level, cut) and @is_link_in(x, y, 0, level) and @level_of(x, y) == 0
+  proved require @has_placed_all_but(x, y, known, level + 1)
+  claim @is_removing(x, y, level - 1, result) and @has_same_edges(old self)
+  claim @keeps_below(level, old self) and (known is none or result is not none)
+
   if known is some(ends) {
     (a, b) = (@local(level, ends.0), @local(level, ends.1))
     (inside, outside) = if @forests[level].tree_of(b) == cut.whole { (a, b) } else { (b, a) }
@@ -119,12 +205,25 @@ inline fn Layers.mend(edit self, level: Int, cut: Cut, known: Ends?) -> Ends? {
   }
 
   (inside, outside) = try @find_replacement(level, cut)
+  (a, b) = (@global(level, inside), @global(level, outside))
+  spec hunted = self
+  prove @has_same_edges(old self) and @is_removing(x, y, level - 1, none)
+  proof has_role_by_global(self, level, (inside, outside))
   @forests[level].rejoin(cut, inside, outside, was_spare: true)
-  (@global(level, inside), @global(level, outside))
+  proof {
+    one_forest_changed(hunted, self, level)
+    spare_became_replacement(hunted, self, level, removed, a, b)
+  }
+
+  (a, b)
 }
 
 // Finds a spare of this level that leaves the smaller side of a cut.
 inline fn Layers.find_replacement(edit self, level: Int, cut: Cut) -> Ends? {
+  proved require @has_sides(level, cut) and @has_placed_all_in(level)
+  claim @has_only_raised(level, old self) and @keeps_below(level, old self)
+  claim if result is some((a, b)) { @forests[level].role(a, b) == :spare }
+
   allowed = @allowance
   found = @forests[level].find_leaving(cut, edit @allowance)
   @looks += allowed - @allowance
@@ -134,52 +233,172 @@ inline fn Layers.find_replacement(edit self, level: Int, cut: Cut) -> Ends? {
 // Finds a spare of this level that leaves the smaller side of a cut, and raises those that turn out
 // not to. Only the smaller side is sure to fit in the layer above.
 fn Layers.raise_until_replacement(edit self, level: Int, cut: Cut) -> Ends? {
-  var in_vain = List<Ends>()
-  found = @forests[level].remove_until_leaving(cut, edit in_vain)
-  if in_vain.is_empty() { return found }
-  @looks += in_vain.size
+  proved require @has_sides(level, cut) and @has_placed_all_in(level)
+  claim @has_only_raised(level, old self) and @keeps_below(level, old self)
+  claim if result is some((a, b)) { @forests[level].role(a, b) == :spare }
 
-  if level + 1 == @forests.size {
-    @forests.push(Forest.new(0))
-    @numberings.push(Numbering {})
-  }
+  var in_vain = List<Ends>()
+  found = @take_spares(level, cut, edit in_vain)
+  if in_vain.is_empty() { return found }
+
+  spec emptied = self
+  if level + 1 == @forests.size { @add_layer() }
+  spec ready = self
+  prove @has_taken(level, in_vain, old self) and @has_placed_all_in(level)
 
   // The tree goes up first, so that the ends of a spare are connected when it follows.
-  for link in @forests[level].raise_links(cut.detached.member) {
-    (a, b) = @ends_above(level, link)
-    edit above = @forests[level + 1]
-    (tree_a, tree_b) = (above.tree_of(a), above.tree_of(b))
-    if tree_a == tree_b { continue }  // It's there already.
-    _ = above.link(a, b, tree_a, tree_b)
-    @record_rise(level, link)
-  }
-
-  for spare in in_vain {
-    (a, b) = @ends_above(level, spare)
-    @forests[level + 1].add_spare(a, b)
-    @record_rise(level, spare)
-  }
-
+  @raise_tree(level, cut.detached.member)
+  prove every (a, b) in in_vain { @is_unmoved(@global(level, a), @global(level, b), emptied) }
+  spec half_raised = self
+  @raise_spares(level, in_vain)
+  proof all_are_placed_again(old self, ready, half_raised, self, level, in_vain)
   found
 }
 
-fn Layers.record_rise(edit self, level: Int, ends: Ends) {
-  @levels[sorted(@global(level, ends.0), @global(level, ends.1))] = u8(level + 1)
+fn Layers.take_spares(edit self, level: Int, cut: Cut, edit taken: List<Ends>) -> Ends? {
+  proved require @has_sides(level, cut) and @has_placed_all_in(level) and taken.is_empty()
+  claim @keeps_below(level, old self) and @has_taken(level, taken, old self) and are_distinct(taken)
+  claim @has_placed_all_in(level) and (taken.size > 0 or @has_only_raised(level, old self))
+  claim every (a, b) in taken {
+    @forests[level].can_join(a, b) and @is_link_in(@global(level, a), @global(level, b), 0, 0)
+  }
+
+  claim if result is some((a, b)) { @forests[level].role(a, b) == :spare }
+
+  found = @forests[level].remove_until_leaving(cut, edit taken)
+  @looks += taken.size
+  proof {
+    one_forest_changed(old self, self, level)
+    spares_were_taken(old self, self, level, taken)
+  }
+
+  prove every (a, b) in taken { @forests[level].can_join(a, b) }
+  prove every (a, b) in taken { @is_link_in(@global(level, a), @global(level, b), 0, 0) } by {
+    has_role_by_global(old self, level, (a, b))
+    prove (old self).is_among(
+      level,
+      taken,
+      (old self).global(level, a),
+      (old self).global(level, b),
+    )
+  }
+
+  prove taken.size > 0 or every a: u32, b: u32 { @is_unmoved(a, b, old self) }
+  found
 }
 
-// Returns the numbers that an edge's ends have in the layer above.
-fn Layers.ends_above(edit self, level: Int, ends: Ends) -> Ends {
-  (@include(level + 1, @global(level, ends.0)), @include(level + 1, @global(level, ends.1)))
+fn Layers.add_layer(edit self) {
+  claim @forests.size == old @forests.size + 1
+    and every a: u32, b: u32 { @is_unmoved(a, b, old self) }
+  claim every level in 0..old @forests.size {
+    identical(@forests[level], (old @forests)[level])
+      and @numberings[level] == (old @numberings)[level]
+  }
+
+  @forests.push(Forest.new(0))
+  @numberings.push(Numbering {})
+}
+
+fn Layers.raise_tree(edit self, level: Int, member: u32) {
+  proved require 0 <= level < @forests.size - 1
+    and @forests[level].has(member)
+    and @has_placed_all_in(level)
+  claim @has_only_raised(level, old self) and @keeps_below(level, old self)
+  claim @forests[level].has_same_edges((old @forests)[level])
+
+  links = @forests[level].raise_links(member)
+  spec listed = self
+  for link in links {
+    invariant @has_only_raised(level, old self) and @changed_only(level + 1, listed)
+
+    (a, b) = (@global(level, link.0), @global(level, link.1))
+    prove @forests[level].role(link.0, link.1) == :link
+      and (old @forests)[level].role(link.0, link.1) == :link
+    proof {
+      has_role_by_global(self, level, link)
+      has_role_by_global(old self, level, link)
+    }
+
+    spec before = self
+    @raise(level, a, b, :link)
+    proof others_keep_their_places(before, self, a, b)
+  }
+}
+
+// Puts spares that were taken out of a layer in the one above.
+fn Layers.raise_spares(edit self, level: Int, spares: [Ends]) {
+  proved require 0 <= level < @forests.size - 1 and are_distinct(spares)
+  proved require every (a, b) in spares {
+    @forests[level].can_join(a, b) and @is_link_in(@global(level, a), @global(level, b), 0, 0)
+  }
+
+  claim @changed_only(level + 1, old self) and @has_placed(level, spares, old self)
+
+  for done, (a, b) in spares {
+    invariant @changed_only(level + 1, old self) and @has_placed(level, spares[..done], old self)
+
+    prove @is_unmoved(@global(level, a), @global(level, b), old self)
+    spec before = self
+    @raise(level, @global(level, a), @global(level, b), :spare)
+    proof others_keep_their_places(before, self, before.global(level, a), before.global(level, b))
+    prove every c: u32, d: u32 {
+      has_pair(spares[..done + 1], c, d) == (has_pair(spares[..done], c, d) or is_pair(c, d, a, b))
+    }
+  }
+}
+
+// Adds an edge to the layer above, unless it's there already.
+fn Layers.raise(edit self, level: Int, a: u32, b: u32, role: Role) {
+  proved require level + 1 < @forests.size and @has(level, a) and @has(level, b) and a != b
+  proved require match role {
+    :link => @is_placed(a, b) and @role_at(level, a, b) == :link
+    :spare => @is_link_in(a, b, 0, 0)
+  }
+
+  claim @is_placed(a, b) and @has_edge(a, b) and @differs_only_in(a, b, old self)
+  claim @changed_only(level + 1, old self)
+
+  (local_a, local_b) = (@include(level + 1, a), @include(level + 1, b))
+  edit above = @forests[level + 1]
+  if above.role_of(local_a, local_b) is not none { return }
+  match role {
+    :link => _ = above.link(local_a, local_b, above.tree_of(local_a), above.tree_of(local_b))
+    :spare => above.add_spare(local_a, local_b)
+  }
+
+  prove @is_after(old self, level + 1, a, b, role)
+  @levels[sorted(a, b)] = u8(level + 1)
 }
 
 // Adds a node to a layer, unless it's there, and returns its number in that layer.
 fn Layers.include(edit self, level: Int, node: u32) -> u32 {
+  proved require 1 <= level < @forests.size and @has(level - 1, node)
+  claim @changed_only(level, old self) and every a: u32, b: u32 { @is_unmoved(a, b, old self) }
+  claim @has(level, node) and result == @local(level, node)
+  claim every other: u32 {
+    if (old self).has(level, other) {
+      @has(level, other) and @local(level, other) == (old self).local(level, other)
+    }
+  }
+
   edit numbering = @numberings[level]
   numbering.locals.grow_to(Int(node) + 1, absent)
   if numbering.locals[node] == absent {
+    proof pigeonhole_in_range(numbering.globals + [node], each => each, 0, max_nodes)
     numbering.locals[node] = u32(numbering.globals.size)
     numbering.globals.push(node)
     @forests[level].add_node()
+    prove every at: Int, other: u32 {
+      (at == level and other == node)
+        or (@has(at, other) == (old self).has(at, other)
+          and (not @has(at, other) or @local(at, other) == (old self).local(at, other)))
+    }
+
+    prove every other: u32 {
+      @role_at(level, node, other) is none and @role_at(level, other, node) is none
+    }
+
+    prove every at: Int, a: u32, b: u32 { @role_at(at, a, b) == (old self).role_at(at, a, b) }
   }
 
   numbering.locals[node]
@@ -194,3 +413,168 @@ inline fn Layers.global(self, level: Int, node: u32) -> u32 {
 }
 
 fn sorted(a: u32, b: u32) -> Ends { (min(a, b), max(a, b)) }
+
+spec fn Numbering.has(self, node: u32) -> Bool { (@locals.get(node) else absent) != absent }
+
+// Each of its lists undoes the other.
+spec fn Numbering.is_valid(self, local_count: Int, global_count: Int) -> Bool {
+  @globals.size == local_count
+    and (every local, node in @globals {
+      node < global_count and @locals.get(node) is some(back) and back == local
+    })
+    and every node, local in @locals {
+      local == absent or (@globals.get(local) is some(back) and back == node)
+    }
+}
+
+pub spec fn Layers.has(self, level: Int, node: u32) -> Bool {
+  if level == 0 {
+    @forests[0].has(node)
+  } else {
+    0 < level < @forests.size and @numberings[level].has(node)
+  }
+}
+
+spec fn Layers.has_sides(self, level: Int, cut: Cut) -> Bool {
+  0 <= level < @forests.size and @forests[level].has_sides(cut)
+}
+
+// What one layer has between two of the graph's nodes.
+spec fn Layers.role_at(self, level: Int, a: u32, b: u32) -> Role? {
+  if not @has(level, a) or not @has(level, b) { return none }
+  @forests[level].role(@local(level, a), @local(level, b))
+}
+
+spec fn Layers.level_of(self, a: u32, b: u32) -> u8 { @levels.get(sorted(a, b)) else 0 }
+
+pub spec fn Layers.standing_of(self, a: u32, b: u32) -> Standing? {
+  level = @level_of(a, b)
+  Standing { level, role: try @role_at(level, a, b) }
+}
+
+pub spec fn Layers.has_edge(self, a: u32, b: u32) -> Bool {
+  @role_at(@level_of(a, b), a, b) is not none
+}
+
+// A link is in each layer up to its level, a spare is in just that one, and a missing edge in none.
+spec fn Layers.is_placed(self, a: u32, b: u32) -> Bool {
+  top = @level_of(a, b)
+  role = @role_at(top, a, b)
+  (top == 0 or role is not none) and every level: Int {
+    @role_at(level, a, b)
+      == if level == top or (0 <= level < top and role == :link) { role } else { none }
+  }
+}
+
+// This holds between calls.
+pub spec fn Layers.is_sound(self) -> Bool {
+  every a: u32, b: u32 { @is_placed(a, b) }
+}
+
+// It's a link in the layers from `start` to just below `end`, and is in no other.
+spec fn Layers.is_link_in(self, a: u32, b: u32, start: Int, end: Int) -> Bool {
+  every level: Int {
+    @role_at(level, a, b) == if start <= level < end { some(Role.link) } else { none }
+  }
+}
+
+// A link has been taken out of the layers above a level, and any replacement has been put in them.
+spec fn Layers.is_removing(self, a: u32, b: u32, level: Int, replacement: Ends?) -> Bool {
+  @is_link_in(a, b, 0, level + 1)
+    and @level_of(a, b) == 0
+    and @has_placed_all_but(a, b, replacement, level + 1)
+}
+
+spec fn Layers.has_placed_all_but(self, a: u32, b: u32, replacement: Ends?, lowest: Int) -> Bool {
+  (x, y) = replacement else (a, b)
+  (replacement is none or (@has_edge(x, y) and @is_link_in(x, y, lowest, @level_of(x, y) + 1)))
+    and every c: u32, d: u32 {
+      is_pair(c, d, a, b) or is_pair(c, d, x, y) or @is_placed(c, d)
+    }
+}
+
+spec fn Layers.has_placed_all_in(self, level: Int) -> Bool {
+  every a: u32, b: u32 { @role_at(level, a, b) is none or @is_placed(a, b) }
+}
+
+// Whether an edge is in a list that goes by a layer's numbers.
+spec fn Layers.is_among(self, level: Int, edges: [Ends], a: u32, b: u32) -> Bool {
+  @has(level, a) and @has(level, b) and has_pair(edges, @local(level, a), @local(level, b))
+}
+
+// These spares are in no layer now, and no other edge has moved.
+spec fn Layers.has_taken(self, level: Int, spares: [Ends], before: Layers) -> Bool {
+  every a: u32, b: u32 {
+    if before.is_among(level, spares, a, b) {
+      before.role_at(level, a, b) == :spare and @is_link_in(a, b, 0, 0)
+    } else {
+      @is_unmoved(a, b, before)
+    }
+  }
+}
+
+// These edges are in their places, and no other has moved.
+spec fn Layers.has_placed(self, level: Int, edges: [Ends], before: Layers) -> Bool {
+  every a: u32, b: u32 {
+    if before.is_among(level, edges, a, b) {
+      @is_placed(a, b) and @has_edge(a, b)
+    } else {
+      @is_unmoved(a, b, before)
+    }
+  }
+}
+
+spec fn Layers.is_unmoved(self, a: u32, b: u32, before: Layers) -> Bool {
+  @level_of(a, b) == before.level_of(a, b)
+    and every level: Int { @role_at(level, a, b) == before.role_at(level, a, b) }
+}
+
+// A layer's edges may have moved, but are all in their places, and no other has moved.
+spec fn Layers.has_only_raised(self, level: Int, before: Layers) -> Bool {
+  every a: u32, b: u32 {
+    if before.role_at(level, a, b) is none {
+      @is_unmoved(a, b, before)
+    } else {
+      @is_placed(a, b) and @has_edge(a, b)
+    }
+  }
+}
+
+// One pair of nodes has a new role in one layer, and nothing else has moved.
+spec fn Layers.is_after(self, before: Layers, level: Int, a: u32, b: u32, role: Role?) -> Bool {
+  (every c: u32, d: u32 { @level_of(c, d) == before.level_of(c, d) })
+    and every at: Int, c: u32, d: u32 {
+      @role_at(at, c, d)
+        == if at == level and is_pair(c, d, a, b) { role } else { before.role_at(at, c, d) }
+    }
+}
+
+pub spec fn Layers.differs_only_in(self, a: u32, b: u32, before: Layers) -> Bool {
+  every c: u32, d: u32 { is_pair(c, d, a, b) or @is_unmoved(c, d, before) }
+}
+
+pub spec fn Layers.keeps_others(self, a: u32, b: u32, before: Layers) -> Bool {
+  every c: u32, d: u32 {
+    is_pair(c, d, a, b) or @has_edge(c, d) == before.has_edge(c, d)
+  }
+}
+
+pub spec fn Layers.has_same_edges(self, before: Layers) -> Bool {
+  every a: u32, b: u32 { @has_edge(a, b) == before.has_edge(a, b) }
+}
+
+// The layers below a level are as they were, and so are that level's register and numbering.
+spec fn Layers.keeps_below(self, level: Int, before: Layers) -> Bool {
+  0 <= level < before.forests.size <= @forests.size
+    and identical(@forests[level].pieces, before.forests[level].pieces)
+    and @numberings[level] == before.numberings[level]
+    and every below in 0..level { identical(@forests[below], before.forests[below]) }
+}
+
+spec fn Layers.changed_only(self, level: Int, before: Layers) -> Bool {
+  @forests.size == before.forests.size and every other in 0..@forests.size {
+    other == level
+      or (identical(@forests[other], before.forests[other])
+        and @numberings[other] == before.numberings[other])
+  }
+}

@@ -35,6 +35,7 @@ pub type Pieces {
 }
   claim @sides.sum(side => Int(side.size)) == @node_count
   claim @sides.count(side => side.size > 0) == @count
+  claim every side in @sides { side.member < @node_count }
   claim @old_ids.size <= @sides.size <= @ids_used
   claim @sides.size <= max_slots(@node_count)
   claim every i in 0..@old_ids.size, j in 0..i { @old_ids[j] < @old_ids[i] }
@@ -161,7 +162,7 @@ pub fn Pieces.merge(edit self, a: Slot, b: Slot) -> Merge {
 // Divides a piece. The side that doesn't keep its identifier gets the next slot.
 pub fn Pieces.split(edit self, slot: Slot, a: Side, b: Side) -> Split {
   require slot < @sides.size, a.size >= 1, b.size >= 1, @sides[slot].size == a.size + b.size
-  proved require @has_room()
+  proved require @has_room() and a.member < @node_count and b.member < @node_count
   claim is_split(old self, self, result) and result.kept.id == (old self).id_at(slot)
   claim @side_of(result.kept.id) == keeper_first(a, b).0
   claim @side_of(result.detached.id) == keeper_first(a, b).1

@@ -1,7 +1,7 @@
 // Checks that removals don't search the same side again and again. It counts the hunts' steps, so
 // its limits can be tight, and it gives the same verdict on any machine.
 import random
-import ../core/layers { Layers }
+import ../connectivity { Graph }
 
 // How each half of the graph is wired. All but `hub` start from a ring.
 type Shape = few_chords | some_chords | many_chords | mesh | hub
@@ -14,18 +14,8 @@ const flaps = 1000
 // A removal that takes more steps than this is slow.
 const quick_steps = 500
 
-fn add(edit layers: Layers, a: Int, b: Int) {
-  if a != b and layers.find_edge(u32(a), u32(b)) is none { _ = layers.add_edge(u32(a), u32(b)) }
-}
-
-// Returns whether that split a piece.
-fn remove(edit layers: Layers, a: Int, b: Int) -> Bool {
-  standing = layers.find_edge(u32(a), u32(b)) else panic("the edge is there")
-  layers.remove_edge(u32(a), u32(b), standing) is not none
-}
-
-fn two_halves(shape: Shape, half: Size, edit rng: random.Rng) -> Layers {
-  var layers = Layers.new(2 * half)
+fn two_halves(shape: Shape, half: Size, edit rng: random.Rng) -> Graph {
+  var graph = Graph.new(2 * half)
   for first in [0, half] {
     for i in 0..half {
       far_ends: List<Int> = match shape {
@@ -36,31 +26,31 @@ fn two_halves(shape: Shape, half: Size, edit rng: random.Rng) -> Layers {
         :hub => [0, 1]
       }
 
-      for far_end in far_ends { add(edit layers, first + i, first + far_end % half) }
+      for far_end in far_ends { graph.add_edge(first + i, first + far_end % half) }
     }
   }
 
-  layers
+  graph
 }
 
 // Adds and removes a bridge over and over. Returns whether the hunts kept within their limits.
 fn flap(shape: Shape, bridging: Bridging, half: Size, most_slow: Size) -> Bool {
   var rng = random.new(1), slow = 0
-  var layers = two_halves(shape, half, edit rng), bridge = (2, half + 2)
+  var graph = two_halves(shape, half, edit rng), bridge = (2, half + 2)
   for _ in 0..flaps {
     next = if bridging is :fixed { bridge } else { (rng.below(half), half + rng.below(half)) }
-    add(edit layers, bridge.0, bridge.1)
-    if bridging is :doubled { add(edit layers, next.0, next.1) }
+    if graph.edges_between(bridge.0, bridge.1) == 0 { graph.add_edge(bridge.0, bridge.1) }
+    if bridging is :doubled { graph.add_edge(next.0, next.1) }
 
-    before = layers.steps()
-    is_split = remove(edit layers, bridge.0, bridge.1)
+    before = graph.hunt_steps()
+    is_split = graph.remove_edge(bridge.0, bridge.1) is not none
     if is_split == (bridging is :doubled) { panic("just the last bridge splits the halves") }
-    slow += Int(layers.steps() - before > quick_steps)
+    slow += Int(graph.hunt_steps() - before > quick_steps)
     bridge = next
   }
 
-  Console.print("{shape}, {bridging}, {2 * half} nodes: {slow} slow, {layers.steps()} steps")
-  slow <= most_slow and layers.steps() <= 7 * half + 20 * flaps
+  Console.print("{shape}, {bridging}, {2 * half} nodes: {slow} slow, {graph.hunt_steps()} steps")
+  slow <= most_slow and graph.hunt_steps() <= 7 * half + 20 * flaps
 }
 
 fn main() -> u8 {
