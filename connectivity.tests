@@ -1,3 +1,5 @@
+import ./core/layers { forge_graph_size }
+
 // Makes an empty graph whose hunts start raising edges sooner, so that small tests fill its layers.
 pub fn graph_with_patience(patience: Size) -> Graph { Graph { layers: Layers.new(0, patience) } }
 
@@ -85,6 +87,32 @@ test "a number that isn't a node is refused" {
   expect graph.edges_between(a, b) fails Problem.no_such_node(bad)
   expect graph.piece_of(bad) fails Problem.no_such_node(bad)
   expect graph.edge_count == 1 and graph.piece_of(1) == piece(0, 2)
+}
+
+test "the last node that fits is added, and the next is refused" {
+  var graph = Graph.new(2)
+  forge_graph_size(edit graph.layers, max_nodes - 1)
+  expect graph.add_node() == max_nodes - 1
+  expect graph.add_node() fails :too_many_nodes
+  expect graph.node_count() == max_nodes and graph.piece_count() == 3
+}
+
+test "at the limit on joined pairs, only an edge between a new pair is refused" {
+  var graph = graph_of(4, [(0, 1), (3, 3)])
+  graph.joined_pairs = max_joined_pairs - 1
+  expect graph.add_edge(1, 2) is not none
+
+  (a, b) = each((0, 2), (2, 3), (0, 0))
+  expect graph.add_edge(a, b) fails :too_many_edges
+  expect graph.edge_count == 3 and graph.edges_between(a, b) == 0 and graph.piece_count() == 2
+
+  // A parallel edge takes no room, so only a pair's last removal makes some.
+  (c, d) = each((1, 0), (3, 3))
+  expect graph.add_edge(c, d) is none
+  graph.remove_edge(c, d)
+  expect graph.add_edge(a, b) fails :too_many_edges
+  graph.remove_edge(c, d)
+  expect graph.add_edge(a, b) succeeds
 }
 
 test "a problem says what was wrong" {

@@ -1,8 +1,13 @@
 import random
+import ./pieces { forge_node_count }
 
 // Lists a node's links and its spares, for the tests of the layers.
 pub fn edges_at(forest: Forest, node: u32) -> (List<u32>, List<u32>) {
   (forest.neighbors.links(node), forest.neighbors.spares(node))
+}
+
+pub fn forge_forest_size(edit forest: Forest, node_count: NodeCount) {
+  forge_node_count(edit forest.pieces, node_count)
 }
 
 fn Forest.add(edit self, a: Int, b: Int) {
