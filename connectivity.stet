@@ -102,7 +102,12 @@ pub fn Graph.add_node(edit self) -> Int fails Problem {
 
   claim every a: Int, b: Int { @multiplicity(a, b) == (old self).multiplicity(a, b) }
 
-  if @node_count() >= max_nodes { fail :too_many_nodes }
+  @add_node_within(max_nodes)
+}
+
+// The limit is a parameter so that a test can reach it.
+fn Graph.add_node_within(edit self, limit: NodeCount) -> Int fails Problem {
+  if @node_count() >= limit { fail :too_many_nodes }
   @layers.add_node()
   @node_count() - 1
 }

@@ -1,5 +1,3 @@
-import ./core/layers { forge_graph_size }
-
 // Makes an empty graph whose hunts start raising edges sooner, so that small tests fill its layers.
 pub fn graph_with_patience(patience: Size) -> Graph { Graph { layers: Layers.new(0, patience) } }
 
@@ -91,10 +89,9 @@ test "a number that isn't a node is refused" {
 
 test "the last node that fits is added, and the next is refused" {
   var graph = Graph.new(2)
-  forge_graph_size(edit graph.layers, max_nodes - 1)
-  expect graph.add_node() == max_nodes - 1
-  expect graph.add_node() fails :too_many_nodes
-  expect graph.node_count() == max_nodes and graph.piece_count() == 3
+  expect graph.add_node_within(3) == 2
+  expect graph.add_node_within(3) fails :too_many_nodes
+  expect graph.node_count() == 3 and graph.piece_count() == 3
 }
 
 test "at the limit on joined pairs, only an edge between a new pair is refused" {

@@ -4,11 +4,14 @@
 // A large tree has an Euler tour, so that it can be linked and cut in logarithmic time. A small one
 // has none. Its nodes are loose, and it's walked whenever it changes.
 
+part trees, proofs/forest
+
 import masks
 import ./limits { NodeCount, max_nodes }
 import ./neighbors { Neighbors, Unlinked }
+import ./node_sets { NodeSet, nodes_where }
 import ./pieces {
-  Merge, Piece, Pieces, Side, Slot, Split, is_merge, is_new_node, is_split, keeper_first,
+  Merge, Piece, PieceId, Pieces, Side, Slot, Split, is_merge, is_new_node, is_split, keeper_first,
 }
 import ./row { Role }
 import ./tours { Arc, Mark, Tours, block_capacity, is_home, min_children, node_at }
@@ -22,11 +25,14 @@ pub type Forest {
   tours: Tours,
   // The leaves and nodes that searches of large trees have visited.
   pub readonly visits: Size = 0,
+  // Whether this module's tested claims have held on every call so far. See trees.stet.
+  pub readonly is_trusted: ProofOnly<Bool> = proof_only(true),
 }
   claim @pieces.has_room() and @pieces.node_count == @neighbors.rows.size
   // An edge is listed at both of its ends, which differ.
   claim every a: u32, b: u32 { @neighbors.role(a, b) == @neighbors.role(b, a) }
   claim every node: u32 { @neighbors.role(node, node) is none }
+  claim every pub method { old @is_trusted or not @is_trusted }
 
 pub type Ends = (u32, u32)
 
@@ -43,24 +49,40 @@ inline fn SmallTree.nodes(self) -> [u32] { @found[..@count] }
 pub fn Forest.new(node_count: NodeCount) -> Forest {
   claim result.pieces == Pieces.new(node_count)
     and every a: u32, b: u32 { result.role(a, b) is none }
+  tested claim result.has_own_ids()
+  claim result.is_trusted == result.has_own_ids()
+  claim if result.is_trusted { result.is_exact() }
 
-  Forest {
+  var forest = Forest {
     pieces: Pieces.new(node_count),
     neighbors: Neighbors.new(node_count),
     tours: Tours.new(node_count),
   }
+
+  forest.is_trusted = proof_only(forest.has_own_ids())
+  proof if forest.is_trusted { new_forest_is_exact(forest) }
+  forest
 }
 
 pub fn Forest.add_node(edit self) {
   proved require @pieces.node_count < max_nodes
   claim @has_same_edges(old self)
   claim is_new_node(old @pieces, @pieces)
+  tested claim @has_labeled_new_node(old self)
+  claim @is_trusted == (old @is_trusted and @has_labeled_new_node(old self))
+  claim if @is_trusted and (old self).is_exact() { @is_exact() }
 
   @tours.add_node(@pieces.add_node())
   @neighbors.add_node()
+  @is_trusted = proof_only(@is_trusted and @has_labeled_new_node(old self))
+  proof if @is_trusted and (old self).is_exact() { new_node_keeps_exact(old self, self) }
 }
 
-pub inline fn Forest.tree_of(self, node: u32) -> Slot { @tours.label_of(node) }
+pub inline fn Forest.tree_of(self, node: u32) -> Slot {
+  claim @id(node) == Int(@pieces.id_at(result))
+
+  @tours.label_of(node)
+}
 
 pub inline fn Forest.role_of(self, a: u32, b: u32) -> Role? {
   proved require @has(a)
@@ -87,32 +109,51 @@ pub fn Forest.nodes_with(self, member: u32) -> List<Int> {
 pub inline fn Forest.add_spare(edit self, a: u32, b: u32) {
   proved require @can_join(a, b)
   claim @is_after(old self, a, b, :spare) and identical(@pieces, old @pieces)
+  tested claim @has_same_ids(old self)
+  claim @is_trusted == (old @is_trusted and @has_same_ids(old self))
+  claim if @is_trusted and (old self).is_exact() and @id(a) == @id(b) { @is_exact() }
 
-  if not @neighbors.add_spare(a, b) { @tours.set_flag(a, true) }
-  if not @neighbors.add_spare(b, a) { @tours.set_flag(b, true) }
+  (a_has_flag, b_has_flag) = (@neighbors.add_spare(a, b), @neighbors.add_spare(b, a))
+  prove @is_after(old self, a, b, :spare)
+  if not a_has_flag { @tours.set_flag(a, true) }
+  if not b_has_flag { @tours.set_flag(b, true) }
+  @is_trusted = proof_only(@is_trusted and @has_same_ids(old self))
+  proof if @is_trusted and (old self).is_exact() and @id(a) == @id(b) {
+    same_trees_stay_exact(old self, self)
+  }
 }
 
 pub inline fn Forest.remove_spare(edit self, a: u32, b: u32) {
   proved require @role(a, b) == :spare
   claim @is_after(old self, a, b, none) and identical(@pieces, old @pieces)
+  claim @has_same_ids(old self) and @is_trusted == old @is_trusted
+  claim if (old self).is_exact() { @is_exact() }
 
   @neighbors.remove_spare(a, b)
   @neighbors.remove_spare(b, a)
+  proof if (old self).is_exact() { same_trees_stay_exact(old self, self) }
 }
 
 // Adds a link between nodes of two different trees.
 pub fn Forest.link(edit self, a: u32, b: u32, tree_a: Slot, tree_b: Slot) -> Merge {
   proved require @can_join(a, b)
+  proved require @id(a) == Int(@pieces.id_at(tree_a)) and @id(b) == Int(@pieces.id_at(tree_b))
   claim @is_after(old self, a, b, :link)
   claim is_merge(old @pieces, @pieces, result)
-  claim (old @pieces).is_in_use(tree_a) and (old @pieces).is_in_use(tree_b)
-  claim result.is_of((old @pieces).piece_at(tree_a), (old @pieces).piece_at(tree_b))
+  claim is_pair((old self).id(a), (old self).id(b), Int(result.absorbed.id), Int(result.kept.id))
+  tested claim @has_relabeled(old self, Int(result.absorbed.id), Int(result.kept.id))
+  claim @is_trusted
+    == (old @is_trusted and @has_relabeled(old self, Int(result.absorbed.id), Int(result.kept.id)))
+  claim if @is_trusted and (old self).is_exact() { @is_exact() }
 
   (kept, absorbed) = @pieces.keeper_first(tree_a, tree_b)
   merge = @pieces.merge(kept, absorbed)
   (host, guest) = if kept == tree_a { (a, b) } else { (b, a) }
   @attach(host, guest, kept, merge.kept.size, was_spare: false)
   if @pieces.compact_if_sparse() { @label_all() }
+  @is_trusted =
+    proof_only(@is_trusted and @has_relabeled(old self, Int(merge.absorbed.id), Int(merge.kept.id)))
+  proof if @is_trusted and (old self).is_exact() { link_keeps_exact(old self, self, a, b, merge) }
   merge
 }
 
@@ -120,39 +161,54 @@ pub fn Forest.link(edit self, a: u32, b: u32, tree_a: Slot, tree_b: Slot) -> Mer
 pub fn Forest.cut(edit self, a: u32, b: u32) -> Cut {
   proved require @role(a, b) == :link
   claim @is_after(old self, a, b, none) and identical(@pieces, old @pieces)
-  claim result.whole == (old self).tree_of(a) and @has_sides(result)
-  claim is_pair(result.kept.member, result.detached.member, a, b)
-  claim keeper_first(result.kept, result.detached).0 == result.kept
+  claim (old self).is_cut_at(result, a, b)
+  tested claim @has_labeled_sides(old self, result)
+  claim @is_trusted == (old @is_trusted and @has_labeled_sides(old self, result))
+  claim if @is_trusted and (old self).is_exact() { @is_cut(result) }
 
   whole = @tree_of(a)
   (from_a, from_b) = (@neighbors.remove_link(a, b), @neighbors.remove_link(b, a))
   (kept, detached) = if @tours.is_loose(a) {
     @cut_small_tree(a, b, whole)
   } else {
-    @tours.cut(from_a.arc, from_b.arc, whole)
-    sides = keeper_first(@side_of_cut(a, from_a, whole), @side_of_cut(b, from_b, whole))
-    @label(sides.1, @pieces.next_slot())
-    sides
+    @cut_tour(a, b, from_a, from_b, whole)
   }
 
   if not is_home(from_a.unused) { @tours.free(from_a.unused) }
   if not is_home(from_b.unused) { @tours.free(from_b.unused) }
-  Cut { whole, kept, detached }
+  cut = Cut { whole, kept, detached }
+  @is_trusted = proof_only(@is_trusted and @has_labeled_sides(old self, cut))
+  proof if @is_trusted and (old self).is_exact() { cut_leaves_two_trees(old self, self, cut) }
+  cut
 }
 
 // Mends a cut with a link from its detached side to its kept one.
 pub fn Forest.rejoin(edit self, cut: Cut, inside: u32, outside: u32, was_spare: Bool) {
   proved require @can_link(inside, outside, was_spare)
   claim @is_after(old self, inside, outside, :link) and identical(@pieces, old @pieces)
+  tested claim @has_rejoined(old self, cut)
+  claim @is_trusted == (old @is_trusted and @has_rejoined(old self, cut))
+  claim if @is_trusted and (old self).is_cut(cut) and (old self).leaves(cut, (inside, outside)) {
+    @is_exact()
+  }
 
   @attach(outside, inside, cut.whole, cut.kept.size + cut.detached.size, was_spare)
+  @is_trusted = proof_only(@is_trusted and @has_rejoined(old self, cut))
+  proof if @is_trusted and (old self).is_cut(cut) and (old self).leaves(cut, (inside, outside)) {
+    rejoin_makes_exact(old self, self, cut, inside, outside)
+  }
 }
 
 // Makes a cut final.
 pub fn Forest.split(edit self, cut: Cut) -> Split {
   proved require @has_sides(cut)
   claim @has_same_edges(old self)
-  claim is_split(old @pieces, @pieces, result) and result.kept.id == (old @pieces).id_at(cut.whole)
+  claim is_split(old @pieces, @pieces, result) and (old self).is_split_of(cut, result)
+  tested claim @has_same_ids(old self)
+  claim @is_trusted == (old @is_trusted and @has_same_ids(old self))
+  claim if @is_trusted and (old self).is_cut(cut) and (old self).are_within_trees(:spare) {
+    @is_exact()
+  }
 
   for side in [cut.kept, cut.detached] {
     if side.size <= max_small and not @tours.is_loose(side.member) { @tours.dissolve(side.member) }
@@ -160,6 +216,11 @@ pub fn Forest.split(edit self, cut: Cut) -> Split {
 
   split = @pieces.split(cut.whole, cut.kept, cut.detached)
   if @pieces.compact_if_sparse() { @label_all() }
+  @is_trusted = proof_only(@is_trusted and @has_same_ids(old self))
+  proof if @is_trusted and (old self).is_cut(cut) and (old self).are_within_trees(:spare) {
+    split_makes_exact(old self, self, cut, split)
+  }
+
   split
 }
 
@@ -169,20 +230,35 @@ pub fn Forest.find_leaving(edit self, cut: Cut, edit allowance: Int) -> Ends? {
   proved require @has_sides(cut)
   claim @has_same_edges(old self) and identical(@pieces, old @pieces)
   claim if result is some((a, b)) { @role(a, b) == :spare }
+  tested claim @has_same_ids(old self)
+    and ((result is none and allowance == 0) or @has_hunted(cut, result))
+  claim @is_trusted
+    == (old @is_trusted
+      and @has_same_ids(old self)
+      and ((result is none and allowance == 0) or @has_hunted(cut, result)))
+  claim if @is_trusted and (old self).is_cut(cut) { @is_cut(cut) }
 
   // The cut's own end is in the cache, and often has one.
   var found = @leaving_from(cut.detached.member, cut, edit allowance)
-  if found is not none or cut.detached.size == 1 { return found }
+  if found is none and cut.detached.size > 1 {
+    @search(cut.detached.member, :spares, (edit forest, node) => {
+      invariant @has_same_edges(old self)
+        and identical(@pieces, old @pieces)
+        and @is_trusted == old @is_trusted
+      invariant if found is some((a, b)) { @role(a, b) == :spare }
 
-  @search(cut.detached.member, :spares, (edit forest, node) => {
-    invariant @has_same_edges(old self) and identical(@pieces, old @pieces)
-    invariant if found is some((a, b)) { @role(a, b) == :spare }
+      forest.check(node)
+      found = forest.leaving_from(node, cut, edit allowance)
+      found is not none or allowance == 0
+    })
+  }
 
-    forest.check(node)
-    found = forest.leaving_from(node, cut, edit allowance)
-    found is not none or allowance == 0
-  })
-
+  @is_trusted = proof_only(
+    @is_trusted
+      and @has_same_ids(old self)
+      and ((found is none and allowance == 0) or @has_hunted(cut, found))
+  )
+  proof if @is_trusted and (old self).is_cut(cut) { same_trees_stay_cut(old self, self, cut) }
   found
 }
 
@@ -192,11 +268,20 @@ pub fn Forest.remove_until_leaving(edit self, cut: Cut, edit removed: List<Ends>
   proved require @has_sides(cut) and removed.is_empty()
   claim @lacks_only(removed, old self) and identical(@pieces, old @pieces)
   claim if result is some((a, b)) { @role(a, b) == :spare }
+  tested claim @has_same_ids(old self) and @has_hunted(cut, result) and @are_detached(removed)
+  claim @is_trusted
+    == (old @is_trusted
+      and @has_same_ids(old self)
+      and @has_hunted(cut, result)
+      and @are_detached(removed))
+  claim if @is_trusted and (old self).is_cut(cut) { @is_cut(cut) }
 
   before: ProofOnly<Forest> = proof_only(self)
   var found: Ends? = none
   @search(cut.detached.member, :spares, (edit forest, node) => {
-    invariant @lacks_only(removed, old self) and identical(@pieces, old @pieces)
+    invariant @lacks_only(removed, old self)
+      and identical(@pieces, old @pieces)
+      and @is_trusted == old @is_trusted
     invariant if found is some((a, b)) { @role(a, b) == :spare }
 
     forest.check(node)
@@ -204,18 +289,31 @@ pub fn Forest.remove_until_leaving(edit self, cut: Cut, edit removed: List<Ends>
     found is not none
   })
 
+  @is_trusted = proof_only(
+    @is_trusted and @has_same_ids(old self) and @has_hunted(cut, found) and @are_detached(removed)
+  )
+  proof if @is_trusted and (old self).is_cut(cut) {
+    fewer_spares_stay_cut(old self, self, cut, removed)
+  }
+
   found
 }
 
-// Lists the links of a tree that no earlier call has listed, each from both of its ends.
-pub fn Forest.raise_links(edit self, member: u32) -> List<Ends> {
-  proved require @has(member)
+// Lists the links of a cut's detached side that no earlier call has listed, each from both of its
+// ends.
+pub fn Forest.raise_links(edit self, cut: Cut) -> List<Ends> {
+  proved require @has_sides(cut)
   claim @has_same_edges(old self) and identical(@pieces, old @pieces)
   claim every (a, b) in result { @role(a, b) == :link }
+  tested claim @has_same_ids(old self)
+  claim @is_trusted == (old @is_trusted and @has_same_ids(old self))
+  claim if @is_trusted and (old self).is_cut(cut) { @is_cut(cut) }
 
   var raised = List<Ends>()
-  @search(member, :top_links, (edit forest, node) => {
-    invariant @has_same_edges(old self) and identical(@pieces, old @pieces)
+  @search(cut.detached.member, :top_links, (edit forest, node) => {
+    invariant @has_same_edges(old self)
+      and identical(@pieces, old @pieces)
+      and @is_trusted == old @is_trusted
     invariant every (a, b) in raised { (old self).role(a, b) == :link }
 
     forest.check(node)
@@ -228,6 +326,8 @@ pub fn Forest.raise_links(edit self, member: u32) -> List<Ends> {
     false
   })
 
+  @is_trusted = proof_only(@is_trusted and @has_same_ids(old self))
+  proof if @is_trusted and (old self).is_cut(cut) { same_trees_stay_cut(old self, self, cut) }
   raised
 }
 
@@ -243,13 +343,17 @@ fn Forest.remove_from(
   before: ProofOnly<Forest>,
 ) -> Ends? {
   proved require @has(node) and @lacks_only(removed, before)
-  claim @lacks_only(removed, before) and identical(@pieces, old @pieces)
+  claim @lacks_only(removed, before)
+    and identical(@pieces, old @pieces)
+    and @is_trusted == old @is_trusted
   claim if result is some((a, b)) { @role(a, b) == :spare }
 
   spares = copy @neighbors.spares(node)
   for left, far_end in reverse spares {
     invariant every i in 0..left { @role(node, spares[i]) == :spare }
-    invariant @lacks_only(removed, before) and identical(@pieces, old @pieces)
+    invariant @lacks_only(removed, before)
+      and identical(@pieces, old @pieces)
+      and @is_trusted == old @is_trusted
 
     if @tree_of(far_end) == cut.whole { return (node, far_end) }
     removed.push((node, far_end))
@@ -383,7 +487,9 @@ fn Forest.trace(self, from: u32, to: u32, edit arcs: [Arc]) -> Size {
 
 // Labels the sides of a small tree that has lost a link, and returns the kept one first.
 inline fn Forest.cut_small_tree(edit self, a: u32, b: u32, whole: Slot) -> (Side, Side) {
-  proved require @has(a) and @has(b)
+  proved require @has(a) and @has(b) and a != b
+  claim @changed_only_tours(old self)
+  claim is_keeper(result.0, result.1) and is_pair(result.0.member, result.1.member, a, b)
 
   // The end with fewer links is likelier to be detached, so that its walk is the only one.
   (near, far) = if @neighbors.links(a).size < @neighbors.links(b).size { (a, b) } else { (b, a) }
@@ -396,6 +502,25 @@ inline fn Forest.cut_small_tree(edit self, a: u32, b: u32, whole: Slot) -> (Side
   }
 
   (kept, detached)
+}
+
+// Labels the sides of a large tree that has lost a link, and returns the kept one first.
+inline fn Forest.cut_tour(
+  edit self,
+  a: u32,
+  b: u32,
+  from_a: Unlinked,
+  from_b: Unlinked,
+  whole: Slot,
+) -> (Side, Side) {
+  proved require @has(a) and @has(b) and a != b
+  claim @changed_only_tours(old self)
+  claim is_keeper(result.0, result.1) and is_pair(result.0.member, result.1.member, a, b)
+
+  @tours.cut(from_a.arc, from_b.arc, whole)
+  sides = keeper_first(@side_of_cut(a, from_a, whole), @side_of_cut(b, from_b, whole))
+  @label(sides.1, @pieces.next_slot())
+  sides
 }
 
 // Gives an end its home again, after a tour was cut, and returns its side.
@@ -466,7 +591,7 @@ fn Forest.label_all(edit self) {
 pub spec fn Forest.has(self, node: u32) -> Bool { node < @pieces.node_count }
 
 pub spec fn Forest.has_sides(self, cut: Cut) -> Bool {
-  @has(cut.kept.member) and @has(cut.detached.member)
+  @has(cut.kept.member) and @has(cut.detached.member) and is_keeper(cut.kept, cut.detached)
 }
 
 // The edge between two nodes, if there is one.
@@ -515,7 +640,20 @@ pub spec fn Forest.lacks_only(self, spares: [Ends], before: Forest) -> Bool {
     }
 }
 
-pub spec fn Forest.piece_of(self, node: u32) -> Piece {
-  slot = @tree_of(node)
-  Piece { id: @pieces.id_at(slot), size: @pieces.sides.get(slot)?.size else 0 }
+// The cut is of one end's tree, and has the ends for members.
+pub spec fn Forest.is_cut_at(self, cut: Cut, a: u32, b: u32) -> Bool {
+  @has_sides(cut) and @is_kept(cut, a) and is_pair(cut.kept.member, cut.detached.member, a, b)
+}
+
+pub spec fn Forest.is_split_of(self, cut: Cut, split: Split) -> Bool {
+  split.kept == Piece { id: @pieces.id_at(cut.whole), size: cut.kept.size }
+    and split.detached.size == cut.detached.size
+}
+
+spec fn is_keeper(kept: Side, detached: Side) -> Bool {
+  kept.size > detached.size or (kept.size == detached.size and kept.member < detached.member)
+}
+
+spec fn Forest.changed_only_tours(self, before: Forest) -> Bool {
+  identical(self, Forest { ..before, tours: @tours })
 }

@@ -1,13 +1,8 @@
 import random
-import ./pieces { forge_node_count }
 
 // Lists a node's links and its spares, for the tests of the layers.
 pub fn edges_at(forest: Forest, node: u32) -> (List<u32>, List<u32>) {
   (forest.neighbors.links(node), forest.neighbors.spares(node))
-}
-
-pub fn forge_forest_size(edit forest: Forest, node_count: NodeCount) {
-  forge_node_count(edit forest.pieces, node_count)
 }
 
 fn Forest.add(edit self, a: Int, b: Int) {
@@ -64,9 +59,9 @@ test "top links and spares stay with their own side of a cut" {
   expect removed is [(a, b)] and min(a, b) == 2 * half - 3
   expect forest.role_of(0, 2) == :spare and forest.role_of(2 * half - 3, 2 * half - 1) is none
 
-  raised = forest.raise_links(half)
+  raised = forest.raise_links(cut)
   expect Set.of(raised).size == 2 * (half - 1) and raised.all(ends => ends.0 >= half)
-  expect forest.raise_links(half).is_empty()
+  expect forest.raise_links(cut).is_empty()
 }
 
 test "a hunt finds a spare wherever it is, after others have found nothing" {

@@ -11,8 +11,12 @@
 
 part proofs/layers
 
-import ./forest { Cut, Ends, Forest, are_distinct, has_pair, is_pair }
+import ./forest {
+  Cut, Ends, Forest, are_distinct, has_pair, exact_forest, hunt_still_holds, is_pair,
+  links_are_within_trees, trees_are_spanned,
+}
 import ./limits { NodeCount, max_nodes }
+import ./node_sets { NodeSet, nodes_where }
 import ./pieces { Merge, Pieces, Split, is_merge, is_new_node, is_split }
 import ./row { Role }
 
@@ -41,6 +45,8 @@ pub type Layers {
   numberings: List<Numbering> = [Numbering {}],
   // The level of each edge that has been raised, with its lower end first.
   levels: Map<Ends, u8> = Map(),
+  // Whether the tested claim of `raise_tree` has held on every call so far.
+  has_raised_whole_trees: ProofOnly<Bool> = proof_only(true),
 }
   claim @forests.size >= 1 and @numberings.size == @forests.size
   claim every level in 1..@forests.size {
@@ -50,6 +56,7 @@ pub type Layers {
     @numberings[level - 1].has(node)
   }
   claim every _, level in @levels { 1 <= level < @forests.size }
+  claim every method { (old self).is_trusted() or not @is_trusted() }
 
 // Where an edge is.
 pub data Standing { level: u8, role: Role }
@@ -57,6 +64,7 @@ pub data Standing { level: u8, role: Role }
 pub fn Layers.new(node_count: NodeCount, patience: Size = default_patience) -> Layers {
   claim result.is_sound() and result.pieces() == Pieces.new(node_count)
   claim every a: u32, b: u32 { not result.has_edge(a, b) }
+  claim if result.is_trusted() { result.is_exact() and result.spanning().has_own_ids() }
 
   allowance = max_allowance(patience, node_count)
   Layers { patience, allowance, forests: [Forest.new(node_count)] }
@@ -73,6 +81,9 @@ pub fn Layers.steps(self) -> Int { @looks + @forests.sum(forest => forest.visits
 pub fn Layers.add_node(edit self) {
   proved require @is_sound() and @pieces().node_count < max_nodes
   claim @is_sound() and @has_same_edges(old self) and is_new_node((old self).pieces(), @pieces())
+  claim if @is_trusted() and (old self).is_exact() {
+    @is_exact() and @spanning().has_labeled_new_node((old self).spanning())
+  }
 
   @forests[0].add_node()
   @add_to_allowance()
@@ -95,10 +106,16 @@ pub inline fn Layers.add_edge(edit self, a: u32, b: u32) -> Merge? {
 
   proved require @is_sound() and @has(0, a) and @has(0, b) and a != b and not @has_edge(a, b)
   claim @is_sound() and @has_edge(a, b) and @differs_only_in(a, b, old self)
-  claim (result is none) == (before.tree_of(a) == before.tree_of(b))
+  claim (result is none) == (before.id(a) == before.id(b))
+  claim if @is_trusted() and (old self).is_exact() {
+    @is_exact() and (result is not none or @spanning().has_same_ids(before))
+  }
+
   claim if result is some(merge) {
     is_merge(before.pieces, @pieces(), merge)
-      and merge.is_of(before.piece_of(a), before.piece_of(b))
+      and is_pair(before.id(a), before.id(b), Int(merge.absorbed.id), Int(merge.kept.id))
+      and (not @is_trusted()
+        or @spanning().has_relabeled(before, Int(merge.absorbed.id), Int(merge.kept.id)))
   } else {
     identical(@pieces(), (old self).pieces())
   }
@@ -115,8 +132,17 @@ pub inline fn Layers.remove_edge(edit self, a: u32, b: u32, standing: Standing) 
 
   proved require @is_sound() and @standing_of(a, b) == standing
   claim @is_sound() and not @has_edge(a, b) and @keeps_others(a, b, old self)
+  claim if @is_trusted() and (old self).is_exact() { @is_exact() }
+  claim if @is_trusted() and (old self).is_exact() {
+    if result is some(split) {
+      @spanning().has_parted(before, a, b, split)
+    } else {
+      @spanning().has_same_ids(before)
+    }
+  }
+
   claim if result is some(split) {
-    is_split(before.pieces, @pieces(), split) and split.kept.id == before.piece_of(a).id
+    is_split(before.pieces, @pieces(), split) and Int(split.kept.id) == before.id(a)
   } else {
     identical(@pieces(), (old self).pieces())
   }
@@ -145,14 +171,28 @@ fn Layers.cut_upper_layers(edit self, a: u32, b: u32, top: u8) -> Ends? {
   proved require 1 <= top < @forests.size and @is_removing(a, b, top, none)
   claim @is_removing(a, b, 0, result) and @keeps_others(a, b, old self)
   claim identical(@forests[0], (old @forests)[0])
+  claim if @is_trusted() and (old self).is_exact() {
+    @is_exact() and (result is none or @are_in_one_tree(1, a, b))
+  }
 
   var replacement: Ends? = none
   for level in reverse 1..Int(top) + 1 {
     invariant level <= @forests.size and @is_removing(a, b, level - 1, replacement)
     invariant @keeps_others(a, b, old self) and identical(@forests[0], (old @forests)[0])
+    invariant (old self).is_trusted() or not @is_trusted()
+    invariant if @is_trusted() and (old self).is_exact() {
+      @is_exact() and (replacement is none or @are_in_one_tree(level, a, b))
+    }
 
+    spec whole = self
+    proof if @is_exact() { edge_is_within_tree(self, level, a, b) }
     cut = @cut(level, a, b)
+    prove @are_in_one_tree(level + 1, a, b) == whole.are_in_one_tree(level + 1, a, b)
     replacement = @mend(level, cut, replacement, proof_only((a, b)))
+    prove if @is_trusted() and (old self).is_exact() and replacement is not none {
+      @is_exact() and @forests[level].has_same_ids(whole.forests[level])
+    }
+
     if replacement is none { _ = @split(level, cut) }
   }
 
@@ -162,8 +202,11 @@ fn Layers.cut_upper_layers(edit self, a: u32, b: u32, top: u8) -> Ends? {
 inline fn Layers.cut(edit self, level: Int, a: u32, b: u32) -> Cut {
   proved require @role_at(level, a, b) == :link
   claim @is_after(old self, level, a, b, none) and @keeps_below(level, old self)
-  claim @forests[level].has_sides(result)
-    and result.whole == (old @forests)[level].tree_of(@local(level, a))
+  claim @changed_only(level, old self)
+  claim (old @forests)[level].is_cut_at(result, @local_of(level, a), @local_of(level, b))
+  claim if @is_trusted() and (old self).is_exact() {
+    @is_cut(level, result) and (old @forests)[level].has_rejoined(@forests[level], result)
+  }
 
   @forests[level].cut(@local(level, a), @local(level, b))
 }
@@ -173,9 +216,14 @@ inline fn Layers.split(edit self, level: Int, cut: Cut) -> Split {
 
   proved require @has_sides(level, cut)
   claim @forests.size == old @forests.size and every a: u32, b: u32 { @is_unmoved(a, b, old self) }
-  claim every below in 0..level { identical(@forests[below], (old @forests)[below]) }
+  claim @changed_only(level, old self)
   claim is_split(before, @forests[level].pieces, result)
-    and result.kept.id == before.id_at(cut.whole)
+    and (old @forests)[level].is_split_of(cut, result)
+  claim if @is_trusted()
+      and (old self).is_cut(level, cut)
+      and (old @forests)[level].has_hunted(cut, none) {
+    @is_exact() and @forests[level].has_same_ids((old @forests)[level])
+  }
 
   @forests[level].split(cut)
 }
@@ -194,10 +242,26 @@ inline fn Layers.mend(
 
   proved require @has_sides(level, cut) and @is_link_in(x, y, 0, level) and @level_of(x, y) == 0
   proved require @has_placed_all_but(x, y, known, level + 1)
+  proved require @has(level, x)
+    and @has(level, y)
+    and is_pair(cut.kept.member, cut.detached.member, @local_of(level, x), @local_of(level, y))
   claim @is_removing(x, y, level - 1, result) and @has_same_edges(old self)
   claim @keeps_below(level, old self) and (known is none or result is not none)
+  claim if @is_trusted()
+      and (old self).is_cut(level, cut)
+      and (known is none or (old self).are_in_one_tree(level + 1, x, y)) {
+    if result is none {
+      @has_hunted(level, cut, none, old self)
+    } else {
+      @is_exact() and @forests[level].has_rejoined((old @forests)[level], cut)
+    }
+  }
 
   if known is some(ends) {
+    proof if @is_cut(level, cut) and @are_in_one_tree(level + 1, x, y) {
+      replacement_crosses_cut(self, level, removed, ends)
+    }
+
     (a, b) = (@local(level, ends.0), @local(level, ends.1))
     (inside, outside) = if @forests[level].tree_of(b) == cut.whole { (a, b) } else { (b, a) }
     @forests[level].rejoin(cut, inside, outside, was_spare: false)
@@ -223,6 +287,9 @@ inline fn Layers.find_replacement(edit self, level: Int, cut: Cut) -> Ends? {
   proved require @has_sides(level, cut) and @has_placed_all_in(level)
   claim @has_only_raised(level, old self) and @keeps_below(level, old self)
   claim if result is some((a, b)) { @forests[level].role(a, b) == :spare }
+  claim if @is_trusted() and (old self).is_cut(level, cut) {
+    @has_hunted(level, cut, result, old self)
+  }
 
   allowed = @allowance
   found = @forests[level].find_leaving(cut, edit @allowance)
@@ -236,6 +303,9 @@ fn Layers.raise_until_replacement(edit self, level: Int, cut: Cut) -> Ends? {
   proved require @has_sides(level, cut) and @has_placed_all_in(level)
   claim @has_only_raised(level, old self) and @keeps_below(level, old self)
   claim if result is some((a, b)) { @forests[level].role(a, b) == :spare }
+  claim if @is_trusted() and (old self).is_cut(level, cut) {
+    @has_hunted(level, cut, result, old self)
+  }
 
   var in_vain = List<Ends>()
   found = @take_spares(level, cut, edit in_vain)
@@ -247,11 +317,23 @@ fn Layers.raise_until_replacement(edit self, level: Int, cut: Cut) -> Ends? {
   prove @has_taken(level, in_vain, old self) and @has_placed_all_in(level)
 
   // The tree goes up first, so that the ends of a spare are connected when it follows.
-  @raise_tree(level, cut.detached.member)
-  prove every (a, b) in in_vain { @is_unmoved(@global(level, a), @global(level, b), emptied) }
+  @raise_tree(level, cut)
+  prove every (a, b) in in_vain {
+    @is_unmoved(@global_of(level, a), @global_of(level, b), emptied)
+  }
+
   spec half_raised = self
+  proof if @is_trusted() and (old self).is_cut(level, cut) {
+    detached_side_is_one_tree_above(self, level, in_vain)
+  }
+
   @raise_spares(level, in_vain)
   proof all_are_placed_again(old self, ready, half_raised, self, level, in_vain)
+  proof if @is_trusted() and (old self).is_cut(level, cut) {
+    prove @is_cut(level, cut)
+    hunt_still_holds(emptied.forests[level], @forests[level], cut, found)
+  }
+
   found
 }
 
@@ -260,7 +342,11 @@ fn Layers.take_spares(edit self, level: Int, cut: Cut, edit taken: List<Ends>) -
   claim @keeps_below(level, old self) and @has_taken(level, taken, old self) and are_distinct(taken)
   claim @has_placed_all_in(level) and (taken.size > 0 or @has_only_raised(level, old self))
   claim every (a, b) in taken {
-    @forests[level].can_join(a, b) and @is_link_in(@global(level, a), @global(level, b), 0, 0)
+    @forests[level].can_join(a, b) and @is_link_in(@global_of(level, a), @global_of(level, b), 0, 0)
+  }
+
+  claim if @is_trusted() and (old self).is_cut(level, cut) {
+    @has_hunted(level, cut, result, old self) and @forests[level].are_detached(taken)
   }
 
   claim if result is some((a, b)) { @forests[level].role(a, b) == :spare }
@@ -273,13 +359,15 @@ fn Layers.take_spares(edit self, level: Int, cut: Cut, edit taken: List<Ends>) -
   }
 
   prove every (a, b) in taken { @forests[level].can_join(a, b) }
-  prove every (a, b) in taken { @is_link_in(@global(level, a), @global(level, b), 0, 0) } by {
+  prove every (a, b) in taken {
+    @is_link_in(@global_of(level, a), @global_of(level, b), 0, 0)
+  } by {
     has_role_by_global(old self, level, (a, b))
     prove (old self).is_among(
       level,
       taken,
-      (old self).global(level, a),
-      (old self).global(level, b),
+      (old self).global_of(level, a),
+      (old self).global_of(level, b),
     )
   }
 
@@ -295,21 +383,30 @@ fn Layers.add_layer(edit self) {
       and @numberings[level] == (old @numberings)[level]
   }
 
+  claim if @is_trusted() { @forests[old @forests.size].is_exact() }
+
   @forests.push(Forest.new(0))
   @numberings.push(Numbering {})
 }
 
-fn Layers.raise_tree(edit self, level: Int, member: u32) {
+fn Layers.raise_tree(edit self, level: Int, cut: Cut) {
   proved require 0 <= level < @forests.size - 1
-    and @forests[level].has(member)
+    and @has_sides(level, cut)
     and @has_placed_all_in(level)
   claim @has_only_raised(level, old self) and @keeps_below(level, old self)
   claim @forests[level].has_same_edges((old @forests)[level])
+  tested claim @has_raised_detached_links(level)
+  claim @has_raised_whole_trees
+    == (old @has_raised_whole_trees and @has_raised_detached_links(level))
+  claim if @is_trusted() and (old self).is_cut(level, cut) {
+    @is_cut(level, cut) and @forests[level].has_same_ids((old @forests)[level])
+  }
 
-  links = @forests[level].raise_links(member)
+  links = @forests[level].raise_links(cut)
   spec listed = self
   for link in links {
     invariant @has_only_raised(level, old self) and @changed_only(level + 1, listed)
+    invariant @keeps_exact(level + 1, listed)
 
     (a, b) = (@global(level, link.0), @global(level, link.1))
     prove @forests[level].role(link.0, link.1) == :link
@@ -323,24 +420,38 @@ fn Layers.raise_tree(edit self, level: Int, member: u32) {
     @raise(level, a, b, :link)
     proof others_keep_their_places(before, self, a, b)
   }
+
+  @has_raised_whole_trees =
+    proof_only(@has_raised_whole_trees and @has_raised_detached_links(level))
 }
 
 // Puts spares that were taken out of a layer in the one above.
 fn Layers.raise_spares(edit self, level: Int, spares: [Ends]) {
   proved require 0 <= level < @forests.size - 1 and are_distinct(spares)
   proved require every (a, b) in spares {
-    @forests[level].can_join(a, b) and @is_link_in(@global(level, a), @global(level, b), 0, 0)
+    @forests[level].can_join(a, b) and @is_link_in(@global_of(level, a), @global_of(level, b), 0, 0)
   }
+
+  claim if (old self).are_within_trees_above(level, spares) { @keeps_exact(level + 1, old self) }
 
   claim @changed_only(level + 1, old self) and @has_placed(level, spares, old self)
 
   for done, (a, b) in spares {
     invariant @changed_only(level + 1, old self) and @has_placed(level, spares[..done], old self)
+    invariant (old self).is_trusted() or not @is_trusted()
+    invariant if @is_trusted() and (old self).are_within_trees_above(level, spares) {
+      @keeps_exact(level + 1, old self) and @keeps_trees(level + 1, old self)
+    }
 
-    prove @is_unmoved(@global(level, a), @global(level, b), old self)
+    prove @is_unmoved(@global_of(level, a), @global_of(level, b), old self)
     spec before = self
     @raise(level, @global(level, a), @global(level, b), :spare)
-    proof others_keep_their_places(before, self, before.global(level, a), before.global(level, b))
+    proof others_keep_their_places(
+      before,
+      self,
+      before.global_of(level, a),
+      before.global_of(level, b),
+    )
     prove every c: u32, d: u32 {
       has_pair(spares[..done + 1], c, d) == (has_pair(spares[..done], c, d) or is_pair(c, d, a, b))
     }
@@ -355,6 +466,12 @@ fn Layers.raise(edit self, level: Int, a: u32, b: u32, role: Role) {
     :spare => @is_link_in(a, b, 0, 0)
   }
 
+  claim if role is :link or (old self).are_in_one_tree(level + 1, a, b) {
+    @keeps_exact(level + 1, old self)
+  }
+
+  claim if role is :spare and @is_trusted() { @keeps_trees(level + 1, old self) }
+
   claim @is_placed(a, b) and @has_edge(a, b) and @differs_only_in(a, b, old self)
   claim @changed_only(level + 1, old self)
 
@@ -367,19 +484,25 @@ fn Layers.raise(edit self, level: Int, a: u32, b: u32, role: Role) {
   }
 
   prove @is_after(old self, level + 1, a, b, role)
+  prove role is :spare or (old self).level_of(a, b) == level
+  spec linked = self
   @levels[sorted(a, b)] = u8(level + 1)
+  prove every at: Int, c: u32, d: u32 { @role_at(at, c, d) == linked.role_at(at, c, d) }
 }
 
 // Adds a node to a layer, unless it's there, and returns its number in that layer.
 fn Layers.include(edit self, level: Int, node: u32) -> u32 {
   proved require 1 <= level < @forests.size and @has(level - 1, node)
   claim @changed_only(level, old self) and every a: u32, b: u32 { @is_unmoved(a, b, old self) }
-  claim @has(level, node) and result == @local(level, node)
+  claim @has(level, node) and result == @local_of(level, node)
   claim every other: u32 {
     if (old self).has(level, other) {
-      @has(level, other) and @local(level, other) == (old self).local(level, other)
+      @has(level, other) and @local_of(level, other) == (old self).local_of(level, other)
     }
   }
+
+  claim @keeps_exact(level, old self)
+  claim if @is_trusted() { @keeps_trees(level, old self) }
 
   edit numbering = @numberings[level]
   numbering.locals.grow_to(Int(node) + 1, absent)
@@ -391,7 +514,7 @@ fn Layers.include(edit self, level: Int, node: u32) -> u32 {
     prove every at: Int, other: u32 {
       (at == level and other == node)
         or (@has(at, other) == (old self).has(at, other)
-          and (not @has(at, other) or @local(at, other) == (old self).local(at, other)))
+          and (not @has(at, other) or @local_of(at, other) == (old self).local_of(at, other)))
     }
 
     prove every other: u32 {
@@ -427,6 +550,15 @@ spec fn Numbering.is_valid(self, local_count: Int, global_count: Int) -> Bool {
     }
 }
 
+// These are `local` and `global`, with a value for every input.
+spec fn Layers.local_of(self, level: Int, node: u32) -> u32 {
+  if 0 < level < @numberings.size { @numberings[level].locals.get(node) else absent } else { node }
+}
+
+spec fn Layers.global_of(self, level: Int, node: u32) -> u32 {
+  if 0 < level < @numberings.size { @numberings[level].globals.get(node) else absent } else { node }
+}
+
 pub spec fn Layers.has(self, level: Int, node: u32) -> Bool {
   if level == 0 {
     @forests[0].has(node)
@@ -442,7 +574,7 @@ spec fn Layers.has_sides(self, level: Int, cut: Cut) -> Bool {
 // What one layer has between two of the graph's nodes.
 spec fn Layers.role_at(self, level: Int, a: u32, b: u32) -> Role? {
   if not @has(level, a) or not @has(level, b) { return none }
-  @forests[level].role(@local(level, a), @local(level, b))
+  @forests[level].role(@local_of(level, a), @local_of(level, b))
 }
 
 spec fn Layers.level_of(self, a: u32, b: u32) -> u8 { @levels.get(sorted(a, b)) else 0 }
@@ -499,7 +631,7 @@ spec fn Layers.has_placed_all_in(self, level: Int) -> Bool {
 
 // Whether an edge is in a list that goes by a layer's numbers.
 spec fn Layers.is_among(self, level: Int, edges: [Ends], a: u32, b: u32) -> Bool {
-  @has(level, a) and @has(level, b) and has_pair(edges, @local(level, a), @local(level, b))
+  @has(level, a) and @has(level, b) and has_pair(edges, @local_of(level, a), @local_of(level, b))
 }
 
 // These spares are in no layer now, and no other edge has moved.
@@ -576,5 +708,65 @@ spec fn Layers.changed_only(self, level: Int, before: Layers) -> Bool {
     other == level
       or (identical(@forests[other], before.forests[other])
         and @numberings[other] == before.numberings[other])
+  }
+}
+
+// Whether the tested claims that the proofs about trees assume have held on every call so far.
+pub spec fn Layers.is_trusted(self) -> Bool {
+  @has_raised_whole_trees and every level in 0..@forests.size { @forests[level].is_trusted }
+}
+
+pub spec fn Layers.is_exact(self) -> Bool {
+  every level in 0..@forests.size { @forests[level].is_exact() }
+}
+
+spec fn Layers.is_cut(self, level: Int, cut: Cut) -> Bool {
+  0 <= level < @forests.size
+    and @forests[level].is_cut(cut)
+    and every other in 0..@forests.size { other == level or @forests[other].is_exact() }
+}
+
+spec fn Layers.are_in_one_tree(self, level: Int, a: u32, b: u32) -> Bool {
+  @has(level, a)
+    and @has(level, b)
+    and @forests[level].id(@local_of(level, a)) == @forests[level].id(@local_of(level, b))
+}
+
+spec fn Layers.are_within_trees_above(self, level: Int, edges: [Ends]) -> Bool {
+  0 <= level < @forests.size and every (a, b) in edges {
+    @forests[level].has(a)
+      and @forests[level].has(b)
+      and @are_in_one_tree(level + 1, @global_of(level, a), @global_of(level, b))
+  }
+}
+
+spec fn Layers.has_hunted(self, level: Int, cut: Cut, found: Ends?, before: Layers) -> Bool {
+  @is_cut(level, cut)
+    and level < before.forests.size
+    and @forests[level].has_same_ids(before.forests[level])
+    and @forests[level].has_hunted(cut, found)
+}
+
+// Each link of a cut's detached side has both of its ends in one tree of the layer above.
+spec fn Layers.has_raised_detached_links(self, level: Int) -> Bool {
+  0 <= level < @forests.size and every a in 0..@forests[level].pieces.node_count {
+    not @forests[level].is_detached(u32(a)) or every b in @forests[level].links(u32(a)) {
+      @are_in_one_tree(level + 1, @global_of(level, u32(a)), @global_of(level, b))
+    }
+  }
+}
+
+spec fn Layers.keeps_exact(self, level: Int, before: Layers) -> Bool {
+  0 <= level < before.forests.size <= @forests.size
+    and if @is_trusted() {
+      before.is_trusted() and (@forests[level].is_exact() or not before.forests[level].is_exact())
+    } else {
+      true
+    }
+}
+
+spec fn Layers.keeps_trees(self, level: Int, before: Layers) -> Bool {
+  every a: u32, b: u32 {
+    @are_in_one_tree(level, a, b) or not before.are_in_one_tree(level, a, b)
   }
 }

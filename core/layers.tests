@@ -1,9 +1,5 @@
 import random
-import ./forest { edges_at, forge_forest_size }
-
-pub fn forge_graph_size(edit layers: Layers, node_count: NodeCount) {
-  forge_forest_size(edit layers.forests[0], node_count)
-}
+import ./forest { edges_at }
 
 fn Layers.add(edit self, a: Int, b: Int) -> Ends {
   _ = @add_edge(u32(a), u32(b))

@@ -1,8 +1,3 @@
-// Makes the register report more nodes than it has, since a billion real ones would take 48 GB.
-pub fn forge_node_count(edit pieces: Pieces, node_count: NodeCount) {
-  pieces.node_count = node_count
-}
-
 fn piece(id: Int, size: Size) -> Piece { Piece { id: PieceId(id), size } }
 
 test "in a merge the larger piece keeps its identifier, and in a tie the older one does" {

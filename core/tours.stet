@@ -9,6 +9,7 @@
 // loose, and holds its label itself.
 
 import masks
+import ./limits { Unflagged }
 
 // A block that reaches this many children is halved before the call returns.
 pub const block_capacity = 64
@@ -25,8 +26,8 @@ pub type Arc = u32
 // This is added to a home, in its leaf, if the node may have spares.
 pub const spares_flag: u32 = 1 << 31
 
-// What the owner calls a tree. It's less than `label_flag`.
-pub type Label = u32
+// What the owner calls a tree.
+pub type Label = Unflagged
 
 type BlockId = u32
 
@@ -96,8 +97,18 @@ pub fn Tours.free(edit self, arc: Arc) { @places[arc] = replace(edit @free_arc, 
 pub fn Tours.is_loose(self, node: u32) -> Bool { @places[home(node)] >= label_flag }
 
 pub fn Tours.label_of(self, node: u32) -> Label {
-  var above = @places[home(node)]
-  while above < label_flag { above = @blocks[above].parent }
+  claim @label(node) == result
+
+  var above = @places[home(node)], height = 0
+  while above < label_flag {
+    invariant @label_above(above, height) == @label(node)
+    decreases 256 - height
+
+    @check_height(above, height)
+    above = @blocks[above].parent
+    height += 1
+  }
+
   above - label_flag
 }
 
@@ -559,6 +570,11 @@ fn Tours.free_block(edit self, block: BlockId) {
   @free_blocks.push(block)
 }
 
+// Each climb calls this at each step, so that a damaged tree can't make it go round forever.
+inline fn Tours.check_height(self, block: BlockId, height: Int) {
+  if @blocks[block].height != height { panic("a block is one higher than its children") }
+}
+
 fn Tours.is_root(self, block: BlockId) -> Bool { @blocks[block].parent >= label_flag }
 
 fn Tours.root_of(self, node: u32) -> BlockId {
@@ -581,4 +597,19 @@ inline fn Tours.gap_after(self, block: BlockId) -> Gap {
 inline fn Tours.position(self, block: BlockId, child: u32) -> Size {
   row = @children[block]
   masks.bitmask_x64(lane => unflagged(row[lane]) == child).trailing_zeros()
+}
+
+// What `label_of` returns, or none if it would panic.
+pub spec fn Tours.label(self, node: u32) -> Label? {
+  opaque
+
+  @label_above(try @places.get(2 * node), 0)
+}
+
+spec fn Tours.label_above(self, above: Parent, height: Int) -> Label? {
+  decreases max(256 - height, 0)
+
+  if above >= label_flag { return above - label_flag }
+  block = try @blocks.get(above)
+  if block.height == height { @label_above(block.parent, height + 1) } else { none }
 }

@@ -1,0 +1,330 @@
+// Lemmas that each change to a forest keeps its trees exact.
+
+part of forest
+
+pub proof fn trees_are_spanned(forest: Forest, set: NodeSet) {
+  require forest.is_spanned() and forest.no_link_leaves(set)
+  claim forest.has_whole_trees(set)
+
+  unfold forest.is_spanned()
+}
+
+pub proof fn links_are_within_trees(forest: Forest) {
+  require forest.is_spanned()
+  claim forest.are_within_trees(:link)
+
+  unfold forest.is_spanned()
+}
+
+pub proof fn exact_forest(forest: Forest) {
+  require forest.is_exact()
+  claim forest.is_spanned() and forest.are_within_trees(:link) and forest.are_within_trees(:spare)
+  claim every id: PieceId {
+    forest.count_nodes(Int(id)) == (forest.pieces.size_of(id) else 0)
+  }
+
+  unfold forest.is_exact()
+  links_are_within_trees(forest)
+}
+
+pub proof fn node_is_counted(forest: Forest, node: u32) {
+  require forest.has(node)
+  claim forest.count_nodes(forest.id(node)) >= 1
+
+  unfold forest.count_nodes(forest.id(node))
+  prove range_list(0, forest.pieces.node_count)[node] == node
+}
+
+spec fn Forest.count_below(self, end: Int, id: Int) -> Int {
+  require end <= max_nodes
+  claim result == range_list(0, end).count(node => @id(u32(node)) == id)
+
+  if end <= 0 { 0 } else { @count_below(end - 1, id) + Int(@id(u32(end - 1)) == id) }
+}
+
+proof fn relabeling_moves_count(
+  before: Forest,
+  after: Forest,
+  from: Int,
+  to: Int,
+  end: Int,
+  id: Int,
+) {
+  require after.has_relabeled(before, from, to) and 0 <= end <= before.pieces.node_count
+  decreases end
+  claim after.count_below(end, id)
+    == (if id == from { 0 } else { before.count_below(end, id) })
+      + if id == to { before.count_below(end, from) } else { 0 }
+
+  if end > 0 { relabeling_moves_count(before, after, from, to, end - 1, id) }
+}
+
+proof fn relabeling_moves_counts(before: Forest, after: Forest, from: Int, to: Int) {
+  require after.has_relabeled(before, from, to)
+    and after.pieces.node_count == before.pieces.node_count
+  claim every id: Int {
+    after.count_nodes(id)
+      == (if id == from { 0 } else { before.count_nodes(id) })
+        + if id == to { before.count_nodes(from) } else { 0 }
+  } by {
+    relabeling_moves_count(before, after, from, to, before.pieces.node_count, id)
+    unfold after.count_nodes(id)
+    unfold before.count_nodes(id)
+    unfold before.count_nodes(from)
+  }
+}
+
+// It has the same trees and links, and no new spare between two trees.
+spec fn Forest.has_same_trees(self, before: Forest) -> Bool {
+  @pieces.node_count == before.pieces.node_count
+    and @has_same_ids(before)
+    and every a: u32, b: u32 {
+      (@role(a, b) == :link) == (before.role(a, b) == :link)
+        and (@role(a, b) != :spare or before.role(a, b) == :spare or before.id(a) == before.id(b))
+    }
+}
+
+proof fn ends_are_nodes(forest: Forest) {
+  claim every a: u32, b: u32 {
+    forest.role(a, b) is none or (forest.has(a) and forest.has(b))
+  }
+}
+
+proof fn same_trees_stay_spanned(before: Forest, after: Forest) {
+  require before.is_spanned() and after.has_same_trees(before)
+  claim after.is_spanned() and every id: Int { after.count_nodes(id) == before.count_nodes(id) }
+
+  relabeling_moves_counts(before, after, 0, 0)
+  ends_are_nodes(after)
+  links_are_within_trees(before)
+  prove after.are_within_trees(:link)
+  prove every set: NodeSet {
+    if after.no_link_leaves(set) { after.has_whole_trees(set) }
+  } by {
+    trees_are_spanned(before, set)
+  }
+
+  unfold after.is_spanned()
+}
+
+proof fn same_trees_stay_exact(before: Forest, after: Forest) {
+  require before.is_exact()
+    and after.has_same_trees(before)
+    and identical(after.pieces, before.pieces)
+  claim after.is_exact()
+
+  exact_forest(before)
+  ends_are_nodes(after)
+  same_trees_stay_spanned(before, after)
+  unfold after.is_exact()
+}
+
+proof fn same_trees_stay_cut(before: Forest, after: Forest, cut: Cut) {
+  require before.is_cut(cut)
+    and after.has_same_trees(before)
+    and identical(after.pieces, before.pieces)
+  claim after.is_cut(cut)
+    and (after.are_within_trees(:spare) or not before.are_within_trees(:spare))
+
+  ends_are_nodes(after)
+  same_trees_stay_spanned(before, after)
+  unfold before.is_cut(cut)
+  unfold after.is_cut(cut)
+}
+
+proof fn fewer_spares_stay_cut(before: Forest, after: Forest, cut: Cut, removed: [Ends]) {
+  require before.is_cut(cut) and identical(after.pieces, before.pieces)
+  require after.lacks_only(removed, before) and after.has_same_ids(before)
+  claim after.is_cut(cut)
+
+  prove every a: u32, b: u32 {
+    if has_pair(removed, a, b) { before.role(a, b) == :spare }
+  }
+
+  same_trees_stay_cut(before, after, cut)
+}
+
+proof fn new_forest_is_exact(forest: Forest) {
+  require forest.has_own_ids() and every a: u32, b: u32 { forest.role(a, b) is none }
+  require every id: PieceId {
+    forest.pieces.size_of(id)
+      == if 0 <= Int(id) < forest.pieces.node_count { some(1) } else { none }
+  }
+
+  claim forest.is_exact()
+
+  prove every id: PieceId { forest.is_registered(id) } by {
+    own_ids_count_once(forest, forest.pieces.node_count, Int(id))
+    unfold forest.count_nodes(Int(id))
+  }
+
+  unfold forest.is_spanned()
+  unfold forest.is_exact()
+}
+
+proof fn own_ids_count_once(forest: Forest, end: Int, id: Int) {
+  require forest.has_own_ids() and 0 <= end <= forest.pieces.node_count
+  decreases end
+  claim forest.count_below(end, id) == Int(0 <= id < end)
+
+  if end > 0 { own_ids_count_once(forest, end - 1, id) }
+}
+
+proof fn new_node_keeps_exact(before: Forest, after: Forest) {
+  require before.is_exact() and after.has_labeled_new_node(before)
+  require after.has_same_edges(before) and is_new_node(before.pieces, after.pieces)
+  claim after.is_exact()
+
+  exact_forest(before)
+  ends_are_nodes(before)
+  none_is_detached(before)
+  prove every id: Int {
+    after.count_nodes(id) == before.count_nodes(id) + Int(id == before.pieces.ids_used)
+  } by {
+    relabeling_moves_count(before, after, 0, 0, before.pieces.node_count, id)
+    prove after.count_nodes(id) == after.count_below(after.pieces.node_count, id) by {
+      unfold after.count_nodes(id)
+    }
+
+    unfold before.count_nodes(id)
+  }
+
+  prove every id: PieceId { after.is_registered(id) }
+  prove after.are_within_trees(:link) and after.are_within_trees(:spare)
+  prove every set: NodeSet {
+    if after.no_link_leaves(set) { after.has_whole_trees(set) }
+  } by {
+    trees_are_spanned(before, set)
+  }
+
+  unfold after.is_spanned()
+  unfold after.is_exact()
+}
+
+proof fn none_is_detached(forest: Forest) {
+  require forest.is_exact()
+  claim forest.count_nodes(forest.pieces.ids_used) == 0
+  claim every node: u32 {
+    if forest.has(node) { not forest.is_detached(node) }
+  }
+
+  exact_forest(forest)
+  prove forest.pieces.size_of(PieceId(forest.pieces.ids_used)) is none
+  prove every node: u32 {
+    if forest.has(node) { not forest.is_detached(node) }
+  } by {
+    node_is_counted(forest, node)
+  }
+}
+
+proof fn joined_trees_are_spanned(
+  before: Forest,
+  after: Forest,
+  a: u32,
+  b: u32,
+  from: Int,
+  to: Int,
+) {
+  require before.is_spanned() and after.is_after(before, a, b, :link)
+  require after.pieces.node_count == before.pieces.node_count
+  require after.has_relabeled(before, from, to) and is_pair(before.id(a), before.id(b), from, to)
+  claim after.is_spanned()
+
+  ends_are_nodes(after)
+  links_are_within_trees(before)
+  prove after.role(a, b) == :link and after.are_within_trees(:link)
+  prove every set: NodeSet {
+    if after.no_link_leaves(set) { after.has_whole_trees(set) }
+  } by {
+    trees_are_spanned(before, set)
+  }
+
+  unfold after.is_spanned()
+}
+
+proof fn link_keeps_exact(before: Forest, after: Forest, a: u32, b: u32, merge: Merge) {
+  require before.is_exact()
+    and after.is_after(before, a, b, :link)
+    and is_merge(before.pieces, after.pieces, merge)
+  require after.has_relabeled(before, Int(merge.absorbed.id), Int(merge.kept.id))
+  require is_pair(before.id(a), before.id(b), Int(merge.absorbed.id), Int(merge.kept.id))
+  claim after.is_exact()
+
+  exact_forest(before)
+  prove after.are_within_trees(:spare) by { ends_are_nodes(after) }
+  joined_trees_are_spanned(before, after, a, b, Int(merge.absorbed.id), Int(merge.kept.id))
+  relabeling_moves_counts(before, after, Int(merge.absorbed.id), Int(merge.kept.id))
+  unfold after.is_exact()
+}
+
+// Flipping the detached side's part of a set, if need be, gives one that the cut link doesn't
+// leave.
+proof fn sides_are_spanned(before: Forest, after: Forest, cut: Cut, set: NodeSet) {
+  require before.is_spanned() and after.is_after(before, cut.kept.member, cut.detached.member, none)
+  require identical(after.pieces, before.pieces) and not after.is_detached(cut.kept.member)
+  require after.has_labeled_sides(before, cut) and after.no_link_leaves(set)
+  claim after.has_whole_trees(set)
+
+  ends_differ = set.has(cut.kept.member) != set.has(cut.detached.member)
+  flipped = nodes_where(node => set.has(node) != (ends_differ and after.is_detached(node)))
+  trees_are_spanned(before, flipped)
+}
+
+proof fn cut_leaves_two_trees(before: Forest, after: Forest, cut: Cut) {
+  require before.is_exact() and after.is_after(before, cut.kept.member, cut.detached.member, none)
+  require identical(after.pieces, before.pieces)
+    and after.has_sides(cut)
+    and after.has_labeled_sides(before, cut)
+  claim after.is_cut(cut)
+
+  whole = after.pieces.id_at(cut.whole)
+  exact_forest(before)
+  ends_are_nodes(before)
+  node_is_counted(before, cut.kept.member)
+  prove before.pieces.size_of(whole) is not none
+  prove Int(whole) < after.pieces.ids_used and cut.whole < after.pieces.sides.size
+  prove every set: NodeSet {
+    if after.no_link_leaves(set) { after.has_whole_trees(set) }
+  } by {
+    sides_are_spanned(before, after, cut, set)
+  }
+
+  prove after.is_spanned() by { unfold after.is_spanned() }
+  relabeling_moves_counts(after, before, after.pieces.ids_used, Int(whole))
+  unfold after.is_cut(cut)
+}
+
+proof fn rejoin_makes_exact(before: Forest, after: Forest, cut: Cut, inside: u32, outside: u32) {
+  require before.is_cut(cut) and before.leaves(cut, (inside, outside))
+  require after.is_after(before, inside, outside, :link) and identical(after.pieces, before.pieces)
+  require after.has_relabeled(before, before.pieces.ids_used, Int(before.pieces.id_at(cut.whole)))
+  claim after.is_exact()
+
+  joined_trees_are_spanned(before, after, inside, outside, before.id(inside), before.id(outside))
+  relabeling_moves_counts(before, after, before.id(inside), before.id(outside))
+  unfold before.is_cut(cut)
+  prove after.are_within_trees(:spare) by { ends_are_nodes(after) }
+  unfold after.is_exact()
+}
+
+proof fn split_makes_exact(before: Forest, after: Forest, cut: Cut, split: Split) {
+  require before.is_cut(cut) and before.are_within_trees(:spare)
+  require after.has_same_edges(before) and after.has_same_ids(before)
+  require is_split(before.pieces, after.pieces, split) and before.is_split_of(cut, split)
+  claim after.is_exact()
+
+  same_trees_stay_spanned(before, after)
+  prove after.are_within_trees(:spare) by { ends_are_nodes(after) }
+  unfold before.is_cut(cut)
+  unfold after.is_exact()
+}
+
+pub proof fn hunt_still_holds(before: Forest, after: Forest, cut: Cut, found: Ends?) {
+  require before.has_hunted(cut, found) and if found is some((a, b)) { before.role(a, b) == :spare }
+  require after.has_same_edges(before)
+    and after.has_same_ids(before)
+    and identical(after.pieces, before.pieces)
+  claim after.has_hunted(cut, found)
+
+  ends_are_nodes(before)
+}

@@ -1,0 +1,166 @@
+// What a forest's trees are, for claims, and what their proofs assume.
+//
+// The tours, and the walks of small trees, aren't proved. So each call that relies on them has a
+// `tested claim` of what they did, and records the same condition in `is_trusted`. The claims about
+// trees and paths hold while that's true.
+
+part of forest
+
+// The identifier of the piece that a node is labeled with. A cut's detached side has the next one.
+pub spec fn Forest.id(self, node: u32) -> Int {
+  if @tours.label(node) is some(slot) { Int(@pieces.id_at(slot)) } else { -1 }
+}
+
+pub spec fn Forest.count_nodes(self, id: Int) -> Int {
+  opaque
+
+  range_list(0, @pieces.node_count).count(node => @id(u32(node)) == id)
+}
+
+pub spec fn Forest.is_detached(self, node: u32) -> Bool { @id(node) == @pieces.ids_used }
+
+pub spec fn Forest.is_kept(self, cut: Cut, node: u32) -> Bool {
+  @id(node) == Int(@pieces.id_at(cut.whole))
+}
+
+pub spec fn Forest.id_before(self, cut: Cut, node: u32) -> Int {
+  if @is_detached(node) { Int(@pieces.id_at(cut.whole)) } else { @id(node) }
+}
+
+pub spec fn Forest.links(self, node: u32) -> [u32] {
+  opaque
+
+  require @has(node)
+  claim every other: u32 { result.has(other) == (@role(node, other) == :link) }
+  claim every other in result { @has(other) }
+
+  @neighbors.links(node)
+}
+
+// What's assumed. None of it mentions a path, so a test can check it in linear time.
+
+pub spec fn Forest.has_same_ids(self, before: Forest) -> Bool {
+  every node in 0..before.pieces.node_count { @id(u32(node)) == before.id(u32(node)) }
+}
+
+pub spec fn Forest.has_own_ids(self) -> Bool {
+  every node in 0..@pieces.node_count { @id(u32(node)) == node }
+}
+
+pub spec fn Forest.has_labeled_new_node(self, before: Forest) -> Bool {
+  @has_same_ids(before) and @id(u32(before.pieces.node_count)) == before.pieces.ids_used
+}
+
+pub spec fn Forest.has_relabeled(self, before: Forest, from: Int, to: Int) -> Bool {
+  every node in 0..before.pieces.node_count {
+    @id(u32(node)) == if before.id(u32(node)) == from { to } else { before.id(u32(node)) }
+  }
+}
+
+pub spec fn Forest.has_rejoined(self, before: Forest, cut: Cut) -> Bool {
+  @has_relabeled(before, before.pieces.ids_used, Int(before.pieces.id_at(cut.whole)))
+}
+
+// Some of one tree's nodes are labeled as detached, no link leaves them, and both sides are
+// counted.
+spec fn Forest.has_labeled_sides(self, before: Forest, cut: Cut) -> Bool {
+  (every node in 0..@pieces.node_count { @id_before(cut, u32(node)) == before.id(u32(node)) })
+    and @are_within_trees(:link)
+    and @has_counted_sides(cut)
+}
+
+spec fn Forest.has_counted_sides(self, cut: Cut) -> Bool {
+  @leaves(cut, (cut.detached.member, cut.kept.member))
+    and cut.kept.size == @count_nodes(Int(@pieces.id_at(cut.whole)))
+    and cut.detached.size == @count_nodes(@pieces.ids_used)
+}
+
+// A hunt found a spare that leaves the detached side, or else there's none.
+pub spec fn Forest.has_hunted(self, cut: Cut, found: Ends?) -> Bool {
+  if found is some(ends) { @leaves(cut, ends) } else { @are_within_trees(:spare) }
+}
+
+pub spec fn Forest.leaves(self, cut: Cut, ends: Ends) -> Bool {
+  @is_detached(ends.0) and @is_kept(cut, ends.1)
+}
+
+pub spec fn Forest.are_detached(self, edges: [Ends]) -> Bool {
+  every (a, b) in edges { @is_detached(a) and @is_detached(b) }
+}
+
+// Each edge that has this role has both of its ends in one tree.
+pub spec fn Forest.are_within_trees(self, role: Role) -> Bool {
+  opaque
+
+  claim result == every a: u32, b: u32 { @role(a, b) != role or @id(a) == @id(b) }
+
+  every a in 0..@pieces.node_count {
+    every b in if role is :link { @neighbors.links(u32(a)) } else { @neighbors.spares(u32(a)) } {
+      @id(u32(a)) == @id(b)
+    }
+  }
+}
+
+// What's proved from that.
+
+// Two nodes are in one tree exactly when a path of links joins them.
+pub spec fn Forest.is_spanned(self) -> Bool {
+  opaque
+
+  @are_within_trees(:link)
+    and every set: NodeSet { not @no_link_leaves(set) or @has_whole_trees(set) }
+}
+
+pub spec fn Forest.no_link_leaves(self, set: NodeSet) -> Bool {
+  every a: u32, b: u32 { @role(a, b) != :link or set.has(a) == set.has(b) }
+}
+
+pub spec fn Forest.has_whole_trees(self, set: NodeSet) -> Bool {
+  every a: u32, b: u32 {
+    if @has(a) and @has(b) and @id(a) == @id(b) { set.has(a) == set.has(b) }
+  }
+}
+
+// The register has a tree's true size.
+spec fn Forest.is_registered(self, id: PieceId) -> Bool {
+  @count_nodes(Int(id)) == (@pieces.size_of(id) else 0)
+}
+
+// This holds between calls, apart from after a cut.
+pub spec fn Forest.is_exact(self) -> Bool {
+  opaque
+
+  @is_spanned() and @are_within_trees(:spare) and every id: PieceId { @is_registered(id) }
+}
+
+// This holds from a cut until it's rejoined or split.
+pub spec fn Forest.is_cut(self, cut: Cut) -> Bool {
+  opaque
+
+  claim if result {
+    @is_spanned()
+      and @leaves(cut, (cut.detached.member, cut.kept.member))
+      and cut.whole < @pieces.sides.size
+  }
+
+  whole = @pieces.id_at(cut.whole)
+  @is_spanned()
+    and @has_sides(cut)
+    and @has_counted_sides(cut)
+    and cut.whole < @pieces.sides.size
+    and (@pieces.size_of(whole) else 0) == cut.kept.size + cut.detached.size
+    and (every a: u32, b: u32 {
+      @role(a, b) != :spare or @id_before(cut, a) == @id_before(cut, b)
+    })
+    and every id: PieceId {
+      id == whole or Int(id) == @pieces.ids_used or @is_registered(id)
+    }
+}
+
+// An edge's ends are in a split's two pieces, and only nodes of the piece that split have moved.
+pub spec fn Forest.has_parted(self, before: Forest, a: u32, b: u32, split: Split) -> Bool {
+  (kept, detached) = (Int(split.kept.id), Int(split.detached.id))
+  is_pair(@id(a), @id(b), kept, detached)
+    and (split.kept.size != split.detached.size or @id(min(a, b)) == kept)
+    and before.has_relabeled(self, detached, kept)
+}
