@@ -6,10 +6,13 @@
 
 pub module
 
+part proofs/connectivity
+
 import bitset { BitSet }
-import ./core/forest { is_pair }
-import ./core/layers { Layers }
+import ./core/forest { exact_forest, is_pair }
+import ./core/layers { Layers, edge_is_within_piece, pieces_are_spanned }
 import ./core/limits
+import ./core/node_sets { nodes_where }
 import ./core/pieces as register { Pieces, is_merge, is_new_node, is_split }
 
 // The forest uses 32-bit indexes, of which a node can need four, and a pair of joined nodes one.
@@ -60,7 +63,7 @@ pub type Graph {
   edges: ProofOnly<List<Pair>> = proof_only([]),
   pairs: ProofOnly<SpecSet<Pair>> = proof_only(SpecSet<Pair>()),
 }
-  claim @layers.is_sound()
+  claim @layers.is_sound() and if @layers.is_trusted() { @layers.is_exact() }
   claim every (low, high), count in @extras {
     count >= 1
       and @had_extras.has(low)
@@ -89,6 +92,10 @@ pub fn Graph.new(node_count: NodeCount = 0) -> Graph {
     result.size_of(id) == if 0 <= Int(id) < node_count { some(1) } else { none }
   }
 
+  claim if result.is_trusted() {
+    every node in 0..node_count { result.id_of(node) == node }
+  }
+
   Graph { layers: Layers.new(node_count) }
 }
 
@@ -101,6 +108,9 @@ pub fn Graph.add_node(edit self) -> Int fails Problem {
   }
 
   claim every a: Int, b: Int { @multiplicity(a, b) == (old self).multiplicity(a, b) }
+  claim if succeeds and @is_trusted() {
+    @id_of(result) == (old self).ids_used() and @has_moved_none(old self)
+  }
 
   @add_node_within(max_nodes)
 }
@@ -134,7 +144,27 @@ pub fn Graph.add_edge(edit self, a: Int, b: Int) -> ignorable Merge? fails Probl
     }
   }
 
+  // A merge is announced exactly when no path joined the ends. It's of their two pieces, and only
+  // the absorbed one's nodes move.
+  claim if succeeds and @is_trusted() { (result is none) == before.has_path(a, b) }
+  claim if succeeds and result is some(merge) {
+    before.has_ends_in(a, b, merge.kept, merge.absorbed)
+  }
+
+  claim if succeeds and @is_trusted() {
+    if result is some(merge) {
+      @has_moved(merge.absorbed, merge.kept, before)
+    } else {
+      @has_moved_none(before)
+    }
+  }
+
   (low, high) = @ends(a, b)
+  proof if @is_trusted() {
+    pieces_follow_paths(self, a)
+    if @multiplicity(a, b) > 0 { edge_stays_in_piece(self, a, b) }
+  }
+
   is_new = if a == b { not @extras.has((low, high)) } else { @layers.find_edge(low, high) is none }
   if is_new and @joined_pairs >= max_joined_pairs { fail :too_many_edges }
   @joined_pairs += Int(is_new)
@@ -173,7 +203,26 @@ pub fn Graph.remove_edge(edit self, a: Int, b: Int) -> ignorable Split? fails Pr
   // Losing a loop, or an edge that has a parallel one, never announces a split.
   claim if succeeds and (a == b or before.multiplicity(a, b) > 1) { result is none }
 
+  // A split is announced exactly when no path is left between the ends. Then one end is in each of
+  // its pieces, and a merge of those would undo it.
+  claim if succeeds and @is_trusted() { (result is none) == @has_path(a, b) }
+  claim if succeeds and result is some(split) { Int(split.kept.id) == before.id_of(min(a, b)) }
+  claim if succeeds and @is_trusted() {
+    if result is some(split) {
+      @has_ends_in(a, b, split.kept, split.detached)
+        and before.has_moved(split.detached, split.kept, self)
+    } else {
+      @has_moved_none(before)
+    }
+  }
+
+  // In an even split, the side of the lower-numbered end keeps the identifier.
+  claim if succeeds and @is_trusted() and result is some(split) {
+    split.kept.size > split.detached.size or @id_of(min(a, b)) == Int(split.kept.id)
+  }
+
   (low, high) = @ends(a, b)
+  proof if @is_trusted() and @multiplicity(a, b) > 0 { edge_stays_in_piece(self, a, b) }
   if @had_extras.has(low) and edit @extras.get((low, high)) is some(count) {
     @edge_count -= 1
     @edges = proof_only(without_one(@edges, (low, high)))
@@ -184,6 +233,7 @@ pub fn Graph.remove_edge(edit self, a: Int, b: Int) -> ignorable Split? fails Pr
       @pairs = proof_only(if a == b { @pairs.without((low, high)) } else { @pairs })
     }
 
+    proof if @is_trusted() { pieces_follow_paths(self, a) }
     return none
   }
 
@@ -192,7 +242,9 @@ pub fn Graph.remove_edge(edit self, a: Int, b: Int) -> ignorable Split? fails Pr
   @edge_count -= 1
   @edges = proof_only(without_one(@edges, (low, high)))
   @pairs = proof_only(@pairs.without((low, high)))
-  @layers.remove_edge(low, high, standing)
+  announced = @layers.remove_edge(low, high, standing)
+  proof if @is_trusted() { pieces_follow_paths(self, a) }
+  announced
 }
 
 // Whether a path joins two nodes. A node is always connected to itself.
@@ -203,26 +255,54 @@ pub fn Graph.is_connected(self, a: Int, b: Int) -> Bool fails Problem {
     succeeds
   }
 
+  claim if succeeds { result == (@id_of(a) == @id_of(b)) }
+  claim if succeeds and @is_trusted() { result == @has_path(a, b) }
+
+  proof if @is_trusted() and @has(a) { pieces_follow_paths(self, a) }
   @tree_of(@node(a)) == @tree_of(@node(b))
 }
 
 // The piece that a node is in.
 pub fn Graph.piece_of(self, node: Int) -> Piece fails Problem {
   claim if @has(node) { succeeds } else { fails :no_such_node(named) and named == node }
+  claim if succeeds {
+    Int(result.id) == @id_of(node) and @size_of(result.id) == result.size
+  }
 
-  @register().piece_at(@tree_of(@node(node)))
+  claim if succeeds and @is_trusted() {
+    result.size == @nodes().count(other => @has_path(node, other))
+  }
+
+  piece = @register().piece_at(@tree_of(@node(node)))
+  proof if @is_trusted() {
+    pieces_follow_paths(self, node)
+    size_is_true(self, piece.id)
+    count_same(@nodes(), other => @has_path(node, other), other => @id_of(other) == Int(piece.id))
+  }
+
+  piece
 }
 
 // The number of nodes in a piece, or none if no piece has that identifier now.
 pub fn Graph.size_of(self, id: PieceId) -> Size? {
   claim if result is some(size) { size >= 1 and Int(id) < @ids_used() }
+  claim if @is_trusted() {
+    (result else 0) == @nodes().count(node => @id_of(node) == Int(id))
+  }
 
+  proof if @is_trusted() { size_is_true(self, id) }
   @register().size_of(id)
 }
 
 // Lists a piece's nodes in increasing order, or returns none if no piece has that identifier now.
 // Its time depends on the size of that piece, and not on the rest of the graph.
 pub fn Graph.nodes_in(self, id: PieceId) -> List<Int>? {
+  claim (result is none) == (@size_of(id) is none)
+  claim if result is some(listed) { listed.is_sorted() }
+  tested claim if result is some(listed) {
+    listed == @nodes().filter(node => @id_of(node) == Int(id))
+  }
+
   side = try @register().side_of(id)
   var nodes = @layers.spanning().nodes_with(side.member)
   nodes.sort_by_int(node => node)
@@ -287,6 +367,48 @@ spec fn Graph.missing_end(self, a: Int, b: Int) -> Int? {
 
 // The identifiers below this have been given out, and no others.
 spec fn Graph.ids_used(self) -> Int { @register().ids_used }
+
+// Whether the tested claims in core/ have held on every call so far. See core/trees.stet.
+spec fn Graph.is_trusted(self) -> Bool { @layers.is_trusted() }
+
+spec fn Graph.nodes(self) -> [Int] { range_list(0, @node_count()) }
+
+// The identifier that `piece_of` gives a node.
+spec fn Graph.id_of(self, node: Int) -> Int {
+  if @has(node) { @layers.spanning().id(u32(node)) } else { -1 }
+}
+
+spec fn Graph.has_ends_in(self, a: Int, b: Int, one: Piece, other: Piece) -> Bool {
+  is_pair(@id_of(a), @id_of(b), Int(one.id), Int(other.id))
+}
+
+// All of one piece's nodes are now in another, and no other node has moved.
+spec fn Graph.has_moved(self, from: Piece, to: Piece, before: Graph) -> Bool {
+  every node in 0..before.node_count() {
+    @id_of(node) == if before.id_of(node) == Int(from.id) { Int(to.id) } else { before.id_of(node) }
+  }
+}
+
+spec fn Graph.has_moved_none(self, before: Graph) -> Bool {
+  every node in 0..before.node_count() { @id_of(node) == before.id_of(node) }
+}
+
+spec data Route { nodes: List<Int> }
+
+spec fn Route.goes(self, from: Int, to: Int) -> Bool {
+  @nodes.first() == from and @nodes.last() == to
+}
+
+spec fn Graph.is_route(self, route: Route) -> Bool {
+  route.nodes.size >= 1
+    and every i in 1..route.nodes.size { @multiplicity(route.nodes[i - 1], route.nodes[i]) > 0 }
+}
+
+spec fn Graph.has_path(self, a: Int, b: Int) -> Bool {
+  opaque
+
+  any route: Route { @is_route(route) and route.goes(a, b) }
+}
 
 // The number of edges between two nodes.
 spec fn Graph.multiplicity(self, a: Int, b: Int) -> Int {

@@ -252,6 +252,7 @@ proof fn edge_is_within_tree(layers: Layers, level: Int, a: u32, b: u32) {
 // Whatever an edge's level, its ends are in one piece.
 pub proof fn edge_is_within_piece(layers: Layers, a: u32, b: u32) {
   require layers.is_sound() and layers.is_exact() and layers.has_edge(a, b)
+  claim layers.has(0, a) and layers.has(0, b)
   claim layers.spanning().id(a) == layers.spanning().id(b)
 
   level = layers.level_of(a, b)
