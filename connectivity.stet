@@ -6,6 +6,10 @@
 
 pub module
 
+// These cover core/ too. Each `panic` there names something about the tours that isn't proved.
+must only panic explicitly
+must terminate
+
 part proofs/connectivity
 
 import bitset { BitSet }
@@ -223,6 +227,7 @@ pub fn Graph.remove_edge(edit self, a: Int, b: Int) -> ignorable Split? fails Pr
 
   (low, high) = @ends(a, b)
   proof if @is_trusted() and @multiplicity(a, b) > 0 { edge_stays_in_piece(self, a, b) }
+  prove @pairs.without((low, high)).size() >= 0
   if @had_extras.has(low) and edit @extras.get((low, high)) is some(count) {
     @edge_count -= 1
     @edges = proof_only(without_one(@edges, (low, high)))
@@ -354,7 +359,11 @@ inline fn Graph.ends(self, a: Int, b: Int) -> Pair fails Problem {
   (low, first + second - low)
 }
 
-fn Graph.tree_of(self, node: u32) -> register.Slot { @layers.spanning().tree_of(node) }
+fn Graph.tree_of(self, node: u32) -> register.Slot {
+  proved require @has(node)
+
+  @layers.spanning().tree_of(node)
+}
 
 // The claims above are written in terms of these definitions, which are never compiled.
 

@@ -1,5 +1,5 @@
 // Makes an empty graph whose hunts start raising edges sooner, so that small tests fill its layers.
-pub fn graph_with_patience(patience: Size) -> Graph { Graph { layers: Layers.new(0, patience) } }
+pub fn graph_with_patience(patience: u16) -> Graph { Graph { layers: Layers.new(0, patience) } }
 
 fn piece(id: Int, size: Size) -> Piece { Piece { id: PieceId(id), size } }
 

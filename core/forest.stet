@@ -14,7 +14,7 @@ import ./pieces {
   Merge, Piece, PieceId, Pieces, Side, Slot, Split, is_merge, is_new_node, is_split, keeper_first,
 }
 import ./row { Role }
-import ./tours { Arc, Mark, Tours, block_capacity, is_home, min_children, node_at }
+import ./tours { Arc, Mark, Tours, block_capacity, is_home, min_children }
 
 // The most nodes in a small tree. Its tour would be one leaf, even when joined to another's.
 const max_small = min(min_children, block_capacity / 4)
@@ -29,6 +29,7 @@ pub type Forest {
   pub readonly is_trusted: ProofOnly<Bool> = proof_only(true),
 }
   claim @pieces.has_room() and @pieces.node_count == @neighbors.rows.size
+  claim @tours.node_count() == @pieces.node_count
   // An edge is listed at both of its ends, which differ.
   claim every a: u32, b: u32 { @neighbors.role(a, b) == @neighbors.role(b, a) }
   claim every node: u32 { @neighbors.role(node, node) is none }
@@ -79,6 +80,7 @@ pub fn Forest.add_node(edit self) {
 }
 
 pub inline fn Forest.tree_of(self, node: u32) -> Slot {
+  proved require @has(node)
   claim @id(node) == Int(@pieces.id_at(result))
 
   @tours.label_of(node)
@@ -226,7 +228,7 @@ pub fn Forest.split(edit self, cut: Cut) -> Split {
 
 // Looks for a spare that leaves a cut's detached side, and returns its inner end first. Each look
 // in vain is taken from the allowance, and it gives up when that's 0.
-pub fn Forest.find_leaving(edit self, cut: Cut, edit allowance: Int) -> Ends? {
+pub fn Forest.find_leaving(edit self, cut: Cut, edit allowance: Size) -> Ends? {
   proved require @has_sides(cut)
   claim @has_same_edges(old self) and identical(@pieces, old @pieces)
   claim if result is some((a, b)) { @role(a, b) == :spare }
@@ -355,6 +357,7 @@ fn Forest.remove_from(
       and identical(@pieces, old @pieces)
       and @is_trusted == old @is_trusted
 
+    prove @role(far_end, node) == :spare and @has(far_end)
     if @tree_of(far_end) == cut.whole { return (node, far_end) }
     removed.push((node, far_end))
     @remove_spare(node, far_end)
@@ -363,7 +366,7 @@ fn Forest.remove_from(
   none
 }
 
-inline fn Forest.leaving_from(self, node: u32, cut: Cut, edit allowance: Int) -> Ends? {
+inline fn Forest.leaving_from(self, node: u32, cut: Cut, edit allowance: Size) -> Ends? {
   proved require @has(node)
   claim if result is some((a, b)) { @role(a, b) == :spare }
 
@@ -391,11 +394,11 @@ inline fn Forest.search(edit self, member: u32, mark: Mark, visit: fn(edit Fores
   @tours.set_marks(member)
   first = @tours.leaf_of(member)
   var leaf = first
-  loop {
+  for _ in 0..@tours.block_count() {
     var lanes = @tours.candidates(leaf, mark), has_more = leaf == first
     @visits += 1
     while lanes != 0 {
-      node = node_at(@tours.children_of(leaf)[masks.first_set_bit(lanes)])
+      node = @tours.node_in(leaf, masks.first_set_bit(lanes))
       lanes = masks.clear_first_set_bit(lanes)
       @visits += 1
       if visit(edit self, node) { return }
@@ -414,6 +417,8 @@ inline fn Forest.search(edit self, member: u32, mark: Mark, visit: fn(edit Fores
     leaf = @tours.next_marked(leaf, mark)
     if leaf == first { return }
   }
+
+  panic("a search comes back to its first leaf")
 }
 
 // Links a guest's tree to a host's that's at least as large, and gives it the host's label.
@@ -431,6 +436,7 @@ fn Forest.attach(
   if joined_size <= max_small { @label_small_tree(guest, label) }
   there = list_link(edit @neighbors, edit @tours, host, guest, was_spare)
   back = list_link(edit @neighbors, edit @tours, guest, host, was_spare)
+  prove @is_after(old self, host, guest, :link)
   if joined_size <= max_small { return }
 
   if not @tours.is_loose(guest) {
@@ -469,11 +475,14 @@ inline fn list_link(
 // Having crossed a link, goes around all that's beyond it and back. Returns the number of arcs.
 fn Forest.trace(self, from: u32, to: u32, edit arcs: [Arc]) -> Size {
   proved require @role(to, from) == :link
+  claim 1 <= result <= arcs.size
 
   var previous = from, node = to, count: Size = 0
   while node != from {
-    invariant @role(node, previous) == :link
+    invariant @role(node, previous) == :link and count <= arcs.size
+    decreases arcs.size - count
 
+    if count == arcs.size { too_large_to_be_loose() }
     links = @neighbors.links(node)
     after = @neighbors.position(node, previous) + 1
     at = after * u32(after < links.size)
@@ -494,7 +503,7 @@ inline fn Forest.cut_small_tree(edit self, a: u32, b: u32, whole: Slot) -> (Side
   // The end with fewer links is likelier to be detached, so that its walk is the only one.
   (near, far) = if @neighbors.links(a).size < @neighbors.links(b).size { (a, b) } else { (b, a) }
   size = @label_small_tree(near, @pieces.next_slot())
-  rest = Side { member: far, size: @pieces.sides[whole].size - size }
+  rest = Side { member: far, size: @pieces.size_apart_from(size, whole) }
   (kept, detached) = keeper_first(Side { member: near, size }, rest)
   if kept.member == near {
     @label_small_tree(near, whole)
@@ -554,6 +563,7 @@ inline fn Forest.label(edit self, tree: Side, slot: Slot) {
 // Returns the tree's size.
 fn Forest.label_small_tree(edit self, member: u32, slot: Slot) -> ignorable u32 {
   proved require @has(member)
+  claim @changed_only_tours(old self)
 
   tree = @small_tree(member)
   for node in tree.nodes() { @tours.label_loose(node, slot) }
@@ -574,6 +584,7 @@ inline fn Forest.small_tree(self, member: u32) -> SmallTree {
       invariant every each in found { @has(each) }
 
       prove @role(next, node) == :link
+      if count > max_small { too_large_to_be_loose() }
       (found[count], origins[count]) = (next, node)
       count += Int(next != previous)
     }
@@ -583,6 +594,8 @@ inline fn Forest.small_tree(self, member: u32) -> SmallTree {
 
   SmallTree { found, count }
 }
+
+fn too_large_to_be_loose() -> never { panic("a tree that has no tour is small") }
 
 fn Forest.label_all(edit self) {
   for slot in 0..@pieces.count { @label(@pieces.sides[slot], u32(slot)) }

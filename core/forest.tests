@@ -65,7 +65,7 @@ test "top links and spares stay with their own side of a cut" {
 }
 
 test "a hunt finds a spare wherever it is, after others have found nothing" {
-  var forest = path(900), allowance = 10
+  var forest = path(900), allowance: Size = 10
   _ = forest.split(forest.cut(499, 500))
   for inside in 500..900 {
     forest.add(499, 500)

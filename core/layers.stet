@@ -25,7 +25,7 @@ const default_patience = 64
 
 // By default, the allowance holds about one look for each node, which costs less than one large
 // raise. Any multiple keeps the amortized bound, but lets that many more removals be slow.
-fn max_allowance(patience: Size, node_count: Size) -> Int {
+fn max_allowance(patience: u16, node_count: NodeCount) -> Size {
   patience * (node_count / default_patience + 32)
 }
 
@@ -36,8 +36,8 @@ type Numbering { locals: List<u32> = [], globals: List<u32> = [] }
 const absent = u32.max_value()
 
 pub type Layers {
-  patience: Size,
-  allowance: Int,
+  patience: u16,
+  allowance: Size,
   // The spares that hunts have looked at in vain.
   looks: Int = 0,
   // Both are indexed by level. Layer 0 uses the graph's own numbers, and not its Numbering.
@@ -61,7 +61,7 @@ pub type Layers {
 // Where an edge is.
 pub data Standing { level: u8, role: Role }
 
-pub fn Layers.new(node_count: NodeCount, patience: Size = default_patience) -> Layers {
+pub fn Layers.new(node_count: NodeCount, patience: u16 = default_patience) -> Layers {
   claim result.is_sound() and result.pieces() == Pieces.new(node_count)
   claim every a: u32, b: u32 { not result.has_edge(a, b) }
   claim if result.is_trusted() { result.is_exact() and result.spanning().has_own_ids() }
@@ -75,8 +75,12 @@ pub fn Layers.spanning(self) -> read Forest { @forests[0] }
 
 pub fn Layers.pieces(self) -> read Pieces { @forests[0].pieces }
 
-// The work of all the hunts so far, so that a test can limit it without a clock.
-pub fn Layers.steps(self) -> Int { @looks + @forests.sum(forest => forest.visits) }
+// The work of all the hunts so far, so that a test can limit it without a clock. It may wrap.
+pub fn Layers.steps(self) -> Int {
+  var steps = @looks
+  for forest in @forests { steps +%= forest.visits }
+  steps
+}
 
 pub fn Layers.add_node(edit self) {
   proved require @is_sound() and @pieces().node_count < max_nodes
@@ -293,7 +297,7 @@ inline fn Layers.find_replacement(edit self, level: Int, cut: Cut) -> Ends? {
 
   allowed = @allowance
   found = @forests[level].find_leaving(cut, edit @allowance)
-  @looks += allowed - @allowance
+  @looks +%= allowed - @allowance
   if found is none and @allowance == 0 { @raise_until_replacement(level, cut) } else { found }
 }
 
@@ -352,7 +356,7 @@ fn Layers.take_spares(edit self, level: Int, cut: Cut, edit taken: List<Ends>) -
   claim if result is some((a, b)) { @forests[level].role(a, b) == :spare }
 
   found = @forests[level].remove_until_leaving(cut, edit taken)
-  @looks += taken.size
+  @looks +%= taken.size
   proof {
     one_forest_changed(old self, self, level)
     spares_were_taken(old self, self, level, taken)
@@ -486,7 +490,8 @@ fn Layers.raise(edit self, level: Int, a: u32, b: u32, role: Role) {
   prove @is_after(old self, level + 1, a, b, role)
   prove role is :spare or (old self).level_of(a, b) == level
   spec linked = self
-  @levels[sorted(a, b)] = u8(level + 1)
+  @levels[sorted(a, b)] =
+    u8.of(level + 1) else panic("each layer's trees are at most half as large")
   prove every at: Int, c: u32, d: u32 { @role_at(at, c, d) == linked.role_at(at, c, d) }
 }
 

@@ -4,5 +4,7 @@ pub const max_nodes = 1_000_000_000
 
 pub type NodeCount = Int where 0 <= it <= max_nodes
 
+pub type Node = u32 where it < max_nodes
+
 // A number that leaves the top bit free.
 pub type Unflagged = u32 where it < 1 << 31

@@ -1,8 +1,6 @@
 // Stores each node's row of neighbors in one layer. Most rows are side by side in one list, and the
 // rest are long rows, which have lists of their own.
 
-must only panic explicitly
-
 import masks
 import ./branchless { pick }
 import ./limits { NodeCount, max_nodes }

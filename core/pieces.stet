@@ -1,8 +1,6 @@
 // The register of pieces: their identifiers and sizes, and who keeps an identifier in a split or a
 // merge. It knows nothing of edges, and is only told that a piece came apart or two were joined.
 
-must only panic explicitly
-
 import ./limits { NodeCount, Unflagged, max_nodes }
 
 // Names a piece. Identifiers count up from 0, and one that has been retired is never used again.
@@ -58,13 +56,27 @@ pub fn Pieces.new(node_count: NodeCount) -> Pieces {
 // The slot that the next new piece will have.
 pub fn Pieces.next_slot(self) -> Slot { u32(@sides.size) }
 
-pub fn Pieces.is_in_use(self, slot: Slot) -> Bool { slot < @sides.size and @sides[slot].size > 0 }
+fn Pieces.is_in_use(self, slot: Slot) -> Bool { slot < @sides.size and @sides[slot].size > 0 }
+
+// A slot comes from a tree's label, and a side's size from its tour, neither of which is proved.
+inline fn Pieces.check(self, slot: Slot) {
+  if not @is_in_use(slot) { panic("each tree is labeled with a current piece") }
+}
+
+// The size of what's left of a piece without one side.
+pub inline fn Pieces.size_apart_from(self, side_size: u32, slot: Slot) -> u32 {
+  @check(slot)
+  if not 0 < side_size < @sides[slot].size { sides_are_miscounted() }
+  @sides[slot].size - side_size
+}
+
+fn sides_are_miscounted() -> never { panic("a cut has two sides, whose sizes sum to the piece's") }
 
 pub fn Pieces.piece_at(self, slot: Slot) -> Piece {
-  require @is_in_use(slot)
-  claim result.id == @id_at(slot) and result.size == @sides[slot].size
+  claim @is_in_use(slot) and result.id == @id_at(slot) and result.size == @sides[slot].size
   claim @size_of(result.id) == result.size
 
+  @check(slot)
   Piece { id: @id_at(slot), size: @sides[slot].size }
 }
 
@@ -120,7 +132,7 @@ pub fn Pieces.list(self) -> List<Piece> {
 
 // Registers the next node, whose number is the node count, as a piece of its own.
 pub fn Pieces.add_node(edit self) -> Slot {
-  require @node_count < max_nodes
+  proved require @node_count < max_nodes
   claim is_new_node(old self, self) and @has_room()
 
   slot = @next_slot()
@@ -134,8 +146,8 @@ pub fn Pieces.add_node(edit self) -> Slot {
 // Puts first the piece that would keep its identifier in a merge, which is the larger, or the older
 // if they're the same size.
 pub fn Pieces.keeper_first(self, a: Slot, b: Slot) -> (Slot, Slot) {
-  require a < @sides.size, b < @sides.size
-
+  @check(a)
+  @check(b)
   (size_a, size_b) = (@sides[a].size, @sides[b].size)
   if size_a > size_b or (size_a == size_b and a < b) { (a, b) } else { (b, a) }
 }
@@ -148,10 +160,11 @@ pub fn keeper_first(a: Side, b: Side) -> (Side, Side) {
 
 // Joins two pieces.
 pub fn Pieces.merge(edit self, a: Slot, b: Slot) -> Merge {
-  require a != b, @is_in_use(a), @is_in_use(b)
   claim is_merge(old self, self, result) and @sides.size == old @sides.size
-  claim result.is_of((old self).piece_at(a), (old self).piece_at(b))
+  claim (result.kept.id, result.absorbed.id) == (@id_at(a), @id_at(b))
+    or (result.kept.id, result.absorbed.id) == (@id_at(b), @id_at(a))
 
+  if a == b { panic("a new link joins two trees") }
   (kept, gone) = @keeper_first(a, b)
   absorbed = @piece_at(gone)
   @sides[kept].size += replace(edit @sides[gone].size, 0)
@@ -161,12 +174,12 @@ pub fn Pieces.merge(edit self, a: Slot, b: Slot) -> Merge {
 
 // Divides a piece. The side that doesn't keep its identifier gets the next slot.
 pub fn Pieces.split(edit self, slot: Slot, a: Side, b: Side) -> Split {
-  require slot < @sides.size, a.size >= 1, b.size >= 1, @sides[slot].size == a.size + b.size
   proved require @has_room() and a.member < @node_count and b.member < @node_count
   claim is_split(old self, self, result) and result.kept.id == (old self).id_at(slot)
   claim @side_of(result.kept.id) == keeper_first(a, b).0
   claim @side_of(result.detached.id) == keeper_first(a, b).1
 
+  if b.size != @size_apart_from(a.size, slot) { sides_are_miscounted() }
   (kept, detached) = keeper_first(a, b)
   new_piece = Piece { id: PieceId(@ids_used), size: detached.size }
   @sides[slot] = kept
@@ -228,12 +241,6 @@ fn Pieces.compact(edit self) {
 }
 
 pub spec fn Pieces.has_room(self) -> Bool { @sides.size < max_slots(@node_count) }
-
-// These are the two pieces that were merged, as they were before.
-pub spec fn Merge.is_of(self, a: Piece, b: Piece) -> Bool {
-  @kept.size == a.size + b.size
-    and ((@kept.id == a.id and @absorbed == b) or (@kept.id == b.id and @absorbed == a))
-}
 
 // There's one more node, in a piece whose identifier has never been used, and the rest are as they
 // were.

@@ -7,8 +7,6 @@
 //
 // The first link's arc is the node's home. A raised link is known to be in the layer above too.
 
-must only panic explicitly
-
 import ./branchless { pick }
 import ./limits { max_nodes }
 import ./tours { Arc }
