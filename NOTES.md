@@ -15,4 +15,8 @@ SPEC.md is silent on these, so each has an answer for now.
 4. In a split or a merge, the larger side keeps the piece's identifier, and no other piece changes.
 5. A piece's size is the number of nodes in it, and the sizes sum to the node count.
 6. A call that is refused changes nothing.
-7. A removal doesn't search the whole piece again, however the edges come and go.
+7. A removal doesn't search the whole piece again, however the edges come and go. It searches at
+   most the smaller side, and once such searches have looked in vain at about as many edges as
+   there are nodes, the next spares the later ones.
+8. An identifier is never used again.
+9. A call changes only its own pair's count of edges, by one, and `edge_count` is the total.

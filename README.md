@@ -64,13 +64,52 @@ its memory peaks at 170 MB. To run it, use `stet build bench/load.stet -o tmp/lo
 bench/main.stet times each call on other shapes.
 
 ## What's proved
-Nothing is, since the package was rewritten for speed and its proofs haven't been redone.
+The claims are in connectivity.stet, on the calls that you make. Each covers the calls that don't
+panic.
+- The pieces' sizes sum to the node count, and none is 0. `pieces()` lists each piece once.
+- An event tells the whole change to the pieces' identifiers and sizes, and adding or removing an
+  edge without one changes neither.
+- The piece with the larger size keeps the identifier, or in an even merge the older one. An
+  identifier is never used again.
+- A merge is of the pieces that the edge's ends were in, and a split is of the piece that its
+  lower-numbered end was in.
+- `is_connected` is true exactly when `piece_of` gives both nodes one identifier. `piece_of` agrees
+  with `size_of`, and `nodes_in` returns a sorted list for just the pieces that exist.
+- Adding or removing an edge changes only its own pair's count, by one. `edges_between` gives that
+  count, and `edge_count` is the total.
+- Removing a loop, or an edge that has a parallel one, never splits a piece.
+- A call fails for just the reasons above, at exactly those limits, and then changes nothing.
+- Every call ends, and it can only panic as the last section says.
+- At the limits, slots, arcs and the indexes of long rows leave their flag bits free.
+
+## What's proved if the tours are right
+The Euler tours aren't proved, and nor are the walks and searches of trees. These proofs assume 11
+tested claims about them, in core/forest.stet and core/layers.stet. Those say that a change gives
+the right nodes a new label and no others, that a cut counts its sides, that a hunt finds a spare
+edge between the sides if there is one, and that raising a side leaves none of its links behind.
+- Two nodes are reported connected exactly when a path joins them.
+- A merge is announced exactly when no path joined the edge's ends, and a split exactly when none is
+  left.
+- A piece's size is the number of nodes that paths reach from any one of them.
+- After a split, one end is in each of its pieces. In an even one, the lower-numbered end's side has
+  kept the identifier.
+- No node changes its piece, except those that an event absorbs or detaches.
 
 ## What's only tested
-All the rules in NOTES.md are, as are the rules for ties, and that no call panics.
-- core/pieces.stet has tested claims about the pieces' sizes and identifiers.
-- tests/model.tests compares the answers with a plain version that searches again after each change.
-- test/large.stet checks 179,400 removals from a mesh against a union-find. It also checks that
-  100,000 removals of a bridge between two large halves end in time. The time bounds aren't proved.
+- Those 11 claims, on the calls that the tests make. core/trees.stet defines their terms.
+- That `nodes_in` lists the right nodes, which is a tested claim too.
+- That none of the checks below ever fails.
+- The bounds on time. test/hunts.stet limits the hunts' steps, and how many removals are slow, on
+  five shapes. test/large.stet times a flapping bridge. Memory is only measured by hand.
 
-Each split is checked at run time to have two sides whose sizes sum to the piece's.
+tests/model.tests compares the answers with a plain version that searches again after each change,
+and test/large.stet checks larger graphs against a union-find. The refusals at the limits are run
+with a lower limit or a raised count, so no test builds a graph of that size.
+
+## What's checked at run time
+`stet add` reports 18 calls of `panic` and 9 unproved guards.
+- Each `panic` checks something about the trees that isn't proved, and names it. For example, a
+  tree's label is a current piece, a split's sides sum to the piece, a block's id leaves its flag
+  bit free, and a climb keeps rising. Only a bug in this package could reach one, and the graph
+  shouldn't be used afterward. The proof that calls end relies on them.
+- The guards are on counters, such as `edge_count`, which would have to reach 2^56.
