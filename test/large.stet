@@ -76,7 +76,52 @@ fn flap_bridge(half: Size, flaps: Size) {
   }
 }
 
+// Clusters within clusters, whose ties keep failing and coming back elsewhere. That sends large
+// trees up through several layers, and then changes them there.
+fn churn_clusters(node_count: Size, rounds: Size) {
+  var graph = Graph.new(node_count), rng = random.new(3), edges = List<(Int, Int)>()
+  for round in 0..rounds {
+    while edges.size < 4 * node_count {
+      var width = 8
+      while width < node_count and rng.chance(0.52) { width *= 2 }
+      a = rng.below(node_count)
+      b = a ^ rng.below(width)
+      graph.add_edge(a, b)
+      edges.push((a, b))
+    }
+
+    // The longest edges go first, so that the hunts are of large sides.
+    rng.shuffle(edit edges)
+    if round % 3 != 2 { edges.sort_by_int(((a, b)) => a ^ b) }
+    for (a, b) in reverse edges.split_off(edges.size - (node_count >> (3 + round % 8))) {
+      verify(
+        (graph.remove_edge(a, b) is none) == graph.is_connected(a, b),
+        "only a split disconnects",
+      )
+    }
+
+    verify_pieces(graph, edges)
+  }
+}
+
+fn verify_pieces(graph: Graph, edges: [(Int, Int)]) {
+  var sets = search.UnionFind.new(), groups = Map<Int, List<Int>>()
+  for (a, b) in edges { _ = sets.union(a, b) }
+  for node in 0..graph.node_count() { groups.get_or_insert(sets.find(node), []).push(node) }
+
+  verify(graph.piece_count() == groups.size, "there's a piece for each group of joined nodes")
+  for _, nodes in groups {
+    piece = graph.piece_of(nodes[0])
+    verify(
+      piece.size == nodes.size and graph.nodes_in(piece.id) == nodes,
+      "it has just those nodes",
+    )
+    verify(nodes.all(node => graph.piece_of(node) == piece), "each of them is in it")
+  }
+}
+
 fn main() {
   dismantle_mesh(300)
+  churn_clusters(1 << 15, 48)
   flap_bridge(100_000, 100_000)
 }
