@@ -80,27 +80,29 @@ fn flap_bridge(half: Size, flaps: Size) {
 // trees up through several layers, and then changes them there.
 fn churn_clusters(node_count: Size, rounds: Size) {
   var graph = Graph.new(node_count), rng = random.new(3), edges = List<(Int, Int)>()
-  for round in 0..rounds {
-    while edges.size < 4 * node_count {
-      var width = 8
-      while width < node_count and rng.chance(0.52) { width *= 2 }
-      a = rng.below(node_count)
-      b = a ^ rng.below(width)
-      graph.add_edge(a, b)
-      edges.push((a, b))
-    }
+  for _ in 0..4 * node_count {
+    var width = 8
+    while width < node_count and rng.chance(0.52) { width *= 2 }
+    a = rng.below(node_count)
+    edges.push((a, a ^ rng.below(width)))
+  }
 
-    // The longest edges go first, so that the hunts are of large sides.
-    rng.shuffle(edit edges)
-    if round % 3 != 2 { edges.sort_by_int(((a, b)) => a ^ b) }
-    for (a, b) in reverse edges.split_off(edges.size - (node_count >> (3 + round % 8))) {
-      verify(
-        (graph.remove_edge(a, b) is none) == graph.is_connected(a, b),
-        "only a split disconnects",
-      )
+  // The longest edges come last, and fail first, so that the hunts are of large sides.
+  edges.sort_by_int(((a, b)) => a ^ b)
+  for (a, b) in edges { graph.add_edge(a, b) }
+  for round in 0..rounds {
+    lost = edges.split_off(edges.size - (node_count >> (round % 12)))
+    for (a, b) in reverse lost {
+      split = graph.remove_edge(a, b)
+      verify(graph.is_connected(a, b) == (split is none), "only a split disconnects the ends")
     }
 
     verify_pieces(graph, edges)
+    for (a, b) in lost {
+      moved = rng.below(node_count)
+      graph.add_edge(a ^ moved, b ^ moved)
+      edges.push((a ^ moved, b ^ moved))
+    }
   }
 }
 
