@@ -76,6 +76,29 @@ fn flap_bridge(half: Size, flaps: Size) {
   }
 }
 
+// A hub fails over between two uplinks, and each time one of its spokes comes back just after the
+// standby does. That leaves the hunt a long row of spares, with the replacement at one end.
+fn fail_over(site_size: Size, rounds: Size) {
+  began = Clock.monotonic()
+  hub = site_size + 1
+  var graph = Graph.new(hub + site_size)
+  for node in 1..graph.node_count() {
+    if node != hub { graph.add_edge(node - 1, node) }
+    if node >= hub + 100 { graph.add_edge(hub, node) }
+  }
+
+  graph.add_edge(0, hub)
+  built = Clock.monotonic()
+  limit = (built - began) * 20
+  for round in 0..rounds {
+    graph.remove_edge(hub, hub + 500)
+    graph.add_edge((round + 1) % 2, hub)
+    graph.add_edge(hub, hub + 500)
+    verify(graph.remove_edge(round % 2, hub) is none, "the standby takes over")
+    verify(Clock.monotonic() - built < limit, "a failover's time doesn't go by the hub's degree")
+  }
+}
+
 // Clusters within clusters, whose ties keep failing and coming back elsewhere. That sends large
 // trees up through several layers, and then changes them there.
 fn churn_clusters(node_count: Size, rounds: Size) {
@@ -126,4 +149,5 @@ fn main() {
   dismantle_mesh(300)
   churn_clusters(1 << 15, 48)
   flap_bridge(100_000, 100_000)
+  fail_over(1_000_000, 100_000)
 }
