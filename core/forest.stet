@@ -350,17 +350,19 @@ fn Forest.remove_from(
     and @is_trusted == old @is_trusted
   claim if result is some((a, b)) { @role(a, b) == :spare }
 
-  spares = copy @neighbors.spares(node)
-  for left, far_end in reverse spares {
-    invariant every i in 0..left { @role(node, spares[i]) == :spare }
+  spec var left = SpecSet.of(@neighbors.spares(node))
+  while @neighbors.spares(node).last() is some(far_end) {
+    invariant every other: u32 { @role(node, other) != :spare or left.has(other) }
     invariant @lacks_only(removed, before)
       and identical(@pieces, old @pieces)
       and @is_trusted == old @is_trusted
+    decreases left.size()
 
     prove @role(far_end, node) == :spare and @has(far_end)
     if @tree_of(far_end) == cut.whole { return (node, far_end) }
     removed.push((node, far_end))
     @remove_spare(node, far_end)
+    spec left = left.without(far_end)
   }
 
   none
