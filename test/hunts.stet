@@ -53,8 +53,30 @@ fn flap(shape: Shape, bridging: Bridging, half: Size, most_slow: Size) -> Bool {
   slow <= most_slow and graph.hunt_steps() <= 7 * half + 20 * flaps
 }
 
+// Removes a bridge over and over, with thousands of quick removals elsewhere in between.
+fn flap_amid_traffic() -> Bool {
+  half = 500_000
+  var rng = random.new(1), slow = 0
+  var graph = two_halves(:some_chords, half, edit rng)
+  (a, b) = (graph.add_node(), graph.add_node())
+  for _ in 0..200 {
+    graph.add_edge(2, half + 2)
+    before = graph.hunt_steps()
+    if graph.remove_edge(2, half + 2) is none { panic("the bridge splits the halves") }
+    slow += Int(graph.hunt_steps() - before > quick_steps)
+    for _ in 0..4000 {
+      graph.add_edge(a, b)
+      graph.remove_edge(a, b)
+    }
+  }
+
+  Console.print("amid traffic, {2 * half} nodes: {slow} slow")
+  slow <= 33
+}
+
 fn main() -> u8 {
   var is_within_limits = flap(:some_chords, :moving, 500_000, most_slow: 5)
+  if not flap_amid_traffic() { is_within_limits = false }
   for shape in Shape.all {
     // The fewer spares a half has, the cheaper a search is, and the more of them precede a raise.
     searches = match shape {
