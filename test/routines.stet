@@ -1,6 +1,6 @@
 // Draws routines, which are a few edits that a network repeats for ever, and checks that each soon
-// costs about as much on a large site as on a small one. It goes by the clock, so that it sees the
-// work that test/hunts.stet doesn't count.
+// gets cheap. Alone, it has to take about as long on a large site as on a small one, which covers
+// work that no counter sees. Amid other removals, its hunts have to become short.
 import random
 import ../connectivity { Graph }
 
@@ -24,6 +24,9 @@ const routine_count = 150
 
 // How many times as long a routine may take on the large site, whose trees are deeper.
 const max_slowdown = 10
+
+// The steps that a removal may take once a routine has settled. A site has many times more edges.
+const quick_steps = 500
 
 fn Routine.draw(edit rng: random.Rng) -> Routine {
   // Most of what happens in a network happens at its hubs.
@@ -103,6 +106,27 @@ fn Network.settled_time(edit self, routine: Routine) -> Duration {
   quickest
 }
 
+// Whether the hunts become short, and stay so, though each step follows many removals elsewhere.
+fn Network.settles_amid(edit self, routine: Routine, traffic: Size) -> Bool {
+  (a, b) = (@graph.add_node(), @graph.add_node())
+  for round in 0..200 {
+    for step in routine.steps {
+      for _ in 0..traffic {
+        @graph.add_edge(a, b)
+        @graph.remove_edge(a, b)
+      }
+
+      before = @graph.hunt_steps()
+      @take_step(routine, step)
+      if round >= 150 and @graph.hunt_steps() - before > quick_steps { return false }
+    }
+
+    @rounds += 1
+  }
+
+  true
+}
+
 // The same shape at both sizes.
 data Sites { small: Network, large: Network }
 
@@ -118,7 +142,7 @@ fn Sites.is_slow(self, routine: Routine) -> Bool {
 fn main() -> u8 {
   built = Shape.all.map(shape => Sites.new(shape))
   var rng = random.new(1), failures = 0
-  for _ in 0..routine_count {
+  for number in 0..routine_count {
     routine = Routine.draw(edit rng)
     var is_slow = built[Int(routine.shape)].is_slow(routine)
 
@@ -132,8 +156,15 @@ fn main() -> u8 {
       Console.print("slow on the large site: {routine}")
       failures += 1
     }
+
+    var busy = built[Int(routine.shape)].small.starting(routine)
+    traffic = 1 << (number % 8)
+    if not busy.settles_amid(routine, traffic) {
+      Console.print("still searching, amid {traffic} removals a step: {routine}")
+      failures += 1
+    }
   }
 
-  Console.print("{failures} of {routine_count} routines go by the site's size")
+  Console.print("{failures} failures in {routine_count} routines")
   u8(failures > 0)
 }
