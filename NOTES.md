@@ -16,7 +16,8 @@ SPEC.md is silent on these, so each has an answer for now.
 5. A piece's size is the number of nodes in it, and the sizes sum to the node count.
 6. A call that is refused changes nothing.
 7. A removal doesn't search the whole piece again, however the edges come and go. It searches at
-   most the smaller side, and once such searches have looked in vain at about as many edges as
-   there are nodes, the next spares the later ones.
+   most the smaller side. Searches share an allowance of about one look for each node, to which
+   each lost forest edge adds 64. A search spares the later ones if it runs out of that, or if it's
+   long and reaches a node that 32 long ones have been through.
 8. An identifier is never used again.
 9. A call changes only its own pair's count of edges, by one, and `edge_count` is the total.

@@ -52,10 +52,10 @@ trees are Euler tours (core/forest.stet) held in B-trees (core/tours.stet). When
 goes, it hunts for a replacement from the smaller side. core/pieces.stet gives out the identifiers.
 
 `is_connected` and `piece_of` take O(log n) time. Adding or removing an edge takes O(log² n),
-amortized, so now and then a removal does work in proportion to the smaller side. Once such hunts
-have looked in vain at about as many edges as the graph has nodes, the next one moves that side up a
-layer, which spares the later ones. So if a bridge between two rings of 500,000 nodes, with a chord
-from every fourth node, is removed 1,000 times, the first 5 removals are slow and the rest aren't.
+amortized, so now and then a removal does work in proportion to the smaller side. A side that keeps
+being searched in vain is moved up a layer, which spares the later hunts. So if a bridge between two
+rings of 500,000 nodes, with a chord from every fourth node, is removed 1,000 times, the first 5
+removals are slow and the rest aren't. With thousands of other removals in between, up to 33 are.
 Memory is O(m + n log n), and is reused but not given back.
 
 bench/load.stet builds, churns and takes apart a mesh, a peer network and some wiring, once at a
@@ -100,14 +100,16 @@ edge between the sides if there is one, and that raising a side leaves none of i
 - That `nodes_in` lists the right nodes, which is a tested claim too.
 - That none of the checks below ever fails.
 - The bounds on time. test/hunts.stet limits the hunts' steps, and how many removals are slow, on
-  five shapes. test/large.stet times a flapping bridge. Memory is only measured by hand.
+  five shapes. test/routines.stet draws edits to repeat, and checks that they get cheap, alone and
+  amid other removals. test/large.stet times a flapping bridge and a hub's failover. Memory is only
+  measured by hand.
 
 tests/model.tests compares the answers with a plain version that searches again after each change,
 and test/large.stet checks larger graphs against a union-find. The refusals at the limits are run
 with a lower limit or a raised count, so no test builds a graph of that size.
 
 ## What's checked at run time
-`stet add` reports 18 calls of `panic` and 9 unproved guards.
+`stet add` reports 18 calls of `panic` and 7 unproved guards.
 - Each `panic` checks something about the trees that isn't proved, and names it. For example, a
   tree's label is a current piece, a split's sides sum to the piece, a block's id leaves its flag
   bit free, and a climb keeps rising. Only a bug in this package could reach one, and the graph

@@ -19,12 +19,23 @@ import ./tours { Arc, Mark, Tours, block_capacity, is_home, min_children }
 // The most nodes in a small tree. Its tour would be one leaf, even when joined to another's.
 const max_small = min(min_children, block_capacity / 4)
 
+// A hunt is long once it has looked at this many spares in vain.
+const short_hunt = 128
+
+// How often long hunts may look through one node's spares. Without a limit, quick removals could
+// keep refilling the allowance for the same search. It's high enough that bench/load.stet raises
+// nothing at a million nodes, since raising would slow its mesh by half.
+const max_long_hunts = 32
+
 pub type Forest {
   pub readonly pieces: Pieces,
   neighbors: Neighbors,
   tours: Tours,
-  // The leaves and nodes that searches of large trees have visited.
-  pub readonly visits: Size = 0,
+  // How often long hunts have looked through each node's spares. Nodes past the end have had none.
+  long_hunts: List<u8> = [],
+  // The spares that hunts have looked at in vain, and the leaves and nodes that searches of large
+  // trees have visited. It may wrap.
+  pub readonly steps: Int = 0,
   // Whether this module's tested claims have held on every call so far. See trees.stet.
   pub readonly is_trusted: ProofOnly<Bool> = proof_only(true),
 }
@@ -227,7 +238,8 @@ pub fn Forest.split(edit self, cut: Cut) -> Split {
 }
 
 // Looks for a spare that leaves a cut's detached side, and returns its inner end first. Each look
-// in vain is taken from the allowance, and it gives up when that's 0.
+// in vain is taken from the allowance, and it gives up when that's 0. A long hunt forfeits the rest
+// at a node that too many have been through.
 pub fn Forest.find_leaving(edit self, cut: Cut, edit allowance: Size) -> Ends? {
   proved require @has_sides(cut)
   claim @has_same_edges(old self) and identical(@pieces, old @pieces)
@@ -240,8 +252,10 @@ pub fn Forest.find_leaving(edit self, cut: Cut, edit allowance: Size) -> Ends? {
       and ((result is none and allowance == 0) or @has_hunted(cut, result)))
   claim if @is_trusted and (old self).is_cut(cut) { @is_cut(cut) }
 
+  long_at = allowance - short_hunt
+
   // The cut's own end is in the cache, and often has one.
-  var found = @leaving_from(cut.detached.member, cut, edit allowance)
+  var found = @leaving_from(cut.detached.member, cut, edit allowance, long_at)
   if found is none and cut.detached.size > 1 {
     @search(cut.detached.member, :spares, (edit forest, node) => {
       invariant @has_same_edges(old self)
@@ -250,7 +264,7 @@ pub fn Forest.find_leaving(edit self, cut: Cut, edit allowance: Size) -> Ends? {
       invariant if found is some((a, b)) { @role(a, b) == :spare }
 
       forest.check(node)
-      found = forest.leaving_from(node, cut, edit allowance)
+      found = forest.leaving_from(node, cut, edit allowance, long_at)
       found is not none or allowance == 0
     })
   }
@@ -360,6 +374,7 @@ fn Forest.remove_from(
 
     prove @role(far_end, node) == :spare and @has(far_end)
     if @tree_of(far_end) == cut.whole { return (node, far_end) }
+    @steps +%= 1
     removed.push((node, far_end))
     @remove_spare(node, far_end)
     spec left = left.without(far_end)
@@ -368,17 +383,39 @@ fn Forest.remove_from(
   none
 }
 
-inline fn Forest.leaving_from(self, node: u32, cut: Cut, edit allowance: Size) -> Ends? {
+// Looks through one node's spares. The hunt is long once its allowance is down to `long_at`.
+inline fn Forest.leaving_from(
+  edit self,
+  node: u32,
+  cut: Cut,
+  edit allowance: Size,
+  long_at: Int,
+) -> Ends? {
   proved require @has(node)
   claim if result is some((a, b)) { @role(a, b) == :spare }
 
+  var is_counted = false
   for far_end in @neighbors.spares(node) {
     if cut.detached.size == 1 or @tree_of(far_end) == cut.whole { return (node, far_end) }
+    if allowance <= long_at and not is_counted {
+      is_counted = true
+      if not admit_long_hunt(edit @long_hunts, node) { allowance = 0 }
+    }
+
     if allowance == 0 { break }
     allowance -= 1
+    @steps +%= 1
   }
 
   none
+}
+
+// Counts a long hunt at a node, unless it has had its share.
+fn admit_long_hunt(edit long_hunts: List<u8>, node: u32) -> Bool {
+  long_hunts.grow_to(Int(node) + 1, 0)
+  if long_hunts[node] >= max_long_hunts { return false }
+  long_hunts[node] += 1
+  true
 }
 
 // Visits the nodes of a tree that may have what a mark stands for, until a visit returns true.
@@ -398,11 +435,11 @@ inline fn Forest.search(edit self, member: u32, mark: Mark, visit: fn(edit Fores
   var leaf = first
   for _ in 0..@tours.block_count() {
     var lanes = @tours.candidates(leaf, mark), has_more = leaf == first
-    @visits += 1
+    @steps +%= 1
     while lanes != 0 {
       node = @tours.node_in(leaf, masks.first_set_bit(lanes))
       lanes = masks.clear_first_set_bit(lanes)
-      @visits += 1
+      @steps +%= 1
       if visit(edit self, node) { return }
       if mark is :top_links { continue }
 

@@ -6,8 +6,8 @@
 // - Both ends of a spare are in one tree of its layer. So when a forest edge goes, only the layers
 //   that it was in can have a replacement.
 // - A tree in layer i has at most n / 2^i nodes. So an edge can rise only log2(n) times.
-// Hunts for a replacement share an allowance of looks. Once that's spent, a hunt raises each edge
-// that it looks at in vain, and that pays for the hunt.
+// Hunts for a replacement share an allowance of looks. Once that's spent, or forfeited by searching
+// the same nodes too often, a hunt raises each edge that it looks at in vain, and that pays for it.
 
 part proofs/layers
 
@@ -38,8 +38,6 @@ const absent = u32.max_value()
 pub type Layers {
   patience: u16,
   allowance: Size,
-  // The spares that hunts have looked at in vain.
-  looks: Int = 0,
   // Both are indexed by level. Layer 0 uses the graph's own numbers, and not its Numbering.
   forests: List<Forest>,
   numberings: List<Numbering> = [Numbering {}],
@@ -77,8 +75,8 @@ pub fn Layers.pieces(self) -> read Pieces { @forests[0].pieces }
 
 // The work of all the hunts so far, so that a test can limit it without a clock. It may wrap.
 pub fn Layers.steps(self) -> Int {
-  var steps = @looks
-  for forest in @forests { steps +%= forest.visits }
+  var steps = 0
+  for forest in @forests { steps +%= forest.steps }
   steps
 }
 
@@ -295,9 +293,7 @@ inline fn Layers.find_replacement(edit self, level: Int, cut: Cut) -> Ends? {
     @has_hunted(level, cut, result, old self)
   }
 
-  allowed = @allowance
   found = @forests[level].find_leaving(cut, edit @allowance)
-  @looks +%= allowed - @allowance
   if found is none and @allowance == 0 { @raise_until_replacement(level, cut) } else { found }
 }
 
@@ -356,7 +352,6 @@ fn Layers.take_spares(edit self, level: Int, cut: Cut, edit taken: List<Ends>) -
   claim if result is some((a, b)) { @forests[level].role(a, b) == :spare }
 
   found = @forests[level].remove_until_leaving(cut, edit taken)
-  @looks +%= taken.size
   proof {
     one_forest_changed(old self, self, level)
     spares_were_taken(old self, self, level, taken)
