@@ -1,4 +1,5 @@
 import random
+import ./tours { expect_no_lost_blocks, is_in_reach }
 
 // Lists a node's links and its spares, for the tests of the layers.
 pub fn edges_at(forest: Forest, node: u32) -> (List<u32>, List<u32>) {
@@ -78,5 +79,39 @@ test "a hunt finds a spare wherever it is, after others have found nothing" {
     expect forest.find_leaving(second, edit allowance) == (u32(inside), 0)
     forest.remove_spare(0, u32(inside))
     _ = forest.split(second)
+  }
+}
+
+// A spare that's out of reach would only show later, as a false split, and a lost block as a leak.
+test "as a tree is rewired, its spares stay in reach of a hunt, and no block is lost" (seed: u32) {
+  node_count = 400
+  var forest = path(node_count), rng = random.new(seed), allowance: Size = 1_000_000
+  var links = List.filled_by(node_count - 1, node => (u32(node), u32(node + 1)))
+  for _ in 0..60 {
+    (a, b) = links.swap_remove(rng.below(links.size))
+    var spares = List<Ends>()
+    for end in [a, b] {
+      far_end = u32(rng.below(node_count))
+      if far_end != end and forest.role_of(end, far_end) is none {
+        forest.add_spare(end, far_end)
+        spares.push((end, far_end))
+      }
+    }
+
+    cut = forest.cut(a, b)
+    for (end, far_end) in spares {
+      expect is_in_reach(forest.tours, end, :spares) and is_in_reach(forest.tours, far_end, :spares)
+    }
+
+    // A hunt that finds nothing clears its side's marks, for later cuts to meet.
+    for (end, far_end) in spares { forest.remove_spare(end, far_end) }
+    expect forest.find_leaving(cut, edit allowance) is none
+    _ = forest.split(cut)
+
+    (here, there) = (forest.nodes_with(a), forest.nodes_with(b))
+    (c, d) = (here[rng.below(here.size)], there[rng.below(there.size)])
+    forest.add(c, d)
+    links.push((u32(c), u32(d)))
+    expect_no_lost_blocks(forest.tours)
   }
 }

@@ -23,6 +23,37 @@ fn Tours.checked_arcs(self, id: BlockId) -> List<Arc> {
   arcs
 }
 
+// Whether a search for a mark would come to a node, from anywhere in its tour.
+pub fn is_in_reach(tours: Tours, node: u32, mark: Mark) -> Bool {
+  if tours.is_loose(node) { return true }
+  Gap { block, at } = tours.gap_before(home(node))
+  var above = block
+  while above < label_flag {
+    if not tours.has_mark(above, mark) { return false }
+    above = tours.blocks[above].parent
+  }
+
+  (tours.candidates(block, mark) >> at) % 2 == 1
+}
+
+// Expects each block to be free for reuse, or else the parent of all that it lists.
+pub fn expect_no_lost_blocks(tours: Tours) {
+  expect tours.free_blocks.size == tours.blocks.count(block => block.is_free)
+  for id, block in tours.blocks {
+    if block.is_free { continue }
+    expect block.is_balanced()
+    for child in tours.children_of(u32(id)) {
+      parent = if block.height == 0 {
+        tours.places[unflagged(child)]
+      } else {
+        tours.blocks[child].parent
+      }
+
+      expect parent == id
+    }
+  }
+}
+
 fn starting_at(arcs: [Arc], first: Arc) -> List<Arc> {
   at = arcs.find(first) else panic("the arc is in the tour")
   var turned = copy arcs[at..]
