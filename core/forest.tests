@@ -115,3 +115,44 @@ test "as a tree is rewired, its spares stay in reach of a hunt, and no block is 
     expect_no_lost_blocks(forest.tours)
   }
 }
+
+// The tested claims are only tried on a sample of the other tests' calls, mostly their first ones.
+test "what the proofs assume holds at every call, on a tree that has many leaves" {
+  node_count = 200
+  var forest = path(node_count), rng = random.new(each(0..4)), allowance: Size = 1_000_000
+  var links = List.filled_by(node_count - 1, node => (u32(node), u32(node + 1)))
+  for _ in 0..60 {
+    (c, d) = (u32(rng.below(node_count)), u32(rng.below(node_count)))
+    var before = forest
+    if c != d and forest.role_of(c, d) is none { forest.add_spare(c, d) }
+    claim forest.has_same_ids(before)
+
+    (a, b) = links.swap_remove(rng.below(links.size))
+    cut = forest.cut(a, b)
+    claim forest.has_labeled_sides(before, cut)
+
+    before = forest
+    var removed = List<Ends>()
+    found = if rng.chance(0.5) {
+      forest.find_leaving(cut, edit allowance)
+    } else {
+      forest.remove_until_leaving(cut, edit removed)
+    }
+
+    _ = forest.raise_links(cut)
+    claim forest.has_same_ids(before)
+    claim forest.has_hunted(cut, found) and forest.are_detached(removed)
+
+    if found is some((inside, outside)) {
+      forest.rejoin(cut, inside, outside, was_spare: true)
+      claim forest.has_rejoined(before, cut)
+    } else {
+      _ = forest.split(cut)
+      claim forest.has_same_ids(before)
+      merge = forest.link(a, b, forest.tree_of(a), forest.tree_of(b))
+      claim forest.has_relabeled(before, Int(merge.absorbed.id), Int(merge.kept.id))
+    }
+
+    links.push(found else (a, b))
+  }
+}
