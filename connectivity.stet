@@ -166,6 +166,8 @@ pub fn Graph.add_edge(edit self, a: Int, b: Int) -> ignorable Merge? fails Probl
   (low, high) = @ends(a, b)
   proof if @is_trusted() {
     pieces_follow_paths(self, a)
+
+    // A parallel edge announces nothing, and rightly, since its ends are in one piece already.
     if @multiplicity(a, b) > 0 { edge_stays_in_piece(self, a, b) }
   }
 
@@ -281,7 +283,11 @@ pub fn Graph.piece_of(self, node: Int) -> Piece fails Problem {
   piece = @register().piece_at(@tree_of(@node(node)))
   proof if @is_trusted() {
     pieces_follow_paths(self, node)
+
+    // The register counts the nodes that have this identifier.
     size_is_true(self, piece.id)
+
+    // Those are the ones that paths reach.
     count_same(@nodes(), other => @has_path(node, other), other => @id_of(other) == Int(piece.id))
   }
 

@@ -295,6 +295,7 @@ pub fn Forest.remove_until_leaving(edit self, cut: Cut, edit removed: List<Ends>
   before: ProofOnly<Forest> = proof_only(self)
   var found: Ends? = none
   @search(cut.detached.member, :spares, (edit forest, node) => {
+    // The list has every spare that's gone, so the caller can raise them all.
     invariant @lacks_only(removed, old self)
       and identical(@pieces, old @pieces)
       and @is_trusted == old @is_trusted
@@ -330,7 +331,6 @@ pub fn Forest.raise_links(edit self, cut: Cut) -> List<Ends> {
     invariant @has_same_edges(old self)
       and identical(@pieces, old @pieces)
       and @is_trusted == old @is_trusted
-    invariant every (a, b) in raised { (old self).role(a, b) == :link }
 
     forest.check(node)
     for far_end in forest.neighbors.raise_links(node) {
@@ -620,8 +620,6 @@ inline fn Forest.small_tree(self, member: u32) -> SmallTree {
 
     (node, previous) = (found[done], origins[done])
     for next in @neighbors.links(node) {
-      invariant every each in found { @has(each) }
-
       prove @role(next, node) == :link
       if count > max_small { too_large_to_be_loose() }
       (found[count], origins[count]) = (next, node)

@@ -276,10 +276,7 @@ inline fn Layers.mend(
   prove @has_same_edges(old self) and @is_removing(x, y, level - 1, none)
   proof has_role_by_global(self, level, (inside, outside))
   @forests[level].rejoin(cut, inside, outside, was_spare: true)
-  proof {
-    one_forest_changed(hunted, self, level)
-    spare_became_replacement(hunted, self, level, removed, a, b)
-  }
+  proof { spare_became_replacement(hunted, self, level, removed, a, b) }
 
   (a, b)
 }
@@ -314,7 +311,6 @@ fn Layers.raise_until_replacement(edit self, level: Int, cut: Cut) -> Ends? {
   spec emptied = self
   if level + 1 == @forests.size { @add_layer() }
   spec ready = self
-  prove @has_taken(level, in_vain, old self) and @has_placed_all_in(level)
 
   // The tree goes up first, so that the ends of a spare are connected when it follows.
   @raise_tree(level, cut)
@@ -352,16 +348,12 @@ fn Layers.take_spares(edit self, level: Int, cut: Cut, edit taken: List<Ends>) -
   claim if result is some((a, b)) { @forests[level].role(a, b) == :spare }
 
   found = @forests[level].remove_until_leaving(cut, edit taken)
-  proof {
-    one_forest_changed(old self, self, level)
-    spares_were_taken(old self, self, level, taken)
-  }
+  proof { spares_were_taken(old self, self, level, taken) }
 
   prove every (a, b) in taken { @forests[level].can_join(a, b) }
   prove every (a, b) in taken {
     @is_link_in(@global_of(level, a), @global_of(level, b), 0, 0)
   } by {
-    has_role_by_global(old self, level, (a, b))
     prove (old self).is_among(
       level,
       taken,
@@ -437,7 +429,6 @@ fn Layers.raise_spares(edit self, level: Int, spares: [Ends]) {
 
   for done, (a, b) in spares {
     invariant @changed_only(level + 1, old self) and @has_placed(level, spares[..done], old self)
-    invariant (old self).is_trusted() or not @is_trusted()
     invariant if @is_trusted() and (old self).are_within_trees_above(level, spares) {
       @keeps_exact(level + 1, old self) and @keeps_trees(level + 1, old self)
     }
@@ -511,17 +502,10 @@ fn Layers.include(edit self, level: Int, node: u32) -> u32 {
     numbering.locals[node] = u32(numbering.globals.size)
     numbering.globals.push(node)
     @forests[level].add_node()
-    prove every at: Int, other: u32 {
-      (at == level and other == node)
-        or (@has(at, other) == (old self).has(at, other)
-          and (not @has(at, other) or @local_of(at, other) == (old self).local_of(at, other)))
-    }
 
     prove every other: u32 {
       @role_at(level, node, other) is none and @role_at(level, other, node) is none
     }
-
-    prove every at: Int, a: u32, b: u32 { @role_at(at, a, b) == (old self).role_at(at, a, b) }
   }
 
   numbering.locals[node]

@@ -67,9 +67,6 @@ pub fn Neighbors.add_node(edit self) {
 
   @words.grow_by(@width, 0)
   @rows = proof_only(@rows + [empty_row(@width)])
-  prove every node in 0..old @rows.size {
-    place_of(@words, node, @width) == place_of(old @words, node, @width)
-  }
 }
 
 pub inline fn Neighbors.links(self, node: u32) -> [u32] {
@@ -250,7 +247,6 @@ inline fn Neighbors.row(self, node: u32) -> ([u32], Counts) {
   claim result.0 == @rows[node].words and result.1 == @rows[node].counts
 
   words = @words.chunk(node, @width)
-  prove words == place_of(@words, node, @width)
   header = words[@width - 1]
   if header < long_flag { return (words[..@width - 1], unpack(header)) }
 
@@ -300,7 +296,6 @@ fn Neighbors.change_long_row(edit self, node: u32, neighbor: u32, change: Change
 
   index = @words[header_at(node, @width)] - long_flag
   spec before = @rows[node]
-  prove before.allows(change, neighbor)
   edit long = @long_rows[index]
   prove long.row() == before and long.node == node
   moved = change.apply(neighbor, edit long.words, edit long.counts)
@@ -361,7 +356,6 @@ fn Neighbors.find_in_long_row(self, index: u32, neighbor: u32) -> u32? {
   claim result == @rows[@long_rows[index].node].position_of(neighbor)
 
   long = @long_rows[index]
-  prove long.row() == @rows[long.node]
   if long.words.size > max_searched { return @positions.get((long.node, neighbor)) }
   u32(try long.words[..long.counts.all].find(neighbor))
 }
@@ -372,7 +366,6 @@ fn Neighbors.tidy(edit self, index: u32) {
   claim @has_same_roles(old self)
 
   long = @long_rows[index]
-  prove long.row() == @rows[long.node]
   (node, size, used) = (long.node, long.words.size, long.counts.words())
   if used < @width - 1 {
     @resize(node, @width - 1)
@@ -423,7 +416,6 @@ fn spread(edit words: List<u32>, width: Width) {
   count = words.size / narrow
   words.grow_by(words.size, 0)
   for node in reverse 0..count {
-    invariant words.size == 2 * old words.size
     invariant every i in 0..start_of(node, width) { words[i] == (old words)[i] }
     invariant every i in 2 * start_of(node, width)..words.size {
       words[i] == (old words)[before_spread(i, width)]
@@ -441,10 +433,7 @@ fn Neighbors.take_back_long_rows(edit self) {
   claim @has_same_roles(old self)
 
   for index in reverse 0..@long_rows.size {
-    invariant index <= @long_rows.size and @has_same_roles(old self)
-
     LongRow { node, counts, .. } = @long_rows[index]
-    prove @long_rows[index].row() == @rows[node]
     if counts.words() < @width { @resize(node, @width - 1) }
   }
 }

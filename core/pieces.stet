@@ -119,7 +119,6 @@ pub fn Pieces.list(self) -> List<Piece> {
     invariant pieces.sum(piece => piece.size) == @sides[..slot].sum(done => Int(done.size))
     invariant pieces.size == @sides[..slot].count(done => done.size > 0)
     invariant every piece in pieces { @size_of(piece.id) == piece.size and piece.id < @id_at(slot) }
-    invariant every i in 0..pieces.size, j in 0..i { pieces[j].id < pieces[i].id }
     invariant every i in 0..slot {
       @sides[i].size == 0 or pieces.any(piece => piece.id == @id_at(i))
     }

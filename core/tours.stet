@@ -123,7 +123,6 @@ pub fn Tours.label_of(self, node: Node) -> Label {
 
   var above = @place(home(node)), height = 0
   while above < label_flag {
-    invariant @label_above(above, height) == @label(node)
     decreases 256 - height
 
     above = @climb(above, edit height)

@@ -5,15 +5,11 @@ part of forest
 pub proof fn trees_are_spanned(forest: Forest, set: NodeSet) {
   require forest.is_spanned() and forest.no_link_leaves(set)
   claim forest.has_whole_trees(set)
-
-  unfold forest.is_spanned()
 }
 
 pub proof fn links_are_within_trees(forest: Forest) {
   require forest.is_spanned()
   claim forest.are_within_trees(:link)
-
-  unfold forest.is_spanned()
 }
 
 pub proof fn exact_forest(forest: Forest) {
@@ -22,16 +18,12 @@ pub proof fn exact_forest(forest: Forest) {
   claim every id: PieceId {
     forest.count_nodes(Int(id)) == (forest.pieces.size_of(id) else 0)
   }
-
-  unfold forest.is_exact()
-  links_are_within_trees(forest)
 }
 
 pub proof fn node_is_counted(forest: Forest, node: u32) {
   require forest.has(node)
   claim forest.count_nodes(forest.id(node)) >= 1
 
-  unfold forest.count_nodes(forest.id(node))
   prove range_list(0, forest.pieces.node_count)[node] == node
 }
 
@@ -42,23 +34,6 @@ spec fn Forest.count_below(self, end: Int, id: Int) -> Int {
   if end <= 0 { 0 } else { @count_below(end - 1, id) + Int(@id(u32(end - 1)) == id) }
 }
 
-proof fn relabeling_moves_count(
-  before: Forest,
-  after: Forest,
-  from: Int,
-  to: Int,
-  end: Int,
-  id: Int,
-) {
-  require after.has_relabeled(before, from, to) and 0 <= end <= before.pieces.node_count
-  decreases end
-  claim after.count_below(end, id)
-    == (if id == from { 0 } else { before.count_below(end, id) })
-      + if id == to { before.count_below(end, from) } else { 0 }
-
-  if end > 0 { relabeling_moves_count(before, after, from, to, end - 1, id) }
-}
-
 proof fn relabeling_moves_counts(before: Forest, after: Forest, from: Int, to: Int) {
   require after.has_relabeled(before, from, to)
     and after.pieces.node_count == before.pieces.node_count
@@ -66,11 +41,6 @@ proof fn relabeling_moves_counts(before: Forest, after: Forest, from: Int, to: I
     after.count_nodes(id)
       == (if id == from { 0 } else { before.count_nodes(id) })
         + if id == to { before.count_nodes(from) } else { 0 }
-  } by {
-    relabeling_moves_count(before, after, from, to, before.pieces.node_count, id)
-    unfold after.count_nodes(id)
-    unfold before.count_nodes(id)
-    unfold before.count_nodes(from)
   }
 }
 
@@ -103,8 +73,6 @@ proof fn same_trees_stay_spanned(before: Forest, after: Forest) {
   } by {
     trees_are_spanned(before, set)
   }
-
-  unfold after.is_spanned()
 }
 
 proof fn same_trees_stay_exact(before: Forest, after: Forest) {
@@ -116,7 +84,6 @@ proof fn same_trees_stay_exact(before: Forest, after: Forest) {
   exact_forest(before)
   ends_are_nodes(after)
   same_trees_stay_spanned(before, after)
-  unfold after.is_exact()
 }
 
 proof fn same_trees_stay_cut(before: Forest, after: Forest, cut: Cut) {
@@ -129,7 +96,6 @@ proof fn same_trees_stay_cut(before: Forest, after: Forest, cut: Cut) {
   ends_are_nodes(after)
   same_trees_stay_spanned(before, after)
   unfold before.is_cut(cut)
-  unfold after.is_cut(cut)
 }
 
 proof fn fewer_spares_stay_cut(before: Forest, after: Forest, cut: Cut, removed: [Ends]) {
@@ -155,11 +121,7 @@ proof fn new_forest_is_exact(forest: Forest) {
 
   prove every id: PieceId { forest.is_registered(id) } by {
     own_ids_count_once(forest, forest.pieces.node_count, Int(id))
-    unfold forest.count_nodes(Int(id))
   }
-
-  unfold forest.is_spanned()
-  unfold forest.is_exact()
 }
 
 proof fn own_ids_count_once(forest: Forest, end: Int, id: Int) {
@@ -181,24 +143,15 @@ proof fn new_node_keeps_exact(before: Forest, after: Forest) {
   prove every id: Int {
     after.count_nodes(id) == before.count_nodes(id) + Int(id == before.pieces.ids_used)
   } by {
-    relabeling_moves_count(before, after, 0, 0, before.pieces.node_count, id)
-    prove after.count_nodes(id) == after.count_below(after.pieces.node_count, id) by {
-      unfold after.count_nodes(id)
-    }
-
-    unfold before.count_nodes(id)
+    prove after.count_nodes(id) == after.count_below(after.pieces.node_count, id)
   }
 
-  prove every id: PieceId { after.is_registered(id) }
   prove after.are_within_trees(:link) and after.are_within_trees(:spare)
   prove every set: NodeSet {
     if after.no_link_leaves(set) { after.has_whole_trees(set) }
   } by {
     trees_are_spanned(before, set)
   }
-
-  unfold after.is_spanned()
-  unfold after.is_exact()
 }
 
 proof fn none_is_detached(forest: Forest) {
@@ -208,13 +161,8 @@ proof fn none_is_detached(forest: Forest) {
     if forest.has(node) { not forest.is_detached(node) }
   }
 
-  exact_forest(forest)
+  // No piece has the next identifier, so no node is counted under it.
   prove forest.pieces.size_of(PieceId(forest.pieces.ids_used)) is none
-  prove every node: u32 {
-    if forest.has(node) { not forest.is_detached(node) }
-  } by {
-    node_is_counted(forest, node)
-  }
 }
 
 proof fn joined_trees_are_spanned(
@@ -238,8 +186,6 @@ proof fn joined_trees_are_spanned(
   } by {
     trees_are_spanned(before, set)
   }
-
-  unfold after.is_spanned()
 }
 
 proof fn link_keeps_exact(before: Forest, after: Forest, a: u32, b: u32, merge: Merge) {
@@ -254,7 +200,6 @@ proof fn link_keeps_exact(before: Forest, after: Forest, a: u32, b: u32, merge: 
   prove after.are_within_trees(:spare) by { ends_are_nodes(after) }
   joined_trees_are_spanned(before, after, a, b, Int(merge.absorbed.id), Int(merge.kept.id))
   relabeling_moves_counts(before, after, Int(merge.absorbed.id), Int(merge.kept.id))
-  unfold after.is_exact()
 }
 
 // Flipping the detached side's part of a set, if need be, gives one that the cut link doesn't
@@ -289,9 +234,8 @@ proof fn cut_leaves_two_trees(before: Forest, after: Forest, cut: Cut) {
     sides_are_spanned(before, after, cut, set)
   }
 
-  prove after.is_spanned() by { unfold after.is_spanned() }
+  prove after.is_spanned()
   relabeling_moves_counts(after, before, after.pieces.ids_used, Int(whole))
-  unfold after.is_cut(cut)
 }
 
 proof fn rejoin_makes_exact(before: Forest, after: Forest, cut: Cut, inside: u32, outside: u32) {
@@ -304,7 +248,6 @@ proof fn rejoin_makes_exact(before: Forest, after: Forest, cut: Cut, inside: u32
   relabeling_moves_counts(before, after, before.id(inside), before.id(outside))
   unfold before.is_cut(cut)
   prove after.are_within_trees(:spare) by { ends_are_nodes(after) }
-  unfold after.is_exact()
 }
 
 proof fn split_makes_exact(before: Forest, after: Forest, cut: Cut, split: Split) {
@@ -315,8 +258,6 @@ proof fn split_makes_exact(before: Forest, after: Forest, cut: Cut, split: Split
 
   same_trees_stay_spanned(before, after)
   prove after.are_within_trees(:spare) by { ends_are_nodes(after) }
-  unfold before.is_cut(cut)
-  unfold after.is_exact()
 }
 
 pub proof fn hunt_still_holds(before: Forest, after: Forest, cut: Cut, found: Ends?) {

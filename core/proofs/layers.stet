@@ -35,8 +35,6 @@ proof fn others_keep_their_places(before: Layers, after: Layers, a: u32, b: u32)
       after.is_placed(c, d) and after.has_edge(c, d)
     }
   }
-
-  order_of_ends_is_ignored(after, a, b)
 }
 
 proof fn all_are_placed_again(
@@ -53,21 +51,6 @@ proof fn all_are_placed_again(
 
   prove every a: u32, b: u32 {
     half_raised.is_among(level, spares, a, b) == start.is_among(level, spares, a, b)
-  }
-}
-
-proof fn one_forest_changed(before: Layers, after: Layers, level: Int) {
-  require 0 <= level < before.forests.size and after.changed_only(level, before)
-  require after.numberings == before.numberings and identical(after.levels, before.levels)
-  require after.pieces().node_count == before.pieces().node_count
-  claim every a: u32, b: u32 { after.level_of(a, b) == before.level_of(a, b) }
-  claim every at: Int, a: u32, b: u32 {
-    after.role_at(at, a, b)
-      == if at == level and before.has(level, a) and before.has(level, b) {
-        after.forests[level].role(before.local_of(level, a), before.local_of(level, b))
-      } else {
-        before.role_at(at, a, b)
-      }
   }
 }
 
@@ -103,7 +86,6 @@ proof fn spare_became_replacement(
   claim after.is_removing(removed.0, removed.1, level - 1, (a, b)) and after.has_same_edges(before)
 
   order_of_ends_is_ignored(before, a, b)
-  prove not is_pair(a, b, removed.0, removed.1)
   prove before.is_placed(a, b) and before.level_of(a, b) == level
   prove after.differs_only_in(a, b, before)
   prove after.is_unmoved(removed.0, removed.1, before)
@@ -114,11 +96,7 @@ proof fn removal_is_complete(layers: Layers, a: u32, b: u32, replacement: Ends?)
   claim layers.is_sound() and not layers.has_edge(a, b)
 
   order_of_ends_is_ignored(layers, a, b)
-  prove layers.is_placed(a, b)
-  if replacement is some((x, y)) {
-    order_of_ends_is_ignored(layers, x, y)
-    prove layers.is_placed(x, y)
-  }
+  if replacement is some((x, y)) { order_of_ends_is_ignored(layers, x, y) }
 }
 
 // A set that none of a layer's links leaves has all of each of its trees, or none.
@@ -137,11 +115,9 @@ proof fn layer_is_spanned(layers: Layers, level: Int, set: NodeSet) {
   prove every a: u32, b: u32 {
     if forest.role(a, b) == :link { locals.has(a) == locals.has(b) }
   } by {
-    prove forest.role(b, a) == :link
     has_role_by_global(layers, level, (a, b))
   }
 
-  trees_are_spanned(forest, locals)
   prove every a: u32 {
     if layers.has(level, a) {
       forest.has(layers.local_of(level, a)) and locals.has(layers.local_of(level, a)) == set.has(a)
@@ -163,17 +139,14 @@ proof fn replacement_crosses_cut(layers: Layers, level: Int, removed: Ends, ends
   claim layers.are_in_one_tree(level, removed.1, ends.0)
     != layers.are_in_one_tree(level, removed.1, ends.1)
 
-  prove layers.forests[level + 1].is_spanned() by { exact_forest(layers.forests[level + 1]) }
-  prove layers.has(level, removed.0) and layers.has(level, removed.1)
+  prove layers.forests[level + 1].is_spanned()
   prove every a: u32, b: u32 {
     if layers.role_at(level + 1, a, b) == :link and not is_pair(a, b, ends.0, ends.1) {
       layers.are_in_one_tree(level, a, b)
     }
   } by {
-    order_of_ends_is_ignored(layers, removed.0, removed.1)
     prove layers.is_placed(a, b)
     prove layers.role_at(level, a, b) == :link
-    links_are_within_trees(layers.forests[level])
   }
 
   only_way_out(layers, level, ends, removed.0, removed.1)
@@ -195,7 +168,6 @@ proof fn only_way_out(layers: Layers, level: Int, ends: Ends, from: u32, to: u32
 
   tree = nodes_where(node => layers.are_in_one_tree(level, from, node))
   if tree.has(ends.0) == tree.has(ends.1) { layer_is_spanned(layers, level + 1, tree) }
-  prove tree.has(from) and not tree.has(to)
 }
 
 proof fn detached_side_is_one_tree_above(layers: Layers, level: Int, spares: [Ends]) {
@@ -239,14 +211,11 @@ proof fn detached_nodes_meet_above(layers: Layers, level: Int, a: u32, b: u32) {
   }
 
   trees_are_spanned(forest, reached)
-  prove reached.has(a) and reached.has(b)
 }
 
 proof fn edge_is_within_tree(layers: Layers, level: Int, a: u32, b: u32) {
   require layers.is_exact() and layers.role_at(level, a, b) is not none
   claim layers.are_in_one_tree(level, a, b)
-
-  exact_forest(layers.forests[level])
 }
 
 // Whatever an edge's level, its ends are in one piece.
@@ -256,9 +225,7 @@ pub proof fn edge_is_within_piece(layers: Layers, a: u32, b: u32) {
   claim layers.spanning().id(a) == layers.spanning().id(b)
 
   level = layers.level_of(a, b)
-  prove layers.forests[level].is_spanned() and layers.are_in_one_tree(level, a, b) by {
-    exact_forest(layers.forests[level])
-  }
+  prove layers.forests[level].is_spanned() and layers.are_in_one_tree(level, a, b)
 
   piece = nodes_where(node => layers.spanning().id(node) == layers.spanning().id(a))
   prove every c: u32, d: u32 {
@@ -282,11 +249,8 @@ pub proof fn pieces_are_spanned(layers: Layers, set: NodeSet) {
   prove every a: u32, b: u32 {
     if layers.forests[0].role(a, b) == :link { set.has(a) == set.has(b) }
   } by {
-    prove layers.forests[0].role(b, a) == :link and a != b
-    prove layers.role_at(0, a, b) == :link and layers.is_placed(a, b) and layers.has_edge(a, b)
     order_of_ends_is_ignored(layers, a, b)
   }
 
   exact_forest(layers.forests[0])
-  trees_are_spanned(layers.forests[0], set)
 }
