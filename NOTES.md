@@ -6,6 +6,9 @@ SPEC.md is silent on these, so each has an answer for now.
   which has the lower identifier. In a split, the side that holds the edge's lower-numbered end.
 - **Do nodes go too, or only edges?** Only edges. Nodes can be added at any time, and one that has
   lost all its edges stays, as a piece of size 1.
+- **How many slow removals are too many?** A side is searched in vain several times before it's
+  raised: 5 on README.md's two rings, and up to 33 amid other removals. Raising sooner would mean
+  fewer, but each way that was tried slowed the load's large mesh by half or more.
 
 ## What must always hold
 1. Two nodes are reported connected exactly when a path joins them.

@@ -45,6 +45,8 @@ demo/main.stet is a longer example, which watches a power grid in a storm.
   there, or would pass what the 32-bit indexes can hold, which is a billion nodes, and edges between
   four billion pairs. `Graph.new` takes a `NodeCount`, so check a number from outside with
   `NodeCount.of`.
+- Memory is likely to run out before those limits, which stops the program. A node needs about 48
+  bytes before it has any edges, so put a limit of your own on a count from outside.
 
 ## How it works, and how fast
 It keeps the layered spanning forest of Holm, de Lichtenberg and Thorup (core/layers.stet), whose
@@ -79,7 +81,7 @@ panic.
   count, and `edge_count` is the total.
 - Removing a loop, or an edge that has a parallel one, never splits a piece.
 - A call fails for just the reasons above, at exactly those limits, and then changes nothing.
-- Every call ends, and it can only panic as the last section says.
+- Every call ends, and unless memory runs out, it can only panic as the last section says.
 - At the limits, slots, arcs and the indexes of long rows leave their flag bits free.
 
 ## What's proved if the tours are right
@@ -96,13 +98,16 @@ edge between the sides if there is one, and that raising a side leaves none of i
 - No node changes its piece, except those that an event absorbs or detaches.
 
 ## What's only tested
-- Those 11 claims, on the calls that the tests make. core/trees.stet defines their terms.
+- Those 11 claims, whose terms core/trees.stet defines. They're tried on only a few in a hundred of
+  the tests' calls. One test in core/forest.tests checks those on links, cuts and hunts at every
+  call.
 - That `nodes_in` lists the right nodes, which is a tested claim too.
 - That none of the checks below ever fails.
 - The bounds on time. test/hunts.stet limits the hunts' steps, and how many removals are slow, on
   five shapes. test/routines.stet draws edits to repeat, and checks that they get cheap, alone and
-  amid other removals. test/large.stet times a flapping bridge and a hub's failover. Memory is only
-  measured by hand.
+  amid other removals. test/large.stet times a flapping bridge and a hub's failover.
+- That memory is reused. A test checks that the tours lose no blocks, and the rest is only measured
+  by hand.
 
 tests/model.tests compares the answers with a plain version that searches again after each change,
 and test/large.stet checks larger graphs against a union-find. The refusals at the limits are run
