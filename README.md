@@ -114,7 +114,7 @@ and test/large.stet checks larger graphs against a union-find. The refusals at t
 with a lower limit or a raised count, so no test builds a graph of that size.
 
 ## What's checked at run time
-`stet add` reports 18 calls of `panic` and 7 unproved guards.
+`stet add` reports 19 calls of `panic` and 7 unproved guards.
 - Each `panic` checks something about the trees that isn't proved, and names it. For example, a
   tree's label is a current piece, a split's sides sum to the piece, a block's id leaves its flag
   bit free, and a climb keeps rising. Only a bug in this package could reach one, and the graph

@@ -364,20 +364,17 @@ fn Forest.remove_from(
     and @is_trusted == old @is_trusted
   claim if result is some((a, b)) { @role(a, b) == :spare }
 
-  spec var left = SpecSet.of(@neighbors.spares(node))
-  while @neighbors.spares(node).last() is some(far_end) {
-    invariant every other: u32 { @role(node, other) != :spare or left.has(other) }
+  for _ in 0..@neighbors.spares(node).size {
     invariant @lacks_only(removed, before)
       and identical(@pieces, old @pieces)
       and @is_trusted == old @is_trusted
-    decreases left.size()
 
+    far_end = @neighbors.spares(node).last() else panic("each pass removes just one spare")
     prove @role(far_end, node) == :spare and @has(far_end)
     if @tree_of(far_end) == cut.whole { return (node, far_end) }
     @steps +%= 1
     removed.push((node, far_end))
     @remove_spare(node, far_end)
-    spec left = left.without(far_end)
   }
 
   none
