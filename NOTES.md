@@ -1,26 +1,38 @@
 # Notes
 
 ## Open questions
-SPEC.md is silent on these, so each has an answer for now.
-- **Who keeps the identifier when the two sides are the same size?** In a merge, the older piece,
-  which has the lower identifier. In a split, the side that holds the edge's lower-numbered end.
-- **Do nodes go too, or only edges?** Only edges. Nodes can be added at any time, and one that has
-  lost all its edges stays, as a piece of size 1.
-- **How many slow removals are too many?** A side is searched in vain several times before it's
-  raised: 5 on README.md's two rings, and up to 33 amid other removals. Raising sooner would mean
-  fewer, but each way that was tried slowed the load's large mesh by half or more.
+None. The owner has settled that README.md's rules for ties stay, that nodes can leave, and that
+its number of slow removals is fine.
 
 ## What must always hold
-1. Two nodes are reported connected exactly when a path joins them.
+1. Among the nodes that are there, two are reported connected exactly when a path joins them.
 2. A split is announced exactly when a removal leaves no other way between the edge's ends. A
    parallel edge is another way.
 3. A merge is announced exactly when an insertion joins two pieces.
 4. In a split or a merge, the larger side keeps the piece's identifier, and no other piece changes.
-5. A piece's size is the number of nodes in it, and the sizes sum to the node count.
-6. A call that is refused changes nothing.
+5. A piece's size is the number of nodes in it, and the sizes sum to the node count, which counts
+   only the nodes that are there.
+6. A call that is refused changes nothing, and uses no identifier.
 7. A removal doesn't search the whole piece again, however the edges come and go. It searches at
    most the smaller side. Searches share an allowance of about one look for each node, to which
    each lost forest edge adds 64. A search spares the later ones if it runs out of that, or if it's
    long and reaches a node that 32 long ones have been through.
-8. An identifier is never used again.
-9. A call changes only its own pair's count of edges, by one, and `edge_count` is the total.
+8. An identifier is never used again, and new ones are given out with no gaps.
+9. Adding or removing an edge changes only its own pair's count of edges, by one. An outage removes
+   one edge for each listing, every edge of a node that leaves, and no others. `edge_count` is the
+   total.
+10. An outage's account tells the whole change to the pieces, and the largest part keeps the
+    identifier. Neither the account nor the outcome depends on the order of the lists, or of an
+    edge's ends.
+11. A node that has left is in no answer, and its number is never given again.
+12. An outage doesn't search the largest part that remains, or go through the whole graph. Like a
+    removal, it may search a side that's at most half of that part, or no larger than another part.
+13. Listing a node's neighbors takes time by that node's edges alone.
+
+## Other rules
+- In an outage's ties, a node has lost an edge even if that was a loop or one of several parallel
+  edges.
+- An outage that lists an edge with an end that isn't there fails for that node, as `remove_edge`
+  does, and not for the edge.
+- Once a billion numbers have been given out, `add_node` fails with `too_many_nodes` and its usual
+  words, however many of those nodes have left.
