@@ -34,6 +34,7 @@ demo/main.stet is a longer example, which watches a power grid in a storm.
 | `size_of(id)`, `nodes_in(id)` | Return a piece's size, or its nodes in increasing order. Both return none if the piece is gone. |
 | `pieces()` | Lists every piece, in no particular order. |
 | `edges_between(a, b)` | Counts the parallel edges between two nodes. |
+| `neighbors_of(node)` | Lists each `Neighbor { node, edge_count }` once, in increasing order. A node with loops is its own neighbor. |
 | `node_count()`, `piece_count()`, `edge_count` | Give the totals. |
 
 - Each field of an event is a Piece. `kept` has its size after the change.

@@ -37,6 +37,9 @@ pub type Merge = register.Merge
 // One piece became two. `kept` is what's left of it, and `detached` is the new piece.
 pub type Split = register.Split
 
+// A node that another has edges to, and how many.
+pub data Neighbor { node: Int, edge_count: Size }
+
 pub type Problem = no_such_node(Int) | no_such_edge(Int, Int) | too_many_nodes | too_many_edges
 
 Problem is Shown {
@@ -341,7 +344,29 @@ pub fn Graph.edges_between(self, a: Int, b: Int) -> Size fails Problem {
   claim if succeeds { result == @multiplicity(a, b) }
 
   (low, high) = @ends(a, b)
-  (@extras.get((low, high)) else 0) + Int(@layers.find_edge(low, high) is not none)
+  @extras_between(low, high) + Int(@layers.find_edge(low, high) is not none)
+}
+
+// Lists a node's neighbors in increasing order. A node with loops is its own neighbor. Its time
+// depends on that node's edges, and not on the rest of the graph.
+pub fn Graph.neighbors_of(self, node: Int) -> List<Neighbor> fails Problem {
+  claim if @has(node) { succeeds } else { fails :no_such_node(named) and named == node }
+  claim if succeeds {
+    (every i in 0..result.size, j in 0..i { result[j].node < result[i].node })
+      and (every listed in result { listed.edge_count == @multiplicity(node, listed.node) > 0 })
+      and every other: Int {
+        @multiplicity(node, other) == 0 or result.any(listed => listed.node == other)
+      }
+  }
+
+  near = @node(node)
+  var others = @layers.far_ends(near)
+  if @extras_between(near, near) > 0 { others.push(near) }
+  others.sort()
+  others.map(far => Neighbor {
+    node: far,
+    edge_count: @extras_between(near, far) + Int(far != near),
+  })
 }
 
 pub fn Graph.node_count(self) -> Size { @register().node_count }
@@ -363,6 +388,11 @@ inline fn Graph.ends(self, a: Int, b: Int) -> Pair fails Problem {
   (first, second) = (@node(a), @node(b))
   low = min(first, second)
   (low, first + second - low)
+}
+
+fn Graph.extras_between(self, a: u32, b: u32) -> Size {
+  low = min(a, b)
+  if @had_extras.has(low) { @extras.get((low, max(a, b))) else 0 } else { 0 }
 }
 
 fn Graph.tree_of(self, node: u32) -> register.Slot {

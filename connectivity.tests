@@ -75,6 +75,17 @@ test "the pieces, and the nodes in each, can be listed" {
   expect Graph.new().pieces().is_empty()
 }
 
+fn edges_by_neighbor(graph: Graph, node: Int) -> List<(Int, Int)> {
+  graph.neighbors_of(node).map(neighbor => (neighbor.node, Int(neighbor.edge_count)))
+}
+
+test "a node's neighbors are listed in order, each once, with the count of edges to it" {
+  graph = graph_of(5, [(1, 3), (0, 1), (0, 1), (1, 1), (1, 2), (2, 0)])
+  expect edges_by_neighbor(graph, 1) == [(0, 2), (1, 1), (2, 1), (3, 1)]
+  expect edges_by_neighbor(graph, 0) == [(1, 2), (2, 1)]
+  expect graph.neighbors_of(4).is_empty()
+}
+
 test "a number that isn't a node is refused" {
   var graph = graph_of(2, [(0, 1)])
   bad = each(-1, 2, 1 << 32, Int.min_value(), Int.max_value())
@@ -84,6 +95,7 @@ test "a number that isn't a node is refused" {
   expect graph.is_connected(a, b) fails Problem.no_such_node(bad)
   expect graph.edges_between(a, b) fails Problem.no_such_node(bad)
   expect graph.piece_of(bad) fails Problem.no_such_node(bad)
+  expect graph.neighbors_of(bad) fails Problem.no_such_node(bad)
   expect graph.edge_count == 1 and graph.piece_of(1) == piece(0, 2)
 }
 

@@ -104,6 +104,15 @@ pub inline fn Forest.role_of(self, a: u32, b: u32) -> Role? {
   @neighbors.role_of(a, b)
 }
 
+// The far ends of a node's edges that have a role.
+pub inline fn Forest.far_ends(self, node: u32, role: Role) -> [u32] {
+  proved require @has(node)
+  claim every other: u32 { result.has(other) == (@role(node, other) == role) }
+  claim every other in result { @has(other) }
+
+  if role is :link { @neighbors.links(node) } else { @neighbors.spares(node) }
+}
+
 // Lists the nodes of a tree, in no particular order.
 pub fn Forest.nodes_with(self, member: u32) -> List<Int> {
   proved require @has(member)

@@ -102,6 +102,27 @@ pub inline fn Layers.find_edge(self, a: u32, b: u32) -> Standing? {
   Standing { level: 0, role: try @spanning().role_of(a, b) }
 }
 
+// Lists the nodes that a node has an edge to, in no particular order.
+pub fn Layers.far_ends(self, node: u32) -> List<u32> {
+  proved require @is_sound() and @has(0, node)
+  claim every other: u32 { result.has(other) == @has_edge(node, other) }
+
+  // Layer 0 has every link, but a spare is only in its own layer.
+  var found = copy @forests[0].far_ends(node, :link)
+  for level, forest in @forests {
+    invariant every other: u32 {
+      found.has(other)
+        == (@has_edge(node, other)
+          and (@role_at(0, node, other) == :link or @level_of(node, other) < level))
+    }
+
+    if level > 0 and not @numberings[level].has(node) { continue }
+    found.extend(forest.far_ends(@local(level, node), :spare).map(other => @global(level, other)))
+  }
+
+  found
+}
+
 // Adds an edge between two nodes that have none.
 pub inline fn Layers.add_edge(edit self, a: u32, b: u32) -> Merge? {
   spec before = (old self).spanning()
@@ -521,7 +542,7 @@ inline fn Layers.global(self, level: Int, node: u32) -> u32 {
 
 fn sorted(a: u32, b: u32) -> Ends { (min(a, b), max(a, b)) }
 
-spec fn Numbering.has(self, node: u32) -> Bool { (@locals.get(node) else absent) != absent }
+fn Numbering.has(self, node: u32) -> Bool { (@locals.get(node) else absent) != absent }
 
 // Each of its lists undoes the other.
 spec fn Numbering.is_valid(self, local_count: Int, global_count: Int) -> Bool {

@@ -1,7 +1,7 @@
 // Compares the package with a plain version, written from the spec's words, that searches the whole
 // piece again after every change.
 import random
-import ../connectivity { Graph, Merge, Piece, PieceId, Split, graph_with_patience }
+import ../connectivity { Graph, Merge, Neighbor, Piece, PieceId, Split, graph_with_patience }
 
 // A node is in `neighbors` once for each edge to it, and `ids` has each node's piece.
 type Model { neighbors: List<List<Int>> = [], ids: List<PieceId> = [], ids_used: Int = 0 }
@@ -27,6 +27,11 @@ fn Model.reachable(self, start: Int) -> List<Int> {
 
 fn Model.piece_of(self, node: Int) -> Piece {
   Piece { id: @ids[node], size: @reachable(node).size }
+}
+
+fn Model.neighbors_of(self, node: Int) -> List<Neighbor> {
+  others = Set.of(@neighbors[node]).keys().sorted()
+  others.map(other => Neighbor { node: other, edge_count: @neighbors[node].count(n => n == other) })
 }
 
 fn Model.add_node(edit self) -> Int {
@@ -94,6 +99,7 @@ fn Both.expect_same_pieces(self) {
     nodes = @model.reachable(first).sorted()
     expect @graph.nodes_in(piece.id) == nodes and @graph.size_of(piece.id) == nodes.size
     expect nodes.all(node => @graph.piece_of(node) == piece)
+    expect nodes.all(node => @graph.neighbors_of(node) == @model.neighbors_of(node))
   }
 }
 
