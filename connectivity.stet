@@ -74,7 +74,7 @@ pub type Graph {
   claim every (low, high), count in @extras {
     count >= 1
       and @had_extras.has(low)
-      and low <= high < @layers.pieces().node_count
+      and low <= high < @layers.pieces().numbers_used
       and (low == high or @layers.has_edge(low, high))
   }
   claim every low: u32, high: u32 {
@@ -108,10 +108,10 @@ pub fn Graph.new(node_count: NodeCount = 0) -> Graph {
 
 // Adds a node, as a piece of its own, and returns its number.
 pub fn Graph.add_node(edit self) -> Int fails Problem {
-  claim if (old self).node_count() == max_nodes { fails :too_many_nodes } else { succeeds }
+  claim if (old self).numbers_used() == max_nodes { fails :too_many_nodes } else { succeeds }
   claim if fails { identical(self, old self) }
   claim if succeeds {
-    result == (old self).node_count() and is_new_node((old self).register(), @register())
+    result == (old self).numbers_used() and is_new_node((old self).register(), @register())
   }
 
   claim every a: Int, b: Int { @multiplicity(a, b) == (old self).multiplicity(a, b) }
@@ -124,9 +124,9 @@ pub fn Graph.add_node(edit self) -> Int fails Problem {
 
 // The limit is a parameter so that a test can reach it.
 fn Graph.add_node_within(edit self, limit: NodeCount) -> Int fails Problem {
-  if @node_count() >= limit { fail :too_many_nodes }
+  if @numbers_used() >= limit { fail :too_many_nodes }
   @layers.add_node()
-  @node_count() - 1
+  @numbers_used() - 1
 }
 
 // Adds an edge, and returns the merge if it joined two pieces. The larger of them keeps its
@@ -377,9 +377,12 @@ internal fn Graph.hunt_steps(self) -> Int { @layers.steps() }
 
 fn Graph.register(self) -> read Pieces { @layers.pieces() }
 
+// The numbers below this have been given to nodes, and no others.
+fn Graph.numbers_used(self) -> Size { @register().numbers_used }
+
 // Checks a caller's number for a node.
 fn Graph.node(self, number: Int) -> u32 fails Problem {
-  if not 0 <= number < @node_count() { fail :no_such_node(number) }
+  if not 0 <= number < @numbers_used() { fail :no_such_node(number) }
   u32(number)
 }
 
@@ -403,7 +406,7 @@ fn Graph.tree_of(self, node: u32) -> register.Slot {
 
 // The claims above are written in terms of these definitions, which are never compiled.
 
-spec fn Graph.has(self, node: Int) -> Bool { 0 <= node < @node_count() }
+spec fn Graph.has(self, node: Int) -> Bool { 0 <= node < @numbers_used() }
 
 // The first of two numbers that isn't a node.
 spec fn Graph.missing_end(self, a: Int, b: Int) -> Int? {
@@ -416,7 +419,7 @@ spec fn Graph.ids_used(self) -> Int { @register().ids_used }
 // Whether the tested claims in core/ have held on every call so far. See core/trees.stet.
 spec fn Graph.is_trusted(self) -> Bool { @layers.is_trusted() }
 
-spec fn Graph.nodes(self) -> [Int] { range_list(0, @node_count()) }
+spec fn Graph.nodes(self) -> [Int] { range_list(0, @numbers_used()) }
 
 // The identifier that `piece_of` gives a node.
 spec fn Graph.id_of(self, node: Int) -> Int {
@@ -429,13 +432,13 @@ spec fn Graph.has_ends_in(self, a: Int, b: Int, one: Piece, other: Piece) -> Boo
 
 // All of one piece's nodes are now in another, and no other node has moved.
 spec fn Graph.has_moved(self, from: Piece, to: Piece, before: Graph) -> Bool {
-  every node in 0..before.node_count() {
+  every node in 0..before.numbers_used() {
     @id_of(node) == if before.id_of(node) == Int(from.id) { Int(to.id) } else { before.id_of(node) }
   }
 }
 
 spec fn Graph.has_moved_none(self, before: Graph) -> Bool {
-  every node in 0..before.node_count() { @id_of(node) == before.id_of(node) }
+  every node in 0..before.numbers_used() { @id_of(node) == before.id_of(node) }
 }
 
 spec data Route { nodes: List<Int> }

@@ -39,8 +39,8 @@ pub type Forest {
   // Whether this module's tested claims have held on every call so far. See trees.stet.
   pub readonly is_trusted: ProofOnly<Bool> = proof_only(true),
 }
-  claim @pieces.has_room() and @pieces.node_count == @neighbors.rows.size
-  claim @tours.node_count() == @pieces.node_count
+  claim @pieces.has_room() and @pieces.numbers_used == @neighbors.rows.size
+  claim @tours.node_count() == @pieces.numbers_used
   // An edge is listed at both of its ends, which differ.
   claim every a: u32, b: u32 { @neighbors.role(a, b) == @neighbors.role(b, a) }
   claim every node: u32 { @neighbors.role(node, node) is none }
@@ -77,7 +77,7 @@ pub fn Forest.new(node_count: NodeCount) -> Forest {
 }
 
 pub fn Forest.add_node(edit self) {
-  proved require @pieces.node_count < max_nodes
+  proved require @pieces.numbers_used < max_nodes
   claim @has_same_edges(old self)
   claim is_new_node(old @pieces, @pieces)
   tested claim @has_labeled_new_node(old self)
@@ -357,7 +357,7 @@ pub fn Forest.raise_links(edit self, cut: Cut) -> List<Ends> {
 }
 
 inline fn Forest.check(self, node: u32) {
-  if node >= @pieces.node_count { panic("a tour has only its forest's nodes") }
+  if node >= @pieces.numbers_used { panic("a tour has only its forest's nodes") }
 }
 
 fn Forest.remove_from(
@@ -644,7 +644,7 @@ fn Forest.label_all(edit self) {
   for slot in 0..@pieces.count { @label(@pieces.sides[slot], u32(slot)) }
 }
 
-pub spec fn Forest.has(self, node: u32) -> Bool { node < @pieces.node_count }
+pub spec fn Forest.has(self, node: u32) -> Bool { node < @pieces.numbers_used }
 
 pub spec fn Forest.has_sides(self, cut: Cut) -> Bool {
   @has(cut.kept.member) and @has(cut.detached.member) and is_keeper(cut.kept, cut.detached)

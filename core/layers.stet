@@ -48,7 +48,10 @@ pub type Layers {
 }
   claim @forests.size >= 1 and @numberings.size == @forests.size
   claim every level in 1..@forests.size {
-    @numberings[level].is_valid(@forests[level].pieces.node_count, @forests[0].pieces.node_count)
+    @numberings[level].is_valid(
+      @forests[level].pieces.numbers_used,
+      @forests[0].pieces.numbers_used,
+    )
   }
   claim every level in 2..@forests.size, node in @numberings[level].globals {
     @numberings[level - 1].has(node)
@@ -81,7 +84,7 @@ pub fn Layers.steps(self) -> Int {
 }
 
 pub fn Layers.add_node(edit self) {
-  proved require @is_sound() and @pieces().node_count < max_nodes
+  proved require @is_sound() and @pieces().numbers_used < max_nodes
   claim @is_sound() and @has_same_edges(old self) and is_new_node((old self).pieces(), @pieces())
   claim if @is_trusted() and (old self).is_exact() {
     @is_exact() and @spanning().has_labeled_new_node((old self).spanning())
@@ -754,7 +757,7 @@ spec fn Layers.has_hunted(self, level: Int, cut: Cut, found: Ends?, before: Laye
 
 // Each link of a cut's detached side has both of its ends in one tree of the layer above.
 spec fn Layers.has_raised_detached_links(self, level: Int) -> Bool {
-  0 <= level < @forests.size and every a in 0..@forests[level].pieces.node_count {
+  0 <= level < @forests.size and every a in 0..@forests[level].pieces.numbers_used {
     not @forests[level].is_detached(u32(a)) or every b in @forests[level].links(u32(a)) {
       @are_in_one_tree(level + 1, @global_of(level, u32(a)), @global_of(level, b))
     }

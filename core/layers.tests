@@ -40,7 +40,7 @@ fn Layers.expect_sound(self, node_count: Size, live: [Ends]) {
 
   var listed = 0
   for forest in @forests {
-    for node in 0..forest.pieces.node_count {
+    for node in 0..forest.pieces.numbers_used {
       (links, spares) = edges_at(forest, u32(node))
       listed += links.size + spares.size
     }

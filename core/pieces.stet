@@ -29,28 +29,31 @@ pub type Pieces {
   old_ids: List<PieceId> = [],
   pub readonly count: Size,
   pub readonly node_count: NodeCount,
+  // The numbers below this have been given to nodes, and no others.
+  pub readonly numbers_used: NodeCount,
   pub readonly ids_used: Size,
 }
-  claim @sides.sum(side => Int(side.size)) == @node_count
+  claim @sides.sum(side => Int(side.size)) == @node_count and @node_count <= @numbers_used
   claim @sides.count(side => side.size > 0) == @count
-  claim every side in @sides { side.member < @node_count }
+  claim every side in @sides { side.member < @numbers_used }
   claim @old_ids.size <= @sides.size <= @ids_used
-  claim @sides.size <= max_slots(@node_count)
+  claim @sides.size <= max_slots(@numbers_used)
   claim every i in 0..@old_ids.size, j in 0..i { @old_ids[j] < @old_ids[i] }
   claim every id in @old_ids { 0 <= Int(id) < @ids_used - (@sides.size - @old_ids.size) }
 
 // A register that has this many slots has to be compacted before it gets another.
-fn max_slots(node_count: NodeCount) -> Int { 2 * node_count + 64 }
+fn max_slots(numbers_used: NodeCount) -> Int { 2 * numbers_used + 64 }
 
 // Starts with node i alone in piece i, which is in slot i.
 pub fn Pieces.new(node_count: NodeCount) -> Pieces {
   claim result.node_count == node_count and result.count == node_count and result.has_room()
+  claim result.numbers_used == node_count
   claim every id: PieceId {
     result.size_of(id) == if 0 <= Int(id) < node_count { some(1) } else { none }
   }
 
   sides = List.filled_by(node_count, node => Side { member: u32(node), size: 1 })
-  Pieces { sides, count: node_count, node_count, ids_used: node_count }
+  Pieces { sides, count: node_count, node_count, numbers_used: node_count, ids_used: node_count }
 }
 
 // The slot that the next new piece will have.
@@ -129,16 +132,17 @@ pub fn Pieces.list(self) -> List<Piece> {
   pieces
 }
 
-// Registers the next node, whose number is the node count, as a piece of its own.
+// Registers the next node, whose number is `numbers_used`, as a piece of its own.
 pub fn Pieces.add_node(edit self) -> Slot {
-  proved require @node_count < max_nodes
+  proved require @numbers_used < max_nodes
   claim is_new_node(old self, self) and @has_room()
 
   slot = @next_slot()
-  @sides.push(Side { member: u32(@node_count), size: 1 })
+  @sides.push(Side { member: u32(@numbers_used), size: 1 })
   @ids_used += 1
   @count += 1
   @node_count += 1
+  @numbers_used += 1
   slot
 }
 
@@ -173,7 +177,7 @@ pub fn Pieces.merge(edit self, a: Slot, b: Slot) -> Merge {
 
 // Divides a piece. The side that doesn't keep its identifier gets the next slot.
 pub fn Pieces.split(edit self, slot: Slot, a: Side, b: Side) -> Split {
-  proved require @has_room() and a.member < @node_count and b.member < @node_count
+  proved require @has_room() and a.member < @numbers_used and b.member < @numbers_used
   claim is_split(old self, self, result) and result.kept.id == (old self).id_at(slot)
   claim @side_of(result.kept.id) == keeper_first(a, b).0
   claim @side_of(result.detached.id) == keeper_first(a, b).1
@@ -191,7 +195,7 @@ pub fn Pieces.split(edit self, slot: Slot, a: Side, b: Side) -> Split {
 // Compacts the register if enough pieces are gone to pay for that, and returns whether it did. Call
 // this after each split and merge.
 pub inline fn Pieces.compact_if_sparse(edit self) -> Bool {
-  is_sparse = @sides.size >= min(16 * @count + 64, max_slots(@node_count))
+  is_sparse = @sides.size >= min(16 * @count + 64, max_slots(@numbers_used))
   if is_sparse { @compact() }
   is_sparse
 }
@@ -239,12 +243,13 @@ fn Pieces.compact(edit self) {
   }
 }
 
-pub spec fn Pieces.has_room(self) -> Bool { @sides.size < max_slots(@node_count) }
+pub spec fn Pieces.has_room(self) -> Bool { @sides.size < max_slots(@numbers_used) }
 
 // There's one more node, in a piece whose identifier has never been used, and the rest are as they
 // were.
 pub spec fn is_new_node(before: Pieces, after: Pieces) -> Bool {
   after.node_count == before.node_count + 1
+    and after.numbers_used == before.numbers_used + 1
     and after.count == before.count + 1
     and after.ids_used == before.ids_used + 1
     and after.size_of(PieceId(before.ids_used)) == 1
@@ -264,6 +269,7 @@ pub spec fn is_merge(before: Pieces, after: Pieces, merge: Merge) -> Bool {
     and kept.size == kept_before + absorbed.size
     and after.size_of(kept.id) == kept.size
     and after.node_count == before.node_count
+    and after.numbers_used == before.numbers_used
     and after.count == before.count - 1
     and after.ids_used == before.ids_used
     and every other: PieceId {
@@ -284,6 +290,7 @@ pub spec fn is_split(before: Pieces, after: Pieces, split: Split) -> Bool {
     and after.ids_used == before.ids_used + 1
     and after.count == before.count + 1
     and after.node_count == before.node_count
+    and after.numbers_used == before.numbers_used
     and every other: PieceId {
       other == kept.id or other == detached.id or after.size_of(other) == before.size_of(other)
     }

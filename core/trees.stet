@@ -14,7 +14,7 @@ pub spec fn Forest.id(self, node: u32) -> Int {
 pub spec fn Forest.count_nodes(self, id: Int) -> Int {
   opaque
 
-  range_list(0, @pieces.node_count).count(node => @id(u32(node)) == id)
+  range_list(0, @pieces.numbers_used).count(node => @id(u32(node)) == id)
 }
 
 pub spec fn Forest.is_detached(self, node: u32) -> Bool { @id(node) == @pieces.ids_used }
@@ -40,19 +40,19 @@ pub spec fn Forest.links(self, node: u32) -> [u32] {
 // What's assumed. None of it mentions a path, so a test can check it in linear time.
 
 pub spec fn Forest.has_same_ids(self, before: Forest) -> Bool {
-  every node in 0..before.pieces.node_count { @id(u32(node)) == before.id(u32(node)) }
+  every node in 0..before.pieces.numbers_used { @id(u32(node)) == before.id(u32(node)) }
 }
 
 pub spec fn Forest.has_own_ids(self) -> Bool {
-  every node in 0..@pieces.node_count { @id(u32(node)) == node }
+  every node in 0..@pieces.numbers_used { @id(u32(node)) == node }
 }
 
 pub spec fn Forest.has_labeled_new_node(self, before: Forest) -> Bool {
-  @has_same_ids(before) and @id(u32(before.pieces.node_count)) == before.pieces.ids_used
+  @has_same_ids(before) and @id(u32(before.pieces.numbers_used)) == before.pieces.ids_used
 }
 
 pub spec fn Forest.has_relabeled(self, before: Forest, from: Int, to: Int) -> Bool {
-  every node in 0..before.pieces.node_count {
+  every node in 0..before.pieces.numbers_used {
     @id(u32(node)) == if before.id(u32(node)) == from { to } else { before.id(u32(node)) }
   }
 }
@@ -64,7 +64,7 @@ pub spec fn Forest.has_rejoined(self, before: Forest, cut: Cut) -> Bool {
 // Some of one tree's nodes are labeled as detached, no link leaves them, and both sides are
 // counted.
 spec fn Forest.has_labeled_sides(self, before: Forest, cut: Cut) -> Bool {
-  (every node in 0..@pieces.node_count { @id_before(cut, u32(node)) == before.id(u32(node)) })
+  (every node in 0..@pieces.numbers_used { @id_before(cut, u32(node)) == before.id(u32(node)) })
     and @are_within_trees(:link)
     and @has_counted_sides(cut)
 }
@@ -94,7 +94,7 @@ pub spec fn Forest.are_within_trees(self, role: Role) -> Bool {
 
   claim result == every a: u32, b: u32 { @role(a, b) != role or @id(a) == @id(b) }
 
-  every a in 0..@pieces.node_count {
+  every a in 0..@pieces.numbers_used {
     every b in if role is :link { @neighbors.links(u32(a)) } else { @neighbors.spares(u32(a)) } {
       @id(u32(a)) == @id(b)
     }

@@ -4,7 +4,7 @@ part of connectivity
 
 proof fn pieces_follow_paths(graph: Graph, a: Int) {
   require graph.is_trusted() and graph.has(a)
-  claim every b in 0..graph.node_count() {
+  claim every b in 0..graph.numbers_used() {
     graph.has_path(a, b) == (graph.id_of(a) == graph.id_of(b))
   }
 
@@ -27,7 +27,7 @@ proof fn pieces_follow_paths(graph: Graph, a: Int) {
   }
 
   pieces_are_spanned(graph.layers, reached)
-  prove every b in 0..graph.node_count() {
+  prove every b in 0..graph.numbers_used() {
     if graph.id_of(a) == graph.id_of(b) { reached.has(u32(a)) == reached.has(u32(b)) }
   }
 }

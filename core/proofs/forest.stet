@@ -24,7 +24,7 @@ pub proof fn node_is_counted(forest: Forest, node: u32) {
   require forest.has(node)
   claim forest.count_nodes(forest.id(node)) >= 1
 
-  prove range_list(0, forest.pieces.node_count)[node] == node
+  prove range_list(0, forest.pieces.numbers_used)[node] == node
 }
 
 spec fn Forest.count_below(self, end: Int, id: Int) -> Int {
@@ -36,7 +36,7 @@ spec fn Forest.count_below(self, end: Int, id: Int) -> Int {
 
 proof fn relabeling_moves_counts(before: Forest, after: Forest, from: Int, to: Int) {
   require after.has_relabeled(before, from, to)
-    and after.pieces.node_count == before.pieces.node_count
+    and after.pieces.numbers_used == before.pieces.numbers_used
   claim every id: Int {
     after.count_nodes(id)
       == (if id == from { 0 } else { before.count_nodes(id) })
@@ -46,7 +46,7 @@ proof fn relabeling_moves_counts(before: Forest, after: Forest, from: Int, to: I
 
 // It has the same trees and links, and no new spare between two trees.
 spec fn Forest.has_same_trees(self, before: Forest) -> Bool {
-  @pieces.node_count == before.pieces.node_count
+  @pieces.numbers_used == before.pieces.numbers_used
     and @has_same_ids(before)
     and every a: u32, b: u32 {
       (@role(a, b) == :link) == (before.role(a, b) == :link)
@@ -114,18 +114,18 @@ proof fn new_forest_is_exact(forest: Forest) {
   require forest.has_own_ids() and every a: u32, b: u32 { forest.role(a, b) is none }
   require every id: PieceId {
     forest.pieces.size_of(id)
-      == if 0 <= Int(id) < forest.pieces.node_count { some(1) } else { none }
+      == if 0 <= Int(id) < forest.pieces.numbers_used { some(1) } else { none }
   }
 
   claim forest.is_exact()
 
   prove every id: PieceId { forest.is_registered(id) } by {
-    own_ids_count_once(forest, forest.pieces.node_count, Int(id))
+    own_ids_count_once(forest, forest.pieces.numbers_used, Int(id))
   }
 }
 
 proof fn own_ids_count_once(forest: Forest, end: Int, id: Int) {
-  require forest.has_own_ids() and 0 <= end <= forest.pieces.node_count
+  require forest.has_own_ids() and 0 <= end <= forest.pieces.numbers_used
   decreases end
   claim forest.count_below(end, id) == Int(0 <= id < end)
 
@@ -143,7 +143,7 @@ proof fn new_node_keeps_exact(before: Forest, after: Forest) {
   prove every id: Int {
     after.count_nodes(id) == before.count_nodes(id) + Int(id == before.pieces.ids_used)
   } by {
-    prove after.count_nodes(id) == after.count_below(after.pieces.node_count, id)
+    prove after.count_nodes(id) == after.count_below(after.pieces.numbers_used, id)
   }
 
   prove after.are_within_trees(:link) and after.are_within_trees(:spare)
@@ -174,7 +174,7 @@ proof fn joined_trees_are_spanned(
   to: Int,
 ) {
   require before.is_spanned() and after.is_after(before, a, b, :link)
-  require after.pieces.node_count == before.pieces.node_count
+  require after.pieces.numbers_used == before.pieces.numbers_used
   require after.has_relabeled(before, from, to) and is_pair(before.id(a), before.id(b), from, to)
   claim after.is_spanned()
 
