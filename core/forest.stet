@@ -11,7 +11,8 @@ import ./limits { NodeCount, max_nodes }
 import ./neighbors { Neighbors, Unlinked }
 import ./node_sets { NodeSet, nodes_where }
 import ./pieces {
-  Merge, Piece, PieceId, Pieces, Side, Slot, Split, is_merge, is_new_node, is_split, keeper_first,
+  Merge, Piece, PieceId, Pieces, Side, Slot, Split, has_same_pieces, is_departure, is_merge,
+  is_new_node, is_split, is_trade, keeper_first,
 }
 import ./row { Role }
 import ./tours { Arc, Mark, Tours, block_capacity, is_home, min_children }
@@ -26,6 +27,9 @@ const short_hunt = 128
 // keep refilling the allowance for the same search. It's high enough that bench/load.stet raises
 // nothing at a million nodes, since raising would slow its mesh by half.
 const max_long_hunts = 32
+
+// The label of a node that has left. No register has this many slots.
+const no_tree: Slot = (1 << 31) - 1
 
 pub type Forest {
   pub readonly pieces: Pieces,
@@ -90,11 +94,59 @@ pub fn Forest.add_node(edit self) {
   proof if @is_trusted and (old self).is_exact() { new_node_keeps_exact(old self, self) }
 }
 
+// Takes a node that has no edges out of its piece for good. Its number keeps its place.
+pub fn Forest.remove_node(edit self, node: u32) {
+  proved require @has(node)
+  claim @has_same_edges(old self)
+    and is_departure(old @pieces, @pieces, PieceId((old self).id(node)))
+  tested claim @has_unlabeled(old self, node)
+  claim @is_trusted == (old @is_trusted and @has_unlabeled(old self, node))
+  claim if @is_trusted and (old self).is_exact() { @is_exact() }
+
+  @pieces.remove_node(@tree_of(node))
+  @tours.label_loose(node, no_tree)
+  @is_trusted = proof_only(@is_trusted and @has_unlabeled(old self, node))
+}
+
+// Has a node's tree trade identifiers with the one that has a given identifier.
+pub fn Forest.give_id(edit self, member: u32, id: PieceId) {
+  spec from = (old self).id(member)
+
+  proved require @has(member)
+  claim @has_same_edges(old self) and is_trade(old @pieces, @pieces, PieceId(from), id)
+  tested claim @has_traded(old self, from, Int(id))
+  claim @is_trusted == (old @is_trusted and @has_traded(old self, from, Int(id)))
+  claim if @is_trusted and (old self).is_exact() { @is_exact() }
+
+  own = @tree_of(member)
+  other =
+    u32(@pieces.slot_of(id) else panic("an outage only gives out identifiers that are in use"))
+  @pieces.trade(own, other)
+  @label(@pieces.sides[own], own)
+  @label(@pieces.sides[other], other)
+  @is_trusted = proof_only(@is_trusted and @has_traded(old self, from, Int(id)))
+}
+
+// Takes back the identifiers from one up, which an outage's splits used and its parts didn't need.
+pub fn Forest.take_back_ids(edit self, first: Size) {
+  claim @has_same_edges(old self)
+  claim has_same_pieces(old @pieces, @pieces) and @pieces.ids_used == first
+  tested claim @has_same_ids(old self)
+  claim @is_trusted == (old @is_trusted and @has_same_ids(old self))
+  claim if @is_trusted and (old self).is_exact() { @is_exact() }
+
+  @pieces.take_back_ids(first)
+  if @pieces.compact_if_sparse() { @label_all() }
+  @is_trusted = proof_only(@is_trusted and @has_same_ids(old self))
+}
+
 pub inline fn Forest.tree_of(self, node: u32) -> Slot {
   proved require @has(node)
   claim @id(node) == Int(@pieces.id_at(result))
 
-  @tours.label_of(node)
+  slot = @tours.label_of(node)
+  if slot == no_tree { panic("no edge or call reaches a node that has left") }
+  slot
 }
 
 pub inline fn Forest.role_of(self, a: u32, b: u32) -> Role? {

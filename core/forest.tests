@@ -156,3 +156,38 @@ test "what the proofs assume holds at every call, on a tree that has many leaves
     links.push(found else (a, b))
   }
 }
+
+test "trees of any size can trade identifiers, and what the proofs assume of that holds" {
+  (first, second) = (each(1, 3, 200), each(1, 3, 100))
+  var forest = Forest.new(first + second)
+  for node in 1..first + second {
+    if node != first { forest.add(node - 1, node) }
+  }
+
+  before = copy forest
+  id = PieceId(each(0, first))
+  forest.give_id(0, id)
+  claim forest.has_traded(before, 0, Int(id))
+  for node in 0..first + second {
+    piece = forest.pieces.piece_at(forest.tree_of(u32(node)))
+    expect (piece.id == id) == (node < first)
+    expect piece.size == if node < first { first } else { second }
+  }
+}
+
+test "a node that has left is in no tree, even after the register is compacted" {
+  var forest = Forest.new(200)
+  for node in 0..199 {
+    var before = forest
+    forest.remove_node(u32(node))
+    claim forest.has_unlabeled(before, u32(node))
+
+    before = forest
+    forest.take_back_ids(200)
+    claim forest.has_same_ids(before)
+  }
+
+  expect forest.pieces.list() == [Piece { id: PieceId(199), size: 1 }]
+  expect forest.pieces.next_slot() < 10 and forest.pieces.id_at(forest.tree_of(199)) == PieceId(199)
+  expect every node in 0..199 { forest.tours.label_of(u32(node)) == no_tree }
+}

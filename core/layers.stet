@@ -17,7 +17,10 @@ import ./forest {
 }
 import ./limits { NodeCount, max_nodes }
 import ./node_sets { NodeSet, nodes_where }
-import ./pieces { Merge, Pieces, Split, is_merge, is_new_node, is_split }
+import ./pieces {
+  Merge, PieceId, Pieces, Split, has_same_pieces, is_departure, is_merge, is_new_node, is_split,
+  is_trade,
+}
 import ./row { Role }
 
 // How many looks each hunt adds to the allowance. A look costs far less than raising an edge.
@@ -92,6 +95,44 @@ pub fn Layers.add_node(edit self) {
 
   @forests[0].add_node()
   @add_to_allowance()
+}
+
+// Takes a node that has no edges out of its piece. It stays in any upper layers, as a tree of one.
+pub fn Layers.remove_node(edit self, node: u32) {
+  spec before = (old self).spanning()
+
+  proved require @is_sound() and @has(0, node)
+  claim @is_sound() and @has_same_edges(old self)
+  claim is_departure(before.pieces, @pieces(), PieceId(before.id(node)))
+  claim if @is_trusted() and (old self).is_exact() {
+    @is_exact() and @spanning().has_unlabeled(before, node)
+  }
+
+  @forests[0].remove_node(node)
+}
+
+pub fn Layers.give_id(edit self, member: u32, id: PieceId) {
+  spec before = (old self).spanning()
+
+  proved require @is_sound() and @has(0, member)
+  claim @is_sound() and @has_same_edges(old self)
+  claim is_trade(before.pieces, @pieces(), PieceId(before.id(member)), id)
+  claim if @is_trusted() and (old self).is_exact() {
+    @is_exact() and @spanning().has_traded(before, before.id(member), Int(id))
+  }
+
+  @forests[0].give_id(member, id)
+}
+
+pub fn Layers.take_back_ids(edit self, first: Size) {
+  proved require @is_sound()
+  claim @is_sound() and @has_same_edges(old self)
+  claim has_same_pieces((old self).pieces(), @pieces()) and @pieces().ids_used == first
+  claim if @is_trusted() and (old self).is_exact() {
+    @is_exact() and @spanning().has_same_ids((old self).spanning())
+  }
+
+  @forests[0].take_back_ids(first)
 }
 
 pub inline fn Layers.find_edge(self, a: u32, b: u32) -> Standing? {

@@ -1,5 +1,6 @@
 // The register of pieces: their identifiers and sizes, and who keeps an identifier in a split or a
-// merge. It knows nothing of edges, and is only told that a piece came apart or two were joined.
+// merge. It knows nothing of edges, and is only told that a piece came apart, that two were joined
+// or that a node left.
 
 import ./limits { NodeCount, Unflagged, max_nodes }
 
@@ -92,7 +93,7 @@ pub fn Pieces.side_of(self, id: PieceId) -> Side? {
   if side.size > 0 { side } else { none }
 }
 
-fn Pieces.slot_of(self, id: PieceId) -> Size? {
+pub fn Pieces.slot_of(self, id: PieceId) -> Size? {
   claim if result is some(slot) { slot < @sides.size and @id_at(slot) == id }
   claim every slot in 0..@sides.size { @id_at(slot) != id or result == slot }
 
@@ -192,8 +193,48 @@ pub fn Pieces.split(edit self, slot: Slot, a: Side, b: Side) -> Split {
   Split { kept: @piece_at(slot), detached: new_piece }
 }
 
+// Has two pieces trade their slots, and so their identifiers.
+pub fn Pieces.trade(edit self, a: Slot, b: Slot) {
+  claim is_trade(old self, self, @id_at(a), @id_at(b)) and @sides.size == old @sides.size
+  claim @is_in_use(a) and @is_in_use(b)
+
+  @check(a)
+  @check(b)
+  @sides.swap(a, b)
+}
+
+// Retires the piece of a node that's alone in it, and is leaving.
+pub fn Pieces.remove_node(edit self, slot: Slot) {
+  claim is_departure(old self, self, (old self).id_at(slot)) and @sides.size == old @sides.size
+
+  if @piece_at(slot).size != 1 { panic("a node that has no edges is alone in its piece") }
+  @sides[slot].size = 0
+  @count -= 1
+  @node_count -= 1
+}
+
+// Takes back the identifiers from one up. Their pieces have to be gone, and no caller may have seen
+// them.
+pub fn Pieces.take_back_ids(edit self, first: Size) {
+  claim has_same_pieces(old self, self) and @ids_used == first and @sides.size <= old @sides.size
+
+  while @ids_used != first {
+    invariant has_same_pieces(old self, self) and @sides.size <= old @sides.size
+    decreases @sides.size
+
+    last = @sides.size - 1
+    if last < 0 or @sides[last].size > 0 or Int(@id_at(last)) != @ids_used - 1 {
+      panic("the identifiers that are left over have the last slots, and no pieces")
+    }
+
+    @sides.truncate(last)
+    @old_ids.truncate(last)
+    @ids_used -= 1
+  }
+}
+
 // Compacts the register if enough pieces are gone to pay for that, and returns whether it did. Call
-// this after each split and merge.
+// this after each split, merge and outage.
 pub inline fn Pieces.compact_if_sparse(edit self) -> Bool {
   is_sparse = @sides.size >= min(16 * @count + 64, max_slots(@numbers_used))
   if is_sparse { @compact() }
@@ -294,4 +335,36 @@ pub spec fn is_split(before: Pieces, after: Pieces, split: Split) -> Bool {
     and every other: PieceId {
       other == kept.id or other == detached.id or after.size_of(other) == before.size_of(other)
     }
+}
+
+// Two pieces have each other's identifiers, and the rest are as they were.
+pub spec fn is_trade(before: Pieces, after: Pieces, a: PieceId, b: PieceId) -> Bool {
+  before.size_of(a) is not none
+    and before.size_of(b) is not none
+    and has_same_totals(before, after)
+    and after.ids_used == before.ids_used
+    and every id: PieceId {
+      after.size_of(id) == before.size_of(if id == a { b } else if id == b { a } else { id })
+    }
+}
+
+// A piece of one node is gone, and the rest are as they were.
+pub spec fn is_departure(before: Pieces, after: Pieces, id: PieceId) -> Bool {
+  before.size_of(id) == 1
+    and after.size_of(id) is none
+    and after.node_count == before.node_count - 1
+    and after.numbers_used == before.numbers_used
+    and after.count == before.count - 1
+    and after.ids_used == before.ids_used
+    and every other: PieceId { other == id or after.size_of(other) == before.size_of(other) }
+}
+
+pub spec fn has_same_pieces(before: Pieces, after: Pieces) -> Bool {
+  has_same_totals(before, after) and every id: PieceId { after.size_of(id) == before.size_of(id) }
+}
+
+spec fn has_same_totals(before: Pieces, after: Pieces) -> Bool {
+  after.node_count == before.node_count
+    and after.numbers_used == before.numbers_used
+    and after.count == before.count
 }

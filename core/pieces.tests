@@ -35,3 +35,21 @@ test "a compaction changes the pieces' slots, but not their identifiers" {
   expect pieces.list().all(listed => pieces.size_of(listed.id) == listed.size)
   expect pieces.size_of(PieceId(each(Int.min_value(), -1, 1, 4, 6, Int.max_value()))) is none
 }
+
+test "an identifier that's taken back goes to the next new piece, even after a compaction" {
+  var pieces = Pieces.new(3)
+  _ = pieces.merge(1, 2)
+  _ = pieces.split(1, Side { member: 1, size: 1 }, Side { member: 2, size: 1 })
+  if each(false, true) { pieces.compact() }
+
+  // Node 1 leaves, and node 2 gets its identifier.
+  newest = pieces.next_slot() - 1
+  pieces.trade(1, newest)
+  pieces.remove_node(newest)
+  pieces.take_back_ids(3)
+  expect pieces.side_of(PieceId(1))?.member == 2 and pieces.size_of(PieceId(3)) is none
+  expect pieces.node_count == 2 and pieces.numbers_used == 3 and pieces.count == 2
+
+  _ = pieces.add_node()
+  expect pieces.list() == [piece(0, 1), piece(1, 1), piece(3, 1)]
+}

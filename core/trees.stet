@@ -7,8 +7,13 @@
 part of forest
 
 // The identifier of the piece that a node is labeled with. A cut's detached side has the next one.
+// A node that has left gets a negative number of its own, which makes it a tree but not a piece.
 pub spec fn Forest.id(self, node: u32) -> Int {
-  if @tours.label(node) is some(slot) { Int(@pieces.id_at(slot)) } else { -1 }
+  if @tours.label(node) is some(slot) and slot != no_tree {
+    Int(@pieces.id_at(slot))
+  } else {
+    -1 - Int(node)
+  }
 }
 
 pub spec fn Forest.count_nodes(self, id: Int) -> Int {
@@ -54,6 +59,19 @@ pub spec fn Forest.has_labeled_new_node(self, before: Forest) -> Bool {
 pub spec fn Forest.has_relabeled(self, before: Forest, from: Int, to: Int) -> Bool {
   every node in 0..before.pieces.numbers_used {
     @id(u32(node)) == if before.id(u32(node)) == from { to } else { before.id(u32(node)) }
+  }
+}
+
+pub spec fn Forest.has_traded(self, before: Forest, a: Int, b: Int) -> Bool {
+  every node in 0..before.pieces.numbers_used {
+    was = before.id(u32(node))
+    @id(u32(node)) == if was == a { b } else if was == b { a } else { was }
+  }
+}
+
+pub spec fn Forest.has_unlabeled(self, before: Forest, gone: u32) -> Bool {
+  every node in 0..before.pieces.numbers_used {
+    if node == gone { @id(gone) < 0 } else { @id(u32(node)) == before.id(u32(node)) }
   }
 }
 
@@ -123,7 +141,7 @@ pub spec fn Forest.has_whole_trees(self, set: NodeSet) -> Bool {
 
 // The register has a tree's true size.
 spec fn Forest.is_registered(self, id: PieceId) -> Bool {
-  @count_nodes(Int(id)) == (@pieces.size_of(id) else 0)
+  Int(id) < 0 or @count_nodes(Int(id)) == (@pieces.size_of(id) else 0)
 }
 
 // This holds between calls, apart from after a cut.

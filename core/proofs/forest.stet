@@ -16,7 +16,7 @@ pub proof fn exact_forest(forest: Forest) {
   require forest.is_exact()
   claim forest.is_spanned() and forest.are_within_trees(:link) and forest.are_within_trees(:spare)
   claim every id: PieceId {
-    forest.count_nodes(Int(id)) == (forest.pieces.size_of(id) else 0)
+    Int(id) < 0 or forest.count_nodes(Int(id)) == (forest.pieces.size_of(id) else 0)
   }
 }
 
