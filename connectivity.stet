@@ -1,5 +1,5 @@
-// Tracks the connected pieces of an undirected graph as edges come and go in any order, and
-// announces each split and merge.
+// Tracks the connected pieces of an undirected graph as nodes and edges come and go in any order,
+// and announces each split and merge.
 //
 // Nodes are numbered from 0. Asking whether two are connected takes O(log n) time, and adding or
 // removing an edge takes O(log^2 n), amortized. A call that fails changes nothing.
@@ -10,16 +10,17 @@ pub module
 must only panic explicitly
 must terminate
 
-part proofs/connectivity
+part outage, proofs/connectivity
 
 import bitset { BitSet }
 import ./core/forest { exact_forest, is_pair }
 import ./core/layers { Layers, edge_is_within_piece, pieces_are_spanned }
 import ./core/limits
 import ./core/node_sets { nodes_where }
-import ./core/pieces as register { Pieces, is_merge, is_new_node, is_split }
+import ./core/pieces as register { Pieces, Side, is_merge, is_new_node, is_split }
 
 // The forest uses 32-bit indexes, of which a node can need four, and a pair of joined nodes one.
+// Nodes that have left still count toward the first limit.
 pub const max_nodes = limits.max_nodes
 pub const max_joined_pairs = 4_000_000_000
 
@@ -36,6 +37,9 @@ pub type Merge = register.Merge
 
 // One piece became two. `kept` is what's left of it, and `detached` is the new piece.
 pub type Split = register.Split
+
+// A piece that lost a node or came apart in an outage, and the parts that remain of it.
+pub data Breakup { before: Piece, parts: List<Piece> }
 
 // A node that another has edges to, and how many.
 pub data Neighbor { node: Int, edge_count: Size }
@@ -63,6 +67,8 @@ pub type Graph {
   extras: Map<Pair, Size> = Map(),
   // The lower end of each pair that has ever been in `extras`, which spares most removals a lookup.
   had_extras: BitSet = BitSet.new(),
+  // The numbers of the nodes that have left.
+  departed: BitSet = BitSet.new(),
   joined_pairs: Size = 0,
   // Each parallel edge counts, and so does each loop.
   pub readonly edge_count: Size = 0,
@@ -106,7 +112,7 @@ pub fn Graph.new(node_count: NodeCount = 0) -> Graph {
   Graph { layers: Layers.new(node_count) }
 }
 
-// Adds a node, as a piece of its own, and returns its number.
+// Adds a node, as a piece of its own, and returns its number, which no node has had before.
 pub fn Graph.add_node(edit self) -> Int fails Problem {
   claim if (old self).numbers_used() == max_nodes { fails :too_many_nodes } else { succeeds }
   claim if fails { identical(self, old self) }
@@ -257,6 +263,41 @@ pub fn Graph.remove_edge(edit self, a: Int, b: Int) -> ignorable Split? fails Pr
   announced
 }
 
+// Removes nodes and edges all at once. A node takes all its edges with it, and leaves once however
+// often it's listed. Each listing of an edge removes one edge between its ends.
+//
+// Returns an entry for each piece that lost a node or came apart, in increasing order of
+// identifier. Its parts come largest first, and in a tie the one with the lowest node that lost an
+// edge does. The first keeps the identifier, and the others get the next unused ones.
+//
+// The lists are judged against the graph as it was, nodes first, and the first bad entry fails.
+pub fn Graph.apply_outage(edit self, nodes: [Int], edges: [(Int, Int)]) -> ignorable List<Breakup>
+    fails Problem {
+  var leaving = Set<u32>()
+  for node in nodes { leaving.add(@node(node)) }
+  losses = @losses(leaving, edges)
+  hits = @hits(leaving, losses)
+
+  var next_id = @register().ids_used
+  @remove_edges(losses)
+  account = @name_parts(hits, leaving, edit next_id)
+  @drop_nodes(leaving)
+  @layers.take_back_ids(next_id)
+  account
+}
+
+// Removes a node and all its edges, as an outage of just that node.
+pub fn Graph.remove_node(edit self, node: Int) -> ignorable List<Breakup> fails Problem {
+  @apply_outage([node], [])
+}
+
+// Whether a number is a node now.
+pub fn Graph.has_node(self, number: Int) -> Bool {
+  claim result == @has(number)
+
+  0 <= number < @numbers_used() and not @departed.has(number)
+}
+
 // Whether a path joins two nodes. A node is always connected to itself.
 pub fn Graph.is_connected(self, a: Int, b: Int) -> Bool fails Problem {
   claim if @missing_end(a, b) is some(end) {
@@ -283,7 +324,7 @@ pub fn Graph.piece_of(self, node: Int) -> Piece fails Problem {
     result.size == @nodes().count(other => @has_path(node, other))
   }
 
-  piece = @register().piece_at(@tree_of(@node(node)))
+  piece = @piece_at(@node(node))
   proof if @is_trusted() {
     pieces_follow_paths(self, node)
 
@@ -369,6 +410,7 @@ pub fn Graph.neighbors_of(self, node: Int) -> List<Neighbor> fails Problem {
   })
 }
 
+// Counts only the nodes that are there.
 pub fn Graph.node_count(self) -> Size { @register().node_count }
 
 pub fn Graph.piece_count(self) -> Size { @register().count }
@@ -382,7 +424,7 @@ fn Graph.numbers_used(self) -> Size { @register().numbers_used }
 
 // Checks a caller's number for a node.
 fn Graph.node(self, number: Int) -> u32 fails Problem {
-  if not 0 <= number < @numbers_used() { fail :no_such_node(number) }
+  if not @has_node(number) { fail :no_such_node(number) }
   u32(number)
 }
 
@@ -404,9 +446,17 @@ fn Graph.tree_of(self, node: u32) -> register.Slot {
   @layers.spanning().tree_of(node)
 }
 
+fn Graph.piece_at(self, node: u32) -> Piece {
+  proved require @has(node)
+
+  @register().piece_at(@tree_of(node))
+}
+
 // The claims above are written in terms of these definitions, which are never compiled.
 
-spec fn Graph.has(self, node: Int) -> Bool { 0 <= node < @numbers_used() }
+spec fn Graph.has(self, node: Int) -> Bool {
+  0 <= node < @numbers_used() and not @departed.has(node)
+}
 
 // The first of two numbers that isn't a node.
 spec fn Graph.missing_end(self, a: Int, b: Int) -> Int? {
@@ -419,7 +469,7 @@ spec fn Graph.ids_used(self) -> Int { @register().ids_used }
 // Whether the tested claims in core/ have held on every call so far. See core/trees.stet.
 spec fn Graph.is_trusted(self) -> Bool { @layers.is_trusted() }
 
-spec fn Graph.nodes(self) -> [Int] { range_list(0, @numbers_used()) }
+spec fn Graph.nodes(self) -> [Int] { range_list(0, @numbers_used()).filter(node => @has(node)) }
 
 // The identifier that `piece_of` gives a node.
 spec fn Graph.id_of(self, node: Int) -> Int {

@@ -96,6 +96,9 @@ test "a number that isn't a node is refused" {
   expect graph.edges_between(a, b) fails Problem.no_such_node(bad)
   expect graph.piece_of(bad) fails Problem.no_such_node(bad)
   expect graph.neighbors_of(bad) fails Problem.no_such_node(bad)
+  expect graph.remove_node(bad) fails Problem.no_such_node(bad)
+  expect graph.apply_outage([0], [(0, 1), (a, b)]) fails Problem.no_such_node(bad)
+  expect not graph.has_node(bad)
   expect graph.edge_count == 1 and graph.piece_of(1) == piece(0, 2)
 }
 
@@ -104,6 +107,18 @@ test "the last node that fits is added, and the next is refused" {
   expect graph.add_node_within(3) == 2
   expect graph.add_node_within(3) fails :too_many_nodes
   expect graph.node_count() == 3 and graph.piece_count() == 3
+}
+
+test "a node that leaves makes no room for another, since the limit is on the numbers" {
+  var graph = Graph.new(3)
+  graph.remove_node(each(0, 2))
+  expect graph.add_node_within(3) fails :too_many_nodes
+}
+
+test "an outage makes room for each pair that it parts" {
+  var graph = graph_of(4, [(0, 1), (0, 1), (0, 0), (1, 2), (2, 0), (2, 3), (2, 3)])
+  graph.apply_outage([0], [(2, 3)])
+  expect graph.joined_pairs == 2
 }
 
 test "at the limit on joined pairs, only an edge between a new pair is refused" {
