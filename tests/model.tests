@@ -1,10 +1,21 @@
 // Compares the package with a plain version, written from the spec's words, that searches the whole
 // piece again after every change.
 import random
-import ../connectivity { Graph, Merge, Neighbor, Piece, PieceId, Split, graph_with_patience }
+import ../connectivity {
+  Breakup, Graph, Merge, Neighbor, Piece, PieceId, Problem, Split, graph_with_patience,
+}
 
 // A node is in `neighbors` once for each edge to it, and `ids` has each node's piece.
-type Model { neighbors: List<List<Int>> = [], ids: List<PieceId> = [], ids_used: Int = 0 }
+type Model {
+  neighbors: List<List<Int>> = [],
+  ids: List<PieceId> = [],
+  ids_used: Int = 0,
+  departed: Set<Int> = Set(),
+}
+
+fn Model.has(self, node: Int) -> Bool { 0 <= node < @ids.size and not @departed.has(node) }
+
+fn Model.nodes(self) -> List<Int> { List.filled_by(@ids.size, n => n).filter(node => @has(node)) }
 
 fn Model.new_id(edit self) -> PieceId {
   @ids_used += 1
@@ -52,14 +63,66 @@ fn Model.add_edge(edit self, a: Int, b: Int) -> Merge? {
 }
 
 fn Model.remove_edge(edit self, a: Int, b: Int) -> Split? {
-  @forget(a, b)
-  if a != b { @forget(b, a) }
+  @forget_edge(a, b)
   if @reachable(a).has(b) { return none }
 
   ends = [a, b].sorted_by(end => (-@reachable(end).size, end))
   id = @new_id()
   for node in @reachable(ends[1]) { @ids[node] = id }
   Split { kept: @piece_of(ends[0]), detached: @piece_of(ends[1]) }
+}
+
+fn Model.refusal(self, nodes: [Int], edges: [(Int, Int)]) -> Problem? {
+  if nodes.first_where(node => not @has(node)) is some(node) { return :no_such_node(node) }
+  for at, (a, b) in edges {
+    if not @has(a) { return :no_such_node(a) }
+    if not @has(b) { return :no_such_node(b) }
+    listings = edges[..at + 1].count(edge => edge == (a, b) or edge == (b, a))
+    if listings > @neighbors[a].count(node => node == b) { return :no_such_edge(a, b) }
+  }
+
+  none
+}
+
+fn Model.apply_outage(edit self, nodes: [Int], edges: [(Int, Int)]) -> List<Breakup> {
+  before = copy self
+  for (a, b) in edges { @forget_edge(a, b) }
+  for node in nodes {
+    while @neighbors[node].last() is some(other) { @forget_edge(node, other) }
+    @departed.add(node)
+  }
+
+  var account = List<Breakup>()
+  pieces = before.nodes().group_by(node => before.ids[node])
+  for id in pieces.keys().sorted() {
+    var parts = List<List<Int>>(), placed = Set<Int>()
+    for node in pieces[id] {
+      if not @has(node) or placed.has(node) { continue }
+      parts.push(@reachable(node))
+      placed.extend(@reachable(node))
+    }
+
+    if parts.size == 1 and pieces[id].all(node => @has(node)) { continue }
+    parts.sort_by(part => {
+      losers = part.filter(node => @neighbors[node].size < before.neighbors[node].size)
+      (-part.size, losers.min() else panic("each part has lost an edge"))
+    })
+
+    for part in parts.last_items(max(parts.size - 1, 0)) {
+      new_id = @new_id()
+      for node in part { @ids[node] = new_id }
+    }
+
+    whole = Piece { id, size: pieces[id].size }
+    account.push(Breakup { before: whole, parts: parts.map(part => @piece_of(part[0])) })
+  }
+
+  account
+}
+
+fn Model.forget_edge(edit self, a: Int, b: Int) {
+  @forget(a, b)
+  if a != b { @forget(b, a) }
 }
 
 fn Model.forget(edit self, node: Int, neighbor: Int) {
@@ -88,14 +151,43 @@ fn Both.remove_edge_at(edit self, at: Int) {
   expect @graph.remove_edge(b, a) == @model.remove_edge(b, a)
 }
 
+fn Both.apply_outage(edit self, nodes: [Int], edges: [(Int, Int)]) {
+  if @model.refusal(nodes, edges) is some(problem) {
+    expect @graph.apply_outage(nodes, edges) fails problem
+    return
+  }
+
+  var mirror = copy @graph
+  account = @model.apply_outage(nodes, edges)
+  expect @graph.apply_outage(nodes, edges) == account
+
+  // The order of the lists, and of an edge's ends, makes no difference.
+  expect mirror.apply_outage(nodes.reversed(), edges.reversed().map(((a, b)) => (b, a))) == account
+  expect @model.nodes().all(node => mirror.piece_of(node) == @graph.piece_of(node))
+
+  for (a, b) in edges {
+    @edges.swap_remove(@find_edge(a, b) else panic("the edge is there"))
+  }
+
+  @edges.retain(((a, b)) => @model.has(a) and @model.has(b))
+}
+
+fn Both.find_edge(self, a: Int, b: Int) -> Size? {
+  @edges.find_where(edge => edge == (a, b) or edge == (b, a))
+}
+
 fn Both.expect_same_pieces(self) {
-  node_count = @model.ids.size
+  present = @model.nodes()
+  node_count = present.size
   pieces = @graph.pieces()
   expect @graph.node_count() == node_count and @graph.edge_count == @edges.size
   expect pieces.sum(piece => piece.size) == node_count
-  expect pieces.size == @graph.piece_count() and pieces.size == Set.of(@model.ids).size
+  expect pieces.size == @graph.piece_count()
+  expect pieces.size == Set.of(present.map(node => @model.ids[node])).size
+  for number in -1..=@model.ids.size { expect @graph.has_node(number) == @model.has(number) }
   for piece in pieces {
-    first = @model.ids.find(piece.id) else panic("the model has no piece {piece.id}")
+    first = present.first_where(node => @model.ids[node] == piece.id)
+      else panic("the model has no piece {piece.id}")
     nodes = @model.reachable(first).sorted()
     expect @graph.nodes_in(piece.id) == nodes and @graph.size_of(piece.id) == nodes.size
     expect nodes.all(node => @graph.piece_of(node) == piece)
@@ -105,7 +197,7 @@ fn Both.expect_same_pieces(self) {
 
 fn Both.expect_same_paths(self, from: Int) {
   reached = Set.of(@model.reachable(from))
-  for to in 0..@model.ids.size {
+  for to in @model.nodes() {
     expect @graph.is_connected(from, to) == reached.has(to)
     expect @graph.edges_between(from, to) == @model.neighbors[from].count(node => node == to)
   }
@@ -118,15 +210,14 @@ type Step = add_node | add(Node, Node) | remove(Node, Node) | remove_existing(u8
 test "any steps on a small graph get the plain version's answers" (steps: List<Step>) {
   var both = Both.new(5)
   for step in steps {
-    node_count = both.model.ids.size
     match step {
       :add_node => both.add_node()
-      :add(a, b) | :remove(a, b) if min(a, b) < 0 or max(a, b) >= node_count => {
+      :add(a, b) | :remove(a, b) if not both.model.has(a) or not both.model.has(b) => {
         expect both.graph.add_edge(a, b) fails :no_such_node(_)
         expect both.graph.remove_edge(a, b) fails :no_such_node(_)
       }
       :add(a, b) => both.add_edge(a, b)
-      :remove(a, b) => match both.edges.find_where(edge => edge == (a, b) or edge == (b, a)) {
+      :remove(a, b) => match both.find_edge(a, b) {
         some(at) => both.remove_edge_at(at)
         none => expect both.graph.remove_edge(a, b) fails :no_such_edge(_, _)
       }
@@ -136,7 +227,32 @@ test "any steps on a small graph get the plain version's answers" (steps: List<S
     }
 
     both.expect_same_pieces()
-    for node in 0..both.model.ids.size { both.expect_same_paths(node) }
+    for node in both.model.nodes() { both.expect_same_paths(node) }
+  }
+}
+
+// Mostly an edge that's there, and now and then one that's listed too often or has a bad end.
+fn Both.draw_listing(self, edit rng: random.Rng) -> (Int, Int) {
+  numbers = @model.ids.size + 1
+  if rng.chance(0.95) and rng.choice(@edges) is some(edge) { return edge }
+  (rng.below(numbers), rng.below(numbers))
+}
+
+test "outages among other steps on a small graph get the plain version's answers" (seed: u32) {
+  var both = Both.new(0), rng = random.new(seed)
+  for _ in 0..12 {
+    while both.graph.node_count() < 9 { both.add_node() }
+    present = both.model.nodes()
+    for _ in 0..rng.below(9) { both.add_edge(present[rng.below(9)], present[rng.below(9)]) }
+    if not both.edges.is_empty() { both.remove_edge_at(rng.below(both.edges.size)) }
+
+    nodes = List.filled_by(rng.below(4), _ => {
+      if rng.chance(0.95) { present[rng.below(9)] } else { rng.below(both.model.ids.size + 1) }
+    })
+
+    both.apply_outage(nodes, List.filled_by(rng.below(4), _ => both.draw_listing(edit rng)))
+    both.expect_same_pieces()
+    for node in both.model.nodes() { both.expect_same_paths(node) }
   }
 }
 
@@ -187,6 +303,30 @@ test "a large graph gets the plain version's answers as it churns" (shape: Shape
         both.expect_same_pieces()
         both.expect_same_paths(rng.below(large_size))
       }
+    }
+  }
+}
+
+test "a large graph gets the plain version's accounts of its outages" (shape: Shape, seed: u32) {
+  var both = Both.new(large_size), rng = random.new(seed)
+
+  // The node that has each place in the shape. One that leaves is replaced by a new one.
+  var holders = both.model.nodes()
+  for _ in 0..4 {
+    while both.edges.size < 450 {
+      (a, b) = random_edge(shape, edit rng)
+      both.add_edge(holders[a], holders[b])
+    }
+
+    rng.shuffle(edit both.edges)
+    nodes =
+      List.filled_by(rng.below(1 << rng.below(8)), _ => holders[random_edge(shape, edit rng).1])
+    both.apply_outage(nodes, copy both.edges.first_items(rng.below(400)))
+    both.expect_same_pieces()
+    for edit holder in holders {
+      if both.model.has(holder) { continue }
+      holder = both.model.ids.size
+      both.add_node()
     }
   }
 }
