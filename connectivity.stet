@@ -13,6 +13,7 @@ must terminate
 part outage, proofs/connectivity
 
 import bitset { BitSet }
+import ./core/cut_order { CutOrder }
 import ./core/forest { exact_forest, is_pair }
 import ./core/layers { Layers, edge_is_within_piece, pieces_are_spanned }
 import ./core/limits

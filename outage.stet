@@ -49,7 +49,17 @@ fn Graph.remove_edges(edit self, losses: Losses) fails Problem {
     for _ in Int(is_cut)..count { @remove_edge(low, high) }
   }
 
-  for (low, high) in links { @remove_edge(low, high) }
+  var order = CutOrder.new(@layers.spanning(), links)
+  while order.next(@layers.spanning()) is some((a, b)) {
+    decreases @edge_count
+
+    @remove_edge(a, b)
+  }
+
+  // The order leaves out the links of small trees.
+  for (low, high) in links {
+    if @edges_between(low, high) > 0 { @remove_edge(low, high) }
+  }
 }
 
 // Gives the parts their identifiers, which for new pieces count up from `next_id`.

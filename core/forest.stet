@@ -15,7 +15,7 @@ import ./pieces {
   is_new_node, is_split, is_trade, keeper_first,
 }
 import ./row { Role }
-import ./tours { Arc, Mark, Tours, block_capacity, is_home, min_children }
+import ./tours { Arc, Mark, TourPlace, Tours, block_capacity, is_home, min_children }
 
 // The most nodes in a small tree. Its tour would be one leaf, even when joined to another's.
 const max_small = min(min_children, block_capacity / 4)
@@ -178,6 +178,21 @@ pub fn Forest.nodes_with(self, member: u32) -> List<Int> {
   }
 
   nodes
+}
+
+// Where a tour crosses a link from one end to the other, or none if its tree is small.
+pub fn Forest.place_in_tour(self, from: u32, to: u32) -> TourPlace? {
+  @check(from)
+  if @role_of(from, to) != :link { panic("a link stays one until it's cut") }
+  if @tours.is_loose(from) { return none }
+  @tours.locate(@neighbors.arc(from, @neighbors.position(from, to)))
+}
+
+// The number of nodes on the far side of a link, or none if its tree is small.
+pub fn Forest.size_beyond(self, from: u32, to: u32) -> Size? {
+  (there, back) = (try @place_in_tour(from, to), try @place_in_tour(to, from))
+  arc_count = 2 * (@tours.size_of(from) - 1)
+  ((Int(back.offset) - there.offset).floor_mod(arc_count) + 1) / 2
 }
 
 pub inline fn Forest.add_spare(edit self, a: u32, b: u32) {

@@ -191,3 +191,21 @@ test "a node that has left is in no tree, even after the register is compacted" 
   expect forest.pieces.next_slot() < 10 and forest.pieces.id_at(forest.tree_of(199)) == PieceId(199)
   expect every node in 0..199 { forest.tours.label_of(u32(node)) == no_tree }
 }
+
+test "a link's far side is measured without cutting it, in a tour that's three blocks high" {
+  node_count = 3000
+  var forest = Forest.new(node_count), rng = random.new(each(0..4)), links = List<Ends>()
+  for node in 1..node_count {
+    parent = node - 1 - rng.below(min(node, 1 << rng.below(8)))
+    forest.add(parent, node)
+    links.push((u32(parent), u32(node)))
+  }
+
+  for _ in 0..100 {
+    (a, b) = links[rng.below(links.size)]
+    sizes = (forest.size_beyond(b, a), forest.size_beyond(a, b))
+    _ = forest.split(forest.cut(a, b))
+    expect sizes == (forest.nodes_with(a).size, forest.nodes_with(b).size)
+    forest.add(a, b)
+  }
+}

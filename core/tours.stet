@@ -60,6 +60,9 @@ type Block {
 // The point before one of a block's children, or after the last.
 type Gap { block: BlockId, at: Count }
 
+// Where an arc is: in the tour that has a label, after this many others. Any change may move it.
+pub data TourPlace { label: Label, offset: u32 }
+
 pub type Tours {
   // Each arc's parent. An odd arc that's free has the next free one here instead.
   places: List<Parent>,
@@ -143,6 +146,22 @@ pub fn Tours.label_tour(edit self, node: Node, label: Label) {
 
 // The number of nodes in a node's tour.
 pub fn Tours.size_of(self, node: Node) -> Size { @block(@root_of(node)).arc_count / 2 + 1 }
+
+pub fn Tours.locate(self, arc: Arc) -> TourPlace {
+  var gap = @gap_before(unflagged(arc)), offset = u32(gap.at), height = 0
+  loop {
+    decreases 256 - height
+
+    above = @climb(gap.block, edit height)
+    if above >= label_flag { return TourPlace { label: above - label_flag, offset } }
+    for child in @children_of(above) {
+      if child == gap.block { break }
+      offset = recount(offset, @block(child).arc_count)
+    }
+
+    gap.block = above
+  }
+}
 
 pub fn Tours.leaf_of(self, node: Node) -> BlockId { @place(home(node)) }
 

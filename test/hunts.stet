@@ -1,5 +1,6 @@
-// Checks that removals don't search the same side again and again. It counts the hunts' steps, so
-// its limits can be tight, and it gives the same verdict on any machine.
+// Checks that removals don't search the same side again and again, and that outages don't search
+// the largest part. It counts the hunts' steps, so its limits can be tight, and it gives the same
+// verdict on any machine.
 import random
 import ../connectivity { Graph }
 
@@ -74,8 +75,56 @@ fn flap_amid_traffic() -> Bool {
   slow <= 33
 }
 
+// A node leaves that joined a well-wired core to four drawn branches, each half as large, and some
+// of the branches' edges go too. Only the core has spares, so a hunt is short unless it's there.
+fn spares_core(edit rng: random.Rng) -> Bool {
+  (core, branch) = (10_000, 5000)
+  var numbers = List.filled_by(core + 1 + 4 * branch, node => node)
+  rng.shuffle(edit numbers)
+
+  var graph = Graph.new(numbers.size), lost = List<(Int, Int)>()
+  for node in 1..=core { graph.add_edge(numbers[node - 1], numbers[node]) }
+  for _ in 0..4 * core {
+    graph.add_edge(numbers[rng.below(core)], numbers[rng.below(core)])
+  }
+
+  (reach, loss) = (1 << rng.below(13), 1 << rng.below(13))
+  for node in core + 1..numbers.size {
+    earlier = (node - core - 1) % branch
+    parent = if earlier == 0 { core } else { node - 1 - rng.below(min(reach, earlier)) }
+    graph.add_edge(numbers[parent], numbers[node])
+    if rng.below(loss) == 0 { lost.push((numbers[parent], numbers[node])) }
+  }
+
+  [entry] = graph.apply_outage([numbers[core]], lost) else panic("there was one piece")
+  if entry.parts[0].size != core { panic("the core is the largest part") }
+  Console.print("an outage with {entry.parts.size} parts: {graph.hunt_steps()} steps")
+  graph.hunt_steps() < core
+}
+
+// A hub leaves, whose spokes go to each node of a well-wired ring, and to more that are alone. The
+// ring only becomes one side as its links to the hub are replaced.
+fn spares_rim() -> Bool {
+  rim = 10_000
+  var graph = Graph.new(3 * rim), rng = random.new(1)
+  for node in 1..3 * rim { graph.add_edge(0, node) }
+  for node in 1..=rim {
+    graph.add_edge(node, node % rim + 1)
+    for _ in 0..20 { graph.add_edge(node, 1 + rng.below(rim)) }
+  }
+
+  graph.remove_node(0)
+  Console.print("a hub leaves its rim: {graph.hunt_steps()} steps")
+  graph.hunt_steps() < rim
+}
+
 fn main() -> u8 {
-  var is_within_limits = flap(:some_chords, :moving, 500_000, most_slow: 5)
+  var is_within_limits = flap(:some_chords, :moving, 500_000, most_slow: 5), rng = random.new(1)
+  for _ in 0..40 {
+    if not spares_core(edit rng) { is_within_limits = false }
+  }
+
+  if not spares_rim() { is_within_limits = false }
   if not flap_amid_traffic() { is_within_limits = false }
   for shape in Shape.all {
     // The fewer spares a half has, the cheaper a search is, and the more of them precede a raise.

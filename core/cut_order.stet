@@ -1,0 +1,75 @@
+// The order in which an outage cuts its links, so that no hunt searches the largest part that
+// remains.
+//
+// A hunt searches the smaller side of a cut. In the wrong order that can be the largest part, while
+// the other side is many small ones that haven't been cut apart yet. So a cut always takes off the
+// smallest tip, which is a side that has none of the other links in it. The rest of the tree has
+// another tip that's as large, and each will stay in one part. So either the side is at most half
+// of its part, or another part is as large as it is.
+
+import ./forest { Ends, Forest }
+import ./tours { TourPlace }
+
+// A tour crosses each link twice, once toward each end. A link's crossings have the numbers 2i and
+// 2i + 1, and those that are left make a ring in the order of their tour.
+data Crossing { from: u32, to: u32, previous: Size = 0, next: Size = 0, is_cut: Bool = false }
+
+// The side that a crossing leads to, if the next one comes straight back. It has at least `size`
+// nodes, and is measured when its turn comes, since others that were cut may be mended onto it.
+data Tip { crossing: Size, size: Size }
+
+pub type CutOrder { crossings: List<Crossing>, tips: Heap<Tip> = Heap() }
+
+// Leaves out the links of small trees, whose hunts are short in any order.
+pub fn CutOrder.new(forest: Forest, links: [Ends]) -> CutOrder {
+  var order = CutOrder { crossings: [] }, stops = List<(TourPlace, Size)>()
+  for (a, b) in links {
+    for (from, to) in [(a, b), (b, a)] {
+      if forest.place_in_tour(from, to) is some(place) { stops.push((place, order.crossings.size)) }
+      order.crossings.push(Crossing { from, to })
+    }
+  }
+
+  stops.sort_by_int(((place, _)) => (Int(place.label) << 32) + place.offset)
+  for tour in stops.chunks_by(((place, _)) => place.label) {
+    for i in 0..tour.size { order.chain(tour[i].1, tour[(i + 1) % tour.size].1) }
+  }
+
+  order
+}
+
+// Returns the next link to cut. The last one that it returned has to be gone from the forest.
+pub fn CutOrder.next(edit self, forest: Forest) -> Ends? {
+  // A tip goes back at most once, since the forest doesn't change during this call.
+  for _ in 0..=@tips.size {
+    tip = try @tips.pop(is_smaller)
+    there = @crossing(tip.crossing)
+    if there.is_cut { continue }
+
+    if forest.size_beyond(there.from, there.to) is some(size) and size > tip.size {
+      @tips.push(Tip { ..tip, size }, is_smaller)
+      continue
+    }
+
+    @crossing(tip.crossing).is_cut = true
+    @crossing(there.next).is_cut = true
+    if there.previous != there.next { @chain(there.previous, @crossing(there.next).next) }
+
+    return (there.from, there.to)
+  }
+
+  panic("a tip that has just been measured hasn't grown")
+}
+
+// Has one crossing follow another, and notes the tip between them if they're of one link.
+fn CutOrder.chain(edit self, first: Size, second: Size) {
+  @crossing(first).next = second
+  @crossing(second).previous = first
+  if first / 2 == second / 2 { @tips.push(Tip { crossing: first, size: 1 }, is_smaller) }
+}
+
+inline fn CutOrder.crossing(self, number: Size) -> edit Crossing {
+  @crossings.get(number) else panic("a ring has only the links' crossings")
+}
+
+fn is_smaller(a: Tip, b: Tip) -> Bool { a.size < b.size }
