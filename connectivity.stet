@@ -10,15 +10,19 @@ pub module
 must only panic explicitly
 must terminate
 
-part outage, proofs/connectivity
+part outage, proofs/connectivity, proofs/outage
 
 import bitset { BitSet }
 import ./core/cut_order { CutOrder }
 import ./core/forest { exact_forest, is_pair }
-import ./core/layers { Layers, edge_is_within_piece, pieces_are_spanned }
+import ./core/layers {
+  Layers, edge_is_within_piece, link_is_edge, order_of_ends_is_ignored, pieces_are_spanned,
+}
 import ./core/limits
-import ./core/node_sets { nodes_where }
-import ./core/pieces as register { Pieces, Side, is_merge, is_new_node, is_split }
+import ./core/node_sets { NodeSet, nodes_where }
+import ./core/pieces as register {
+  Pieces, Side, is_departure, is_merge, has_same_pieces, is_new_node, is_split, is_trade,
+}
 
 // The forest uses 32-bit indexes, of which a node can need four, and a pair of joined nodes one.
 // Nodes that have left still count toward the first limit.
@@ -91,6 +95,23 @@ pub type Graph {
   claim every pair: Pair { @pairs.has(pair) == (@edges.count_of(pair) > 0) }
   claim @edge_count == @edges.size
   claim @joined_pairs == @pairs.size() and @joined_pairs <= max_joined_pairs
+  // A node that has left has no edges, isn't counted, and is in no piece.
+  claim every node: Int {
+    not @departed.has(node) or 0 <= node < @layers.pieces().numbers_used
+  }
+  claim every low: u32, high: u32 {
+    @edges.count_of((low, high)) == 0 or not (@departed.has(low) or @departed.has(high))
+  }
+  claim @layers.pieces().node_count
+    == range_list(0, @layers.pieces().numbers_used).count(node => not @departed.has(node))
+  claim not @layers.is_trusted() or every node in 0..@layers.pieces().numbers_used {
+    @departed.has(node) == (@layers.spanning().id(u32(node)) < 0)
+  }
+  // The number of a node that has left is never given again.
+  claim every pub method {
+    @numbers_used() >= (old self).numbers_used()
+      and every node in 0..(old self).numbers_used() { (old self).has(node) or not @has(node) }
+  }
   // An identifier that has been retired is never used again.
   claim every pub method {
     @ids_used() >= (old self).ids_used() and every id: PieceId {
@@ -101,6 +122,7 @@ pub type Graph {
 // Makes a graph with no edges, in which node i is alone in piece i.
 pub fn Graph.new(node_count: NodeCount = 0) -> Graph {
   claim result.node_count() == node_count and result.edge_count == 0
+  claim every node: Int { result.has(node) == (0 <= node < node_count) }
   claim every a: Int, b: Int { result.multiplicity(a, b) == 0 }
   claim every id: PieceId {
     result.size_of(id) == if 0 <= Int(id) < node_count { some(1) } else { none }
@@ -119,6 +141,10 @@ pub fn Graph.add_node(edit self) -> Int fails Problem {
   claim if fails { identical(self, old self) }
   claim if succeeds {
     result == (old self).numbers_used() and is_new_node((old self).register(), @register())
+  }
+
+  claim if succeeds {
+    every node: Int { @has(node) == (node == result or (old self).has(node)) }
   }
 
   claim every a: Int, b: Int { @multiplicity(a, b) == (old self).multiplicity(a, b) }
@@ -274,21 +300,59 @@ pub fn Graph.remove_edge(edit self, a: Int, b: Int) -> ignorable Split? fails Pr
 // The lists are judged against the graph as it was, nodes first, and the first bad entry fails.
 pub fn Graph.apply_outage(edit self, nodes: [Int], edges: [(Int, Int)]) -> ignorable List<Breakup>
     fails Problem {
-  var leaving = Set<u32>()
-  for node in nodes { leaving.add(@node(node)) }
-  losses = @losses(leaving, edges)
-  hits = @hits(leaving, losses)
+  spec before = old self
 
-  var next_id = @register().ids_used
-  @remove_edges(losses)
-  account = @name_parts(hits, leaving, edit next_id)
-  @drop_nodes(leaving)
-  @layers.take_back_ids(next_id)
+  claim if nodes.first_where(node => not before.has(node)) is some(missing) {
+    fails :no_such_node(node) and node == missing
+  } else if before.first_bad_edge(edges) is some((a, b)) {
+    if before.missing_end(a, b) is some(end) {
+      fails :no_such_node(node) and node == end
+    } else {
+      fails :no_such_edge(c, d) and (c, d) == (a, b)
+    }
+  } else {
+    succeeds
+  }
+
+  claim if fails { identical(self, before) }
+  claim if succeeds {
+    @has_lost(nodes, edges, before) and before.is_in_order(result, @ids_used())
+  }
+
+  claim if succeeds and @is_trusted() { @is_told_by(result, before) }
+
+  leaving = @listed_nodes(nodes)
+  var losses = @listed_losses(edges)
+  for node in leaving {
+    invariant @can_lose(losses)
+    invariant every a: u32, b: u32 {
+      is_done = (leaving.has(a) and not _rest.has(a)) or (leaving.has(b) and not _rest.has(b))
+      lost(losses, a, b) == if is_done { @multiplicity(a, b) } else { listings(edges, a, b) }
+    }
+
+    @add_losses_of(node, edit losses)
+  }
+
+  account = @carry_out(leaving, losses)
+  prove every a: Int, b: Int {
+    if @has(a) and @has(b) { lost(losses, u32(a), u32(b)) == listings(edges, a, b) }
+  }
+
   account
 }
 
 // Removes a node and all its edges, as an outage of just that node.
 pub fn Graph.remove_node(edit self, node: Int) -> ignorable List<Breakup> fails Problem {
+  spec before = old self
+
+  claim if before.has(node) { succeeds } else { fails :no_such_node(named) and named == node }
+  claim if fails { identical(self, before) }
+  claim if succeeds {
+    @has_lost([node], [], before) and before.is_in_order(result, @ids_used())
+  }
+
+  claim if succeeds and @is_trusted() { @is_told_by(result, before) }
+
   @apply_outage([node], [])
 }
 
@@ -322,7 +386,7 @@ pub fn Graph.piece_of(self, node: Int) -> Piece fails Problem {
   }
 
   claim if succeeds and @is_trusted() {
-    result.size == @nodes().count(other => @has_path(node, other))
+    result.size == @numbers().count(other => @has_path(node, other))
   }
 
   piece = @piece_at(@node(node))
@@ -333,7 +397,11 @@ pub fn Graph.piece_of(self, node: Int) -> Piece fails Problem {
     size_is_true(self, piece.id)
 
     // Those are the ones that paths reach.
-    count_same(@nodes(), other => @has_path(node, other), other => @id_of(other) == Int(piece.id))
+    count_same(
+      @numbers(),
+      other => @has_path(node, other),
+      other => @has(other) and @id_of(other) == Int(piece.id),
+    )
   }
 
   piece
@@ -343,7 +411,7 @@ pub fn Graph.piece_of(self, node: Int) -> Piece fails Problem {
 pub fn Graph.size_of(self, id: PieceId) -> Size? {
   claim if result is some(size) { size >= 1 and Int(id) < @ids_used() }
   claim if @is_trusted() {
-    (result else 0) == @nodes().count(node => @id_of(node) == Int(id))
+    (result else 0) == @numbers().count(node => @has(node) and @id_of(node) == Int(id))
   }
 
   proof if @is_trusted() { size_is_true(self, id) }
@@ -356,7 +424,7 @@ pub fn Graph.nodes_in(self, id: PieceId) -> List<Int>? {
   claim (result is none) == (@size_of(id) is none)
   claim if result is some(listed) { listed.is_sorted() }
   tested claim if result is some(listed) {
-    listed == @nodes().filter(node => @id_of(node) == Int(id))
+    listed == @numbers().filter(node => @id_of(node) == Int(id))
   }
 
   side = try @register().side_of(id)
@@ -404,15 +472,37 @@ pub fn Graph.neighbors_of(self, node: Int) -> List<Neighbor> fails Problem {
   near = @node(node)
   var others = @layers.far_ends(near)
   if @extras_between(near, near) > 0 { others.push(near) }
+  prove every far: u32 { others.has(far) == (@multiplicity(near, far) > 0) } by {
+    layers_have_one_edge(self, near, far)
+  }
+
   others.sort()
-  others.map(far => Neighbor {
+  prove every far in others {
+    @multiplicity(near, far) == @extras_between(near, far) + Int(far != near)
+  } by {
+    layers_have_one_edge(self, near, far)
+  }
+
+  neighbors = others.map(far => Neighbor {
     node: far,
     edge_count: @extras_between(near, far) + Int(far != near),
   })
+
+  prove every far: Int {
+    if @multiplicity(near, far) > 0 {
+      others.find(u32(far)) is some(i) and neighbors[i].node == far
+    }
+  }
+
+  neighbors
 }
 
 // Counts only the nodes that are there.
-pub fn Graph.node_count(self) -> Size { @register().node_count }
+pub fn Graph.node_count(self) -> Size {
+  claim result == @numbers().count(number => @has(number))
+
+  @register().node_count
+}
 
 pub fn Graph.piece_count(self) -> Size { @register().count }
 
@@ -437,6 +527,8 @@ inline fn Graph.ends(self, a: Int, b: Int) -> Pair fails Problem {
 }
 
 fn Graph.extras_between(self, a: u32, b: u32) -> Size {
+  claim result == (@extras.get(sorted(a, b)) else 0)
+
   low = min(a, b)
   if @had_extras.has(low) { @extras.get((low, max(a, b))) else 0 } else { 0 }
 }
@@ -449,6 +541,7 @@ fn Graph.tree_of(self, node: u32) -> register.Slot {
 
 fn Graph.piece_at(self, node: u32) -> Piece {
   proved require @has(node)
+  claim Int(result.id) == @id_of(node) and @register().size_of(result.id) == result.size
 
   @register().piece_at(@tree_of(node))
 }
@@ -470,9 +563,9 @@ spec fn Graph.ids_used(self) -> Int { @register().ids_used }
 // Whether the tested claims in core/ have held on every call so far. See core/trees.stet.
 spec fn Graph.is_trusted(self) -> Bool { @layers.is_trusted() }
 
-spec fn Graph.nodes(self) -> [Int] { range_list(0, @numbers_used()).filter(node => @has(node)) }
+spec fn Graph.numbers(self) -> [Int] { range_list(0, @numbers_used()) }
 
-// The identifier that `piece_of` gives a node.
+// The identifier that `piece_of` gives a node, or -1 if it isn't there.
 spec fn Graph.id_of(self, node: Int) -> Int {
   if @has(node) { @layers.spanning().id(u32(node)) } else { -1 }
 }
@@ -514,9 +607,86 @@ spec fn Graph.multiplicity(self, a: Int, b: Int) -> Int {
   if @has(a) and @has(b) { @edges.count_of((u32(min(a, b)), u32(max(a, b)))) } else { 0 }
 }
 
+// How often a list has an edge between two nodes.
+spec fn listings(edges: [(Int, Int)], a: Int, b: Int) -> Int {
+  edges.count(((c, d)) => is_pair(c, d, a, b))
+}
+
+// The first listing that's one more than there are edges between its ends.
+spec fn Graph.first_bad_edge(self, edges: [(Int, Int)]) -> (Int, Int)? {
+  (a, b) = try edges.last()
+  if @first_bad_edge(edges[..edges.size - 1]) is some(earlier) { return earlier }
+  if listings(edges, a, b) > @multiplicity(a, b) { (a, b) } else { none }
+}
+
+// Just these nodes have left, and each pair of the rest has lost an edge for each listing.
+spec fn Graph.has_lost(self, nodes: [Int], edges: [(Int, Int)], before: Graph) -> Bool {
+  @numbers_used() == before.numbers_used()
+    and (every node: Int { @has(node) == (before.has(node) and not nodes.has(node)) })
+    and every a: Int, b: Int {
+      not (@has(a) and @has(b))
+        or @multiplicity(a, b) == before.multiplicity(a, b) - listings(edges, a, b)
+    }
+}
+
+// The entries are of this graph's pieces, in increasing order, and their parts come largest first.
+// The new identifiers count up from its next one, to just below `ids_used`.
+spec fn Graph.is_in_order(self, account: [Breakup], ids_used: Int) -> Bool {
+  (every i in 0..account.size, j in 0..i { account[j].before.id < account[i].before.id })
+    and ids_used == @ids_used() + new_parts(account)
+    and every i, entry in account {
+      Breakup { before, parts } = entry
+      @register().size_of(before.id) == before.size
+        and are_numbered(parts, before.id, @ids_used() + new_parts(account[..i]))
+        and every j in 0..parts.size, k in 0..j { parts[k].size >= parts[j].size }
+    }
+}
+
+spec fn new_parts(account: [Breakup]) -> Int { account.sum(entry => max(entry.parts.size - 1, 0)) }
+
+spec fn are_numbered(parts: [Piece], kept_id: PieceId, next_id: Int) -> Bool {
+  every i, part in parts {
+    Int(part.id) == if i == 0 { Int(kept_id) } else { next_id + i - 1 }
+  }
+}
+
+// The account tells the whole change. Each part is a piece, a piece with no parts is gone, and one
+// with no entry is as it was. A node that's left has its old identifier or a new one.
+spec fn Graph.is_told_by(self, account: [Breakup], before: Graph) -> Bool {
+  (every entry in account {
+    @has_parts(entry, before)
+      and (entry.parts.size > 0 or @register().size_of(entry.before.id) is none)
+  })
+    and (every id: PieceId {
+      Int(id) >= before.ids_used()
+        or has_entry(account, id)
+        or @register().size_of(id) == before.register().size_of(id)
+    })
+    and every node: Int {
+      not @has(node) or @id_of(node) == before.id_of(node) or @id_of(node) >= before.ids_used()
+    }
+}
+
+// Each part has its true size, and only nodes of the entry's piece.
+spec fn Graph.has_parts(self, entry: Breakup, before: Graph) -> Bool {
+  every part in entry.parts {
+    @register().size_of(part.id) == part.size and every node: Int {
+      @id_of(node) != Int(part.id) or before.id_of(node) == Int(entry.before.id)
+    }
+  }
+}
+
+spec fn has_entry(account: [Breakup], id: PieceId) -> Bool {
+  any entry in account { entry.before.id == id }
+}
+
+spec fn Graph.has_same_nodes(self, before: Graph) -> Bool {
+  @numbers_used() == before.numbers_used() and identical(@departed, before.departed)
+}
+
 // One pair's count and the total have changed by this much, and no other pair's has changed.
 spec fn Graph.has_changed_by(self, change: Int, a: Int, b: Int, before: Graph) -> Bool {
-  @edge_count == before.edge_count + change and every c: Int, d: Int {
+  @has_same_nodes(before) and @edge_count == before.edge_count + change and every c: Int, d: Int {
     @multiplicity(c, d) == before.multiplicity(c, d) + if is_pair(c, d, a, b) { change } else { 0 }
   }
 }

@@ -22,8 +22,9 @@ test "each cut takes off the smallest tip, though others are mended onto it" (se
     if node >= 40 and rng.chance(0.2) { links.push(link) }
   }
 
-  var order = CutOrder.new(forest, links)
-  while order.next(forest) is some((from, to)) {
+  listed = copy links
+  var order = CutOrder.new(forest, listed)
+  while order.next(forest, listed) is some((from, to)) {
     smallest = links.flat_map(link => tip_sizes(forest, link, links)).min()
     links.remove(links.find((min(from, to), max(from, to))) else panic("a link comes up once"))
     _ = forest.split(forest.cut(from, to))

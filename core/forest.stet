@@ -106,6 +106,7 @@ pub fn Forest.remove_node(edit self, node: u32) {
   @pieces.remove_node(@tree_of(node))
   @tours.label_loose(node, no_tree)
   @is_trusted = proof_only(@is_trusted and @has_unlabeled(old self, node))
+  proof if @is_trusted and (old self).is_exact() { departure_keeps_exact(old self, self, node) }
 }
 
 // Has a node's tree trade identifiers with the one that has a given identifier.
@@ -125,6 +126,9 @@ pub fn Forest.give_id(edit self, member: u32, id: PieceId) {
   @label(@pieces.sides[own], own)
   @label(@pieces.sides[other], other)
   @is_trusted = proof_only(@is_trusted and @has_traded(old self, from, Int(id)))
+  proof if @is_trusted and (old self).is_exact() {
+    trade_keeps_exact(old self, self, PieceId(from), id)
+  }
 }
 
 // Takes back the identifiers from one up, which an outage's splits used and its parts didn't need.
@@ -138,6 +142,7 @@ pub fn Forest.take_back_ids(edit self, first: Size) {
   @pieces.take_back_ids(first)
   if @pieces.compact_if_sparse() { @label_all() }
   @is_trusted = proof_only(@is_trusted and @has_same_ids(old self))
+  proof if @is_trusted and (old self).is_exact() { same_pieces_stay_exact(old self, self) }
 }
 
 pub inline fn Forest.tree_of(self, node: u32) -> Slot {
@@ -161,6 +166,7 @@ pub inline fn Forest.far_ends(self, node: u32, role: Role) -> [u32] {
   proved require @has(node)
   claim every other: u32 { result.has(other) == (@role(node, other) == role) }
   claim every other in result { @has(other) }
+  claim every i in 0..result.size, j in 0..i { result[i] != result[j] }
 
   if role is :link { @neighbors.links(node) } else { @neighbors.spares(node) }
 }
@@ -182,6 +188,8 @@ pub fn Forest.nodes_with(self, member: u32) -> List<Int> {
 
 // Where a tour crosses a link from one end to the other, or none if its tree is small.
 pub fn Forest.place_in_tour(self, from: u32, to: u32) -> TourPlace? {
+  claim @role(from, to) == :link
+
   @check(from)
   if @role_of(from, to) != :link { panic("a link stays one until it's cut") }
   if @tours.is_loose(from) { return none }
@@ -189,10 +197,14 @@ pub fn Forest.place_in_tour(self, from: u32, to: u32) -> TourPlace? {
 }
 
 // The number of nodes on the far side of a link, or none if its tree is small.
-pub fn Forest.size_beyond(self, from: u32, to: u32) -> Size? {
+pub fn Forest.size_beyond(self, from: u32, to: u32) -> Int? {
+  claim @role(from, to) == :link
+
   (there, back) = (try @place_in_tour(from, to), try @place_in_tour(to, from))
-  arc_count = 2 * (@tours.size_of(from) - 1)
-  ((Int(back.offset) - there.offset).floor_mod(arc_count) + 1) / 2
+
+  // The arcs between the two crossings are a tour of one side.
+  between = (Int(back.offset) - there.offset).abs() / 2 + 1
+  if there.offset < back.offset { between } else { @tours.size_of(from) - between }
 }
 
 pub inline fn Forest.add_spare(edit self, a: u32, b: u32) {

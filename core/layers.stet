@@ -150,21 +150,50 @@ pub inline fn Layers.find_edge(self, a: u32, b: u32) -> Standing? {
 pub fn Layers.far_ends(self, node: u32) -> List<u32> {
   proved require @is_sound() and @has(0, node)
   claim every other: u32 { result.has(other) == @has_edge(node, other) }
+  claim every i in 0..result.size, j in 0..i { result[i] != result[j] }
 
   // Layer 0 has every link, but a spare is only in its own layer.
   var found = copy @forests[0].far_ends(node, :link)
-  for level, forest in @forests {
+  for level in 0..@forests.size {
     invariant every other: u32 {
       found.has(other)
-        == (@has_edge(node, other)
-          and (@role_at(0, node, other) == :link or @level_of(node, other) < level))
+        == (@role_at(0, node, other) == :link
+          or (@role_at(@level_of(node, other), node, other) == :spare
+            and @level_of(node, other) < level))
     }
 
-    if level > 0 and not @numberings[level].has(node) { continue }
-    found.extend(forest.far_ends(@local(level, node), :spare).map(other => @global(level, other)))
+    invariant every i in 0..found.size, j in 0..i { found[i] != found[j] }
+
+    spares = @spares_at(level, node)
+    prove every other: u32 { @is_placed(node, other) }
+    prove every other in spares { @level_of(node, other) == level and not found.has(other) }
+    found.extend(spares)
   }
 
+  prove every other: u32 { @is_placed(node, other) }
   found
+}
+
+fn Layers.spares_at(self, level: Int, node: u32) -> List<u32> {
+  proved require 0 <= level < @forests.size and @has(0, node)
+  claim every other: u32 {
+    result.has(other) == (@role_at(level, node, other) == :spare)
+  }
+
+  claim every i in 0..result.size, j in 0..i { result[i] != result[j] }
+
+  if level > 0 and not @numberings[level].has(node) { return [] }
+  locals = @forests[level].far_ends(@local(level, node), :spare)
+  spares = locals.map(other => @global(level, other))
+  prove every i, other in spares { @has(level, other) and @local_of(level, other) == locals[i] }
+
+  prove every other: u32 {
+    if @role_at(level, node, other) == :spare {
+      locals.find(@local_of(level, other)) is some(i) and spares[i] == other
+    }
+  }
+
+  spares
 }
 
 // Adds an edge between two nodes that have none.
@@ -531,6 +560,13 @@ fn Layers.raise(edit self, level: Int, a: u32, b: u32, role: Role) {
   claim @changed_only(level + 1, old self)
 
   (local_a, local_b) = (@include(level + 1, a), @include(level + 1, b))
+  spec included = self
+  prove every c: u32, d: u32 { @is_unmoved(c, d, old self) }
+  prove @has(level + 1, a) and @local_of(level + 1, a) == local_a
+  prove @role_at(level + 1, a, b) == @forests[level + 1].role(local_a, local_b)
+  prove role is :spare
+    or @role_at(level + 1, a, b) is not none
+    or (old self).level_of(a, b) == level
   edit above = @forests[level + 1]
   if above.role_of(local_a, local_b) is not none { return }
   match role {
@@ -538,8 +574,8 @@ fn Layers.raise(edit self, level: Int, a: u32, b: u32, role: Role) {
     :spare => above.add_spare(local_a, local_b)
   }
 
+  proof one_pair_changed(included, self, level + 1, a, b, role)
   prove @is_after(old self, level + 1, a, b, role)
-  prove role is :spare or (old self).level_of(a, b) == level
   spec linked = self
   @levels[sorted(a, b)] =
     u8.of(level + 1) else panic("each layer's trees are at most half as large")

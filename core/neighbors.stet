@@ -73,6 +73,7 @@ pub inline fn Neighbors.links(self, node: u32) -> [u32] {
   proved require node < @rows.size
   claim result.size == @rows[node].counts.links
   claim every other: u32 { result.has(other) == (@role(node, other) == :link) }
+  claim every i in 0..result.size, j in 0..i { result[i] != result[j] }
 
   (row, counts) = @row(node)
   row[..counts.links]

@@ -19,17 +19,44 @@ proof fn pieces_follow_paths(graph: Graph, a: Int) {
   reached = nodes_where(node => graph.has_path(a, node))
   prove graph.has_path(a, a) by { route_is_path(graph, Route { nodes: [a] }) }
   prove every c: u32, d: u32 {
-    if c < d and graph.layers.has_edge(c, d) { reached.has(c) == reached.has(d) }
+    if graph.multiplicity(c, d) > 0 { reached.has(c) == reached.has(d) }
   } by {
-    edge_is_within_piece(graph.layers, c, d)
     path_goes_on(graph, a, c, d)
     path_goes_on(graph, a, d, c)
   }
 
-  pieces_are_spanned(graph.layers, reached)
+  closed_set_has_whole_pieces(graph, reached)
   prove every b in 0..graph.numbers_used() {
     if graph.id_of(a) == graph.id_of(b) { reached.has(u32(a)) == reached.has(u32(b)) }
   }
+}
+
+// A set that no edge leaves has all of each piece, or none of it.
+proof fn closed_set_has_whole_pieces(graph: Graph, set: NodeSet) {
+  require graph.is_trusted()
+  require every a: u32, b: u32 { graph.multiplicity(a, b) == 0 or set.has(a) == set.has(b) }
+  claim every a: u32, b: u32 {
+    if graph.has(a) and graph.id_of(a) == graph.id_of(b) { set.has(a) == set.has(b) }
+  }
+
+  prove every a: u32, b: u32 {
+    if a < b and graph.layers.has_edge(a, b) { set.has(a) == set.has(b) }
+  } by {
+    edge_is_within_piece(graph.layers, a, b)
+    prove graph.edges.count_of((a, b)) > 0 and graph.multiplicity(a, b) > 0
+  }
+
+  pieces_are_spanned(graph.layers, set)
+}
+
+proof fn layers_have_one_edge(graph: Graph, a: u32, b: u32) {
+  claim graph.multiplicity(a, b)
+    == (graph.extras.get(sorted(a, b)) else 0) + Int(graph.layers.has_edge(a, b))
+  claim graph.layers.has_edge(a, b) == (a != b and graph.multiplicity(a, b) > 0)
+
+  order_of_ends_is_ignored(graph.layers, a, b)
+  prove not graph.layers.has_edge(a, a)
+  prove graph.multiplicity(a, b) == graph.edges.count_of(sorted(a, b))
 }
 
 proof fn edge_stays_in_piece(graph: Graph, a: Int, b: Int) {
@@ -71,8 +98,13 @@ proof fn path_goes_on(graph: Graph, a: Int, b: Int, c: Int) {
 proof fn size_is_true(graph: Graph, id: PieceId) {
   require graph.is_trusted()
   claim (graph.register().size_of(id) else 0)
-    == graph.nodes().count(node => graph.id_of(node) == Int(id))
+    == graph.numbers().count(node => graph.has(node) and graph.id_of(node) == Int(id))
 
   exact_forest(graph.layers.spanning())
   unfold graph.layers.spanning().count_nodes(Int(id))
+  count_same(
+    graph.numbers(),
+    node => graph.has(node) and graph.id_of(node) == Int(id),
+    node => Int(id) >= 0 and graph.layers.spanning().id(u32(node)) == Int(id),
+  )
 }

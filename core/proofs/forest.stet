@@ -165,6 +165,98 @@ proof fn none_is_detached(forest: Forest) {
   prove forest.pieces.size_of(PieceId(forest.pieces.ids_used)) is none
 }
 
+// A node that's alone in its piece is the only one with its identifier.
+pub proof fn lone_node_is_unique(forest: Forest, node: u32) {
+  require forest.is_exact() and forest.has(node)
+  require forest.pieces.size_of(PieceId(forest.id(node))) == 1
+  claim every other: u32 {
+    if forest.has(other) and forest.id(other) == forest.id(node) { other == node }
+  }
+
+  exact_forest(forest)
+  numbers = range_list(0, forest.pieces.numbers_used)
+  id = forest.id(node)
+  unfold forest.count_nodes(id)
+  count_differs_at(
+    numbers,
+    node,
+    n => forest.id(u32(n)) == id,
+    n => n != node and forest.id(u32(n)) == id,
+  )
+  count_range(numbers, n => n != node and forest.id(u32(n)) == id)
+  prove every other: u32 {
+    if forest.has(other) { numbers[other] == other }
+  }
+}
+
+// Trees are told apart by their identifiers as they were, though those may have changed.
+proof fn renamed_trees_stay_spanned(before: Forest, after: Forest) {
+  require before.is_exact() and after.has_same_edges(before)
+  require after.pieces.numbers_used == before.pieces.numbers_used
+  require every a: u32, b: u32 {
+    if before.has(a) and before.has(b) {
+      (after.id(a) == after.id(b)) == (before.id(a) == before.id(b))
+    }
+  }
+
+  claim after.is_spanned() and after.are_within_trees(:spare)
+
+  exact_forest(before)
+  ends_are_nodes(after)
+  prove after.are_within_trees(:link) and after.are_within_trees(:spare)
+  prove every set: NodeSet {
+    if after.no_link_leaves(set) { after.has_whole_trees(set) }
+  } by {
+    trees_are_spanned(before, set)
+  }
+}
+
+proof fn departure_keeps_exact(before: Forest, after: Forest, node: u32) {
+  require before.is_exact() and before.has(node) and after.has_same_edges(before)
+  require after.has_unlabeled(before, node)
+  require is_departure(before.pieces, after.pieces, PieceId(before.id(node)))
+  claim after.is_exact()
+
+  exact_forest(before)
+  lone_node_is_unique(before, node)
+  prove every other: u32 {
+    if after.has(other) and after.id(other) < 0 { after.id(other) == -1 - other }
+  }
+
+  renamed_trees_stay_spanned(before, after)
+  prove after.has_relabeled(before, before.id(node), after.id(node))
+  relabeling_moves_counts(before, after, before.id(node), after.id(node))
+}
+
+proof fn trade_keeps_exact(before: Forest, after: Forest, a: PieceId, b: PieceId) {
+  require before.is_exact() and after.has_same_edges(before)
+  require after.has_traded(before, Int(a), Int(b)) and is_trade(before.pieces, after.pieces, a, b)
+  claim after.is_exact()
+
+  exact_forest(before)
+  renamed_trees_stay_spanned(before, after)
+  prove every id: PieceId { after.is_registered(id) } by {
+    was = if id == a { b } else if id == b { a } else { id }
+    unfold after.count_nodes(Int(id))
+    unfold before.count_nodes(Int(was))
+    count_same(
+      range_list(0, before.pieces.numbers_used),
+      node => after.id(u32(node)) == Int(id),
+      node => before.id(u32(node)) == Int(was),
+    )
+  }
+}
+
+proof fn same_pieces_stay_exact(before: Forest, after: Forest) {
+  require before.is_exact() and after.has_same_edges(before) and after.has_same_ids(before)
+  require has_same_pieces(before.pieces, after.pieces)
+  claim after.is_exact()
+
+  exact_forest(before)
+  renamed_trees_stay_spanned(before, after)
+  relabeling_moves_counts(before, after, 0, 0)
+}
+
 proof fn joined_trees_are_spanned(
   before: Forest,
   after: Forest,

@@ -22,10 +22,31 @@ proof fn has_role_by_global(layers: Layers, level: Int, ends: Ends) {
     == layers.forests[level].role(ends.0, ends.1)
 }
 
-proof fn order_of_ends_is_ignored(layers: Layers, a: u32, b: u32) {
+pub proof fn order_of_ends_is_ignored(layers: Layers, a: u32, b: u32) {
   claim every level: Int { layers.role_at(level, a, b) == layers.role_at(level, b, a) }
   claim layers.is_placed(a, b) == layers.is_placed(b, a)
     and layers.has_edge(a, b) == layers.has_edge(b, a)
+}
+
+proof fn one_pair_changed(before: Layers, after: Layers, level: Int, a: u32, b: u32, role: Role) {
+  require level >= 1 and before.has(level, a) and before.has(level, b)
+  require after.changed_only(level, before) and identical(after.levels, before.levels)
+  require after.numberings[level] == before.numberings[level]
+  require after.forests[level].is_after(
+    before.forests[level],
+    before.local_of(level, a),
+    before.local_of(level, b),
+    role,
+  )
+  claim after.is_after(before, level, a, b, role)
+
+  prove every c: u32, d: u32 {
+    if before.has(level, c)
+        and before.has(level, d)
+        and before.local_of(level, c) == before.local_of(level, d) {
+      c == d
+    }
+  }
 }
 
 proof fn others_keep_their_places(before: Layers, after: Layers, a: u32, b: u32) {
@@ -253,4 +274,11 @@ pub proof fn pieces_are_spanned(layers: Layers, set: NodeSet) {
   }
 
   exact_forest(layers.forests[0])
+}
+
+pub proof fn link_is_edge(layers: Layers, a: u32, b: u32) {
+  require layers.is_sound() and layers.spanning().role(a, b) == :link
+  claim a != b and layers.has_edge(a, b) and layers.has_edge(b, a)
+
+  prove layers.is_placed(a, b) and layers.is_placed(b, a)
 }
