@@ -21,7 +21,7 @@ import ./core/layers {
 import ./core/limits
 import ./core/node_sets { NodeSet, nodes_where }
 import ./core/pieces as register {
-  Pieces, Side, is_departure, is_merge, has_same_pieces, is_new_node, is_split, is_trade,
+  Pieces, Side, has_same_pieces, is_departure, is_merge, is_new_node, is_split, is_trade,
 }
 
 // The forest uses 32-bit indexes, of which a node can need four, and a pair of joined nodes one.

@@ -28,7 +28,6 @@ fn Graph.listed_nodes(self, nodes: [Int]) -> Set<u32> fails Problem {
   var leaving = Set<u32>()
   for done, node in nodes {
     invariant every i in 0..done { @has(nodes[i]) }
-    invariant every listed: u32 { leaving.has(listed) == nodes[..done].has(listed) }
 
     leaving.add(@node(node))
   }
@@ -135,7 +134,6 @@ fn Graph.hits(self, leaving: Set<u32>, losses: Losses) -> List<Hit> {
 
   var nodes = leaving.keys()
   for (low, high), _ in losses {
-    invariant (every node in nodes { @has(node) }) and every node in leaving { nodes.has(node) }
     invariant every pair, _ in losses {
       _rest.has(pair) or (nodes.has(pair.0) and nodes.has(pair.1))
     }

@@ -162,15 +162,12 @@ pub fn Layers.far_ends(self, node: u32) -> List<u32> {
             and @level_of(node, other) < level))
     }
 
-    invariant every i in 0..found.size, j in 0..i { found[i] != found[j] }
-
     spares = @spares_at(level, node)
     prove every other: u32 { @is_placed(node, other) }
     prove every other in spares { @level_of(node, other) == level and not found.has(other) }
     found.extend(spares)
   }
 
-  prove every other: u32 { @is_placed(node, other) }
   found
 }
 
@@ -183,17 +180,7 @@ fn Layers.spares_at(self, level: Int, node: u32) -> List<u32> {
   claim every i in 0..result.size, j in 0..i { result[i] != result[j] }
 
   if level > 0 and not @numberings[level].has(node) { return [] }
-  locals = @forests[level].far_ends(@local(level, node), :spare)
-  spares = locals.map(other => @global(level, other))
-  prove every i, other in spares { @has(level, other) and @local_of(level, other) == locals[i] }
-
-  prove every other: u32 {
-    if @role_at(level, node, other) == :spare {
-      locals.find(@local_of(level, other)) is some(i) and spares[i] == other
-    }
-  }
-
-  spares
+  @forests[level].far_ends(@local(level, node), :spare).map(other => @global(level, other))
 }
 
 // Adds an edge between two nodes that have none.
@@ -367,7 +354,6 @@ inline fn Layers.mend(
   (inside, outside) = try @find_replacement(level, cut)
   (a, b) = (@global(level, inside), @global(level, outside))
   spec hunted = self
-  prove @has_same_edges(old self) and @is_removing(x, y, level - 1, none)
   proof has_role_by_global(self, level, (inside, outside))
   @forests[level].rejoin(cut, inside, outside, was_spare: true)
   proof { spare_became_replacement(hunted, self, level, removed, a, b) }

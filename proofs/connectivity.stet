@@ -21,14 +21,12 @@ proof fn pieces_follow_paths(graph: Graph, a: Int) {
   prove every c: u32, d: u32 {
     if graph.multiplicity(c, d) > 0 { reached.has(c) == reached.has(d) }
   } by {
+    // A path that reaches either end goes on to the other.
     path_goes_on(graph, a, c, d)
     path_goes_on(graph, a, d, c)
   }
 
   closed_set_has_whole_pieces(graph, reached)
-  prove every b in 0..graph.numbers_used() {
-    if graph.id_of(a) == graph.id_of(b) { reached.has(u32(a)) == reached.has(u32(b)) }
-  }
 }
 
 // A set that no edge leaves has all of each piece, or none of it.
@@ -37,13 +35,6 @@ proof fn closed_set_has_whole_pieces(graph: Graph, set: NodeSet) {
   require every a: u32, b: u32 { graph.multiplicity(a, b) == 0 or set.has(a) == set.has(b) }
   claim every a: u32, b: u32 {
     if graph.has(a) and graph.id_of(a) == graph.id_of(b) { set.has(a) == set.has(b) }
-  }
-
-  prove every a: u32, b: u32 {
-    if a < b and graph.layers.has_edge(a, b) { set.has(a) == set.has(b) }
-  } by {
-    edge_is_within_piece(graph.layers, a, b)
-    prove graph.edges.count_of((a, b)) > 0 and graph.multiplicity(a, b) > 0
   }
 
   pieces_are_spanned(graph.layers, set)

@@ -220,10 +220,6 @@ proof fn piece_leaves_whole(
   require every node in hit.nodes { leaving.has(node) }
   claim every node: u32 { graph.id_of(node) != Int(hit.piece.id) or leaving.has(node) }
 
-  prove every node: u32 {
-    if is_hit(hits, node) and graph.id_of(node) == Int(hit.piece.id) { leaving.has(node) }
-  }
-
   staying = nodes_where(node => graph.id_of(node) == Int(hit.piece.id) and not leaving.has(node))
   prove every a: u32, b: u32 {
     if graph.multiplicity(a, b) > 0 { staying.has(a) == staying.has(b) }

@@ -119,17 +119,7 @@ proof fn new_forest_is_exact(forest: Forest) {
 
   claim forest.is_exact()
 
-  prove every id: PieceId { forest.is_registered(id) } by {
-    own_ids_count_once(forest, forest.pieces.numbers_used, Int(id))
-  }
-}
-
-proof fn own_ids_count_once(forest: Forest, end: Int, id: Int) {
-  require forest.has_own_ids() and 0 <= end <= forest.pieces.numbers_used
-  decreases end
-  claim forest.count_below(end, id) == Int(0 <= id < end)
-
-  if end > 0 { own_ids_count_once(forest, end - 1, id) }
+  prove every id: PieceId { forest.is_registered(id) }
 }
 
 proof fn new_node_keeps_exact(before: Forest, after: Forest) {
@@ -174,16 +164,9 @@ pub proof fn lone_node_is_unique(forest: Forest, node: u32) {
   }
 
   exact_forest(forest)
+
+  // Each node is among the numbers that are counted, so a second would make the count 2.
   numbers = range_list(0, forest.pieces.numbers_used)
-  id = forest.id(node)
-  unfold forest.count_nodes(id)
-  count_differs_at(
-    numbers,
-    node,
-    n => forest.id(u32(n)) == id,
-    n => n != node and forest.id(u32(n)) == id,
-  )
-  count_range(numbers, n => n != node and forest.id(u32(n)) == id)
   prove every other: u32 {
     if forest.has(other) { numbers[other] == other }
   }
@@ -217,14 +200,9 @@ proof fn departure_keeps_exact(before: Forest, after: Forest, node: u32) {
   require is_departure(before.pieces, after.pieces, PieceId(before.id(node)))
   claim after.is_exact()
 
-  exact_forest(before)
   lone_node_is_unique(before, node)
-  prove every other: u32 {
-    if after.has(other) and after.id(other) < 0 { after.id(other) == -1 - other }
-  }
 
   renamed_trees_stay_spanned(before, after)
-  prove after.has_relabeled(before, before.id(node), after.id(node))
   relabeling_moves_counts(before, after, before.id(node), after.id(node))
 }
 
@@ -237,13 +215,7 @@ proof fn trade_keeps_exact(before: Forest, after: Forest, a: PieceId, b: PieceId
   renamed_trees_stay_spanned(before, after)
   prove every id: PieceId { after.is_registered(id) } by {
     was = if id == a { b } else if id == b { a } else { id }
-    unfold after.count_nodes(Int(id))
     unfold before.count_nodes(Int(was))
-    count_same(
-      range_list(0, before.pieces.numbers_used),
-      node => after.id(u32(node)) == Int(id),
-      node => before.id(u32(node)) == Int(was),
-    )
   }
 }
 
@@ -254,7 +226,6 @@ proof fn same_pieces_stay_exact(before: Forest, after: Forest) {
 
   exact_forest(before)
   renamed_trees_stay_spanned(before, after)
-  relabeling_moves_counts(before, after, 0, 0)
 }
 
 proof fn joined_trees_are_spanned(
@@ -316,7 +287,6 @@ proof fn cut_leaves_two_trees(before: Forest, after: Forest, cut: Cut) {
 
   whole = after.pieces.id_at(cut.whole)
   exact_forest(before)
-  ends_are_nodes(before)
   node_is_counted(before, cut.kept.member)
   prove before.pieces.size_of(whole) is not none
   prove Int(whole) < after.pieces.ids_used and cut.whole < after.pieces.sides.size

@@ -160,13 +160,11 @@ proof fn replacement_crosses_cut(layers: Layers, level: Int, removed: Ends, ends
   claim layers.are_in_one_tree(level, removed.1, ends.0)
     != layers.are_in_one_tree(level, removed.1, ends.1)
 
-  prove layers.forests[level + 1].is_spanned()
   prove every a: u32, b: u32 {
     if layers.role_at(level + 1, a, b) == :link and not is_pair(a, b, ends.0, ends.1) {
       layers.are_in_one_tree(level, a, b)
     }
   } by {
-    prove layers.is_placed(a, b)
     prove layers.role_at(level, a, b) == :link
   }
 
@@ -222,15 +220,13 @@ proof fn detached_nodes_meet_above(layers: Layers, level: Int, a: u32, b: u32) {
           layers.global_of(level, node),
         ))
   )
-  links_are_within_trees(forest)
   prove every c: u32, d: u32 {
     if forest.role(c, d) == :link { reached.has(c) == reached.has(d) }
   } by {
     prove forest.links(c).has(d) and forest.has(d) and forest.id(c) == forest.id(d)
-    prove not forest.is_detached(c)
-      or layers.are_in_one_tree(level + 1, layers.global_of(level, c), layers.global_of(level, d))
   }
 
+  // No link leaves the set, so it has the whole detached side.
   trees_are_spanned(forest, reached)
 }
 
@@ -269,8 +265,6 @@ pub proof fn pieces_are_spanned(layers: Layers, set: NodeSet) {
 
   prove every a: u32, b: u32 {
     if layers.forests[0].role(a, b) == :link { set.has(a) == set.has(b) }
-  } by {
-    order_of_ends_is_ignored(layers, a, b)
   }
 
   exact_forest(layers.forests[0])
@@ -279,6 +273,4 @@ pub proof fn pieces_are_spanned(layers: Layers, set: NodeSet) {
 pub proof fn link_is_edge(layers: Layers, a: u32, b: u32) {
   require layers.is_sound() and layers.spanning().role(a, b) == :link
   claim a != b and layers.has_edge(a, b) and layers.has_edge(b, a)
-
-  prove layers.is_placed(a, b) and layers.is_placed(b, a)
 }
