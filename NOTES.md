@@ -26,7 +26,8 @@ its number of slow removals is fine.
     edge's ends.
 11. A node that has left is in no answer, and its number is never given again.
 12. An outage doesn't search the largest part that remains, or go through the whole graph. Like a
-    removal, it may search a side that's at most half of that part, or no larger than another part.
+    removal, it may search a side that's at most half of that part, or no larger than another part,
+    and may walk a tree of at most 16 nodes.
 13. Listing a node's neighbors takes time by that node's edges alone.
 
 ## Other rules

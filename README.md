@@ -1,7 +1,7 @@
 # connectivity
-Tracks the connected pieces of an undirected graph as edges come and go in any order, and announces
-each split and merge. It's for programs that model wiring, meshes or peer networks, and can't search
-the whole graph again whenever a link is lost.
+Tracks the connected pieces of an undirected graph as nodes and edges come and go in any order, and
+announces each split and merge. It's for programs that model wiring, meshes or peer networks, and
+can't search the whole graph again whenever a link is lost.
 
 Add it to your project with `stet add PATH/TO/THIS/FOLDER net/connectivity`, and then:
 
@@ -18,6 +18,12 @@ fn main() {
   if graph.remove_edge(2, 3) is some(split) {
     Console.print("{split.detached.size} cut off, {split.kept.size} left")  // 1 cut off, 3 left
   }
+
+  // Node 3 leaves, and node 0 loses its last edge, all at once.
+  for entry in graph.apply_outage([3], [(0, 1)]) {
+    sizes = entry.parts.map(part => part.size)
+    Console.print("{entry.before.size} became {sizes}")  // 3 became [2, 1], and 1 became []
+  }
 }
 ```
 
@@ -29,13 +35,16 @@ demo/main.stet is a longer example, which watches a power grid in a storm.
 | `add_node()` | Adds a node, as a piece of its own, and returns its number. |
 | `add_edge(a, b)` | Adds an edge. Returns `Merge { kept, absorbed }` if it joined two pieces, or else none. |
 | `remove_edge(a, b)` | Removes one edge. Returns `Split { kept, detached }` if a piece came apart, or else none. |
+| `apply_outage(nodes, edges)` | Removes a list of nodes and a list of `(a, b)` edges, all at once. Returns an account, which is a list of `Breakup { before, parts }`. |
+| `remove_node(node)` | Does the same for just one node. |
+| `has_node(number)` | Says whether a number is a node now. It never fails. |
 | `is_connected(a, b)` | Says whether a path joins two nodes. |
 | `piece_of(node)` | Returns the node's `Piece { id, size }`. |
 | `size_of(id)`, `nodes_in(id)` | Return a piece's size, or its nodes in increasing order. Both return none if the piece is gone. |
 | `pieces()` | Lists every piece, in no particular order. |
 | `edges_between(a, b)` | Counts the parallel edges between two nodes. |
 | `neighbors_of(node)` | Lists each `Neighbor { node, edge_count }` once, in increasing order. A node with loops is its own neighbor. |
-| `node_count()`, `piece_count()`, `edge_count` | Give the totals. |
+| `node_count()`, `piece_count()`, `edge_count` | Give the totals, of what's there now. |
 
 - Each field of an event is a Piece. `kept` has its size after the change.
 - The larger side keeps the identifier. In an even merge the older piece keeps it, and in an even
@@ -43,11 +52,30 @@ demo/main.stet is a longer example, which watches a power grid in a storm.
 - Parallel edges and loops are allowed, and each has to be removed by itself. The order of an edge's
   ends never matters.
 - A call fails with a `Problem` if it names a node that isn't there, removes an edge that isn't
-  there, or would pass what the 32-bit indexes can hold, which is a billion nodes, and edges between
-  four billion pairs. `Graph.new` takes a `NodeCount`, so check a number from outside with
-  `NodeCount.of`.
+  there, or would pass what the 32-bit indexes can hold, which is a billion nodes, counting those
+  that have left, and edges between four billion pairs. `Graph.new` takes a `NodeCount`, so check a
+  number from outside with `NodeCount.of`.
 - Memory is likely to run out before those limits, which stops the program. A node needs about 48
   bytes before it has any edges, so put a limit of your own on a count from outside.
+
+## Outages
+- A node takes all its edges with it, and leaves once however often it's listed. Each listing of an
+  edge removes one edge between its ends, even if an end is leaving too.
+- The account has an entry for each piece that lost a node or came apart, in increasing order of
+  identifier. `before` is the Piece as it was, and `parts` has a Piece for each part that remains.
+- Parts come largest first. In a tie, the one with the lowest-numbered node that lost an edge comes
+  first. The first part keeps the identifier, and the others get the next unused ones, in the
+  account's order. If there are no parts, the identifier is retired.
+- The lists are judged against the graph as it was, nodes first and each in order, and the first bad
+  entry fails the call. An edge is bad at the first listing too many. Otherwise their order doesn't
+  matter.
+- Once a node has left, every call treats its number as one that isn't there, and no new node gets
+  it.
+- A node that has left still holds about 40 bytes, for as long as the graph lasts. Each number's row
+  of neighbors widens once many nodes have more than a few edges, which can make that 72 or 136. It
+  also keeps its place in any upper layer that it had reached, which is about as much again for
+  each, and each such layer's index has 4 bytes for its number. So memory grows with the numbers
+  given out, and not just with the nodes that are there.
 
 ## How it works, and how fast
 It keeps the layered spanning forest of Holm, de Lichtenberg and Thorup (core/layers.stet), whose
@@ -61,6 +89,12 @@ rings of 500,000 nodes, with a chord from every fourth node, is removed 1,000 ti
 removals are slow and the rest aren't. With thousands of other removals in between, up to 33 are.
 Memory is O(m + n log n), and is reused but not given back.
 
+An outage (outage.stet) costs about as much as removing its edges one by one, plus sorting them. It
+cuts forest edges last, and smallest side first (core/cut_order.stet), so it doesn't search the
+largest part that remains. A hub with a million spokes leaves in under 2 s, and 100,000 peers leave
+a million with four million edges in about 1 s, one call each. `neighbors_of` takes O(d log d) time
+for d neighbors, plus a look at each layer.
+
 bench/load.stet builds, churns and takes apart a mesh, a peer network and some wiring, once at a
 million nodes and a hundred times at 10,000. On one core of a shared server it takes 17 to 22 s, and
 its memory peaks at 170 MB. To run it, use `stet build bench/load.stet -o tmp/load`, then `tmp/load`.
@@ -69,7 +103,8 @@ bench/main.stet times each call on other shapes.
 ## What's proved
 The claims are in connectivity.stet, on the calls that you make. Each covers the calls that don't
 panic.
-- The pieces' sizes sum to the node count, and none is 0. `pieces()` lists each piece once.
+- The pieces' sizes sum to the node count, which is the number of nodes that are there, and none is
+  0. `pieces()` lists each piece once.
 - An event tells the whole change to the pieces' identifiers and sizes, and adding or removing an
   edge without one changes neither.
 - The piece with the larger size keeps the identifier, or in an even merge the older one. An
@@ -81,12 +116,17 @@ panic.
 - Adding or removing an edge changes only its own pair's count, by one. `edges_between` gives that
   count, and `edge_count` is the total.
 - Removing a loop, or an edge that has a parallel one, never splits a piece.
+- An outage removes just the listed nodes and their edges, and one other edge for each listing. No
+  other call removes a node, and a node's number is never given again.
+- An account's entries are of pieces as they were, in increasing order. Each one's parts come
+  largest first, the first has its identifier, and the rest have the next unused ones, with no gaps.
+- `neighbors_of` lists just the nodes that a node has edges to, in order, with the right counts.
 - A call fails for just the reasons above, at exactly those limits, and then changes nothing.
 - Every call ends, and unless memory runs out, it can only panic as the last section says.
 - At the limits, slots, arcs and the indexes of long rows leave their flag bits free.
 
 ## What's proved if the tours are right
-The Euler tours aren't proved, and nor are the walks and searches of trees. These proofs assume 11
+The Euler tours aren't proved, and nor are the walks and searches of trees. These proofs assume 14
 tested claims about them, in core/forest.stet and core/layers.stet. Those say that a change gives
 the right nodes a new label and no others, that a cut counts its sides, that a hunt finds a spare
 edge between the sides if there is one, and that raising a side leaves none of its links behind.
@@ -96,28 +136,38 @@ edge between the sides if there is one, and that raising a side leaves none of i
 - A piece's size is the number of nodes that paths reach from any one of them.
 - After a split, one end is in each of its pieces. In an even one, the lower-numbered end's side has
   kept the identifier.
-- No node changes its piece, except those that an event absorbs or detaches.
+- An account tells the whole change to the pieces' identifiers and sizes. Each part is a piece of
+  that size, with nodes of just that entry's piece. A piece with no parts is gone, and one with no
+  entry is as it was. That no part was left out of the account is checked on every call.
+- A node that has left is in no piece.
+- No node changes its piece, except those that an event absorbs or detaches, or that are in an
+  outage's new parts.
 
 ## What's only tested
-- Those 11 claims, whose terms core/trees.stet defines. They're tried on only a few in a hundred of
-  the tests' calls. One test in core/forest.tests checks those on links, cuts and hunts at every
-  call.
+- Those 14 claims, whose terms core/trees.stet defines. They're tried on only a few in a hundred of
+  the tests' calls. Three tests in core/forest.tests check those on links, cuts, hunts and an
+  outage's steps at every call.
+- The order of an outage's parts in a tie, that a piece which stayed whole has no entry, and that
+  the order of the lists doesn't change the account or who gets which identifier.
 - That `nodes_in` lists the right nodes, which is a tested claim too.
 - That none of the checks below ever fails.
 - The bounds on time. test/hunts.stet limits the hunts' steps, and how many removals are slow, on
   five shapes. test/routines.stet draws edits to repeat, and checks that they get cheap, alone and
   amid other removals. test/large.stet times a flapping bridge and a hub's failover.
+  test/hunts.stet also checks that outages don't search the largest part, and test/outages.stet
+  times them, and lists of neighbors, at a million nodes.
 - That memory is reused. A test checks that the tours lose no blocks, and the rest is only measured
   by hand.
 
 tests/model.tests compares the answers with a plain version that searches again after each change,
-and test/large.stet checks larger graphs against a union-find. The refusals at the limits are run
-with a lower limit or a raised count, so no test builds a graph of that size.
+and test/large.stet and test/outages.stet check larger graphs against a union-find. The refusals at
+the limits are run with a lower limit or a raised count, so no test builds a graph of that size.
 
 ## What's checked at run time
-`stet add` reports 19 calls of `panic` and 7 unproved guards.
+`stet add` reports 26 calls of `panic` and 7 unproved guards.
 - Each `panic` checks something about the trees that isn't proved, and names it. For example, a
-  tree's label is a current piece, a split's sides sum to the piece, a block's id leaves its flag
-  bit free, and a climb keeps rising. Only a bug in this package could reach one, and the graph
-  shouldn't be used afterward. The proof that calls end relies on them.
+  tree's label is a current piece, a split's sides sum to the piece, no piece has an identifier that
+  an outage takes back, a block's id leaves its flag bit free, and a climb keeps rising. Only a bug
+  in this package could reach one, and the graph shouldn't be used afterward. The proof that calls
+  end relies on them.
 - The guards are on counters, such as `edge_count`, which would have to reach 2^56.
