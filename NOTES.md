@@ -29,6 +29,11 @@ its number of slow removals is fine.
     removal, it may search a side that's at most half of that part, or no larger than another part,
     and may walk a tree of at most 16 nodes.
 13. Listing a node's neighbors takes time by that node's edges alone.
+14. Asking what losing an edge would cut off gives nothing exactly when removing that edge right
+    then would announce no split. Otherwise its end and its sizes are those of that split. It fails
+    just as that removal would.
+15. Asking changes no other call's answer. The edge stays, and no identifier is used.
+16. Asking about each edge in turn, in any order, takes seconds at a million nodes.
 
 ## Other rules
 - In an outage's ties, a node has lost an edge even if that was a loop or one of several parallel
