@@ -219,15 +219,20 @@ pub fn Pieces.take_back_ids(edit self, first: Size) {
   claim has_same_pieces(old self, self) and @ids_used == first and @sides.size <= old @sides.size
 
   while @ids_used != first {
-    decreases @sides.size
+    decreases @ids_used
 
+    // A compaction may have dropped its slot already.
     last = @sides.size - 1
-    if last < 0 or @sides[last].size > 0 or Int(@id_at(last)) != @ids_used - 1 {
-      panic("the identifiers that are left over have the last slots, and no pieces")
+    has_slot = last >= 0 and Int(@id_at(last)) == @ids_used - 1
+    if @ids_used < first or (has_slot and @sides[last].size > 0) {
+      panic("the identifiers that are left over were given out, and have no pieces")
     }
 
-    @sides.truncate(last)
-    @old_ids.truncate(last)
+    if has_slot {
+      @sides.truncate(last)
+      @old_ids.truncate(last)
+    }
+
     @ids_used -= 1
   }
 }

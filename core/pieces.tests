@@ -53,3 +53,15 @@ test "an identifier that's taken back goes to the next new piece, even after a c
   _ = pieces.add_node()
   expect pieces.list() == [piece(0, 1), piece(1, 1), piece(3, 1)]
 }
+
+test "an identifier can be taken back after a compaction has dropped its slot" {
+  var pieces = Pieces.new(3)
+  _ = pieces.merge(1, 2)
+  _ = pieces.split(1, Side { member: 1, size: 1 }, Side { member: 2, size: 1 })
+  _ = pieces.merge(1, 3)
+  pieces.compact()
+  pieces.take_back_ids(3)
+
+  _ = pieces.add_node()
+  expect pieces.list() == [piece(0, 1), piece(1, 2), piece(3, 1)]
+}
