@@ -35,6 +35,7 @@ demo/main.stet is a longer example, which watches a power grid in a storm.
 | `add_node()` | Adds a node, as a piece of its own, and returns its number. |
 | `add_edge(a, b)` | Adds an edge. Returns `Merge { kept, absorbed }` if it joined two pieces, or else none. |
 | `remove_edge(a, b)` | Removes one edge. Returns `Split { kept, detached }` if a piece came apart, or else none. |
+| `cutoff_if_lost(a, b)` | Says what losing one edge would cut off, and leaves it there. Returns `Cutoff { end, detached_size, kept_size }` if a removal would split a piece, or else none. |
 | `apply_outage(nodes, edges)` | Removes a list of nodes and a list of `(a, b)` edges, all at once. Returns an account, which is a list of `Breakup { before, parts }`. |
 | `remove_node(node)` | Does the same for just one node. |
 | `has_node(number)` | Says whether a number is a node now. It never fails. |

@@ -10,7 +10,7 @@ pub module
 must only panic explicitly
 must terminate
 
-part outage, proofs/connectivity, proofs/outage
+part cutoff, outage, proofs/connectivity, proofs/outage
 
 import bitset { BitSet }
 import ./core/cut_order { CutOrder }
@@ -45,6 +45,10 @@ pub type Split = register.Split
 
 // A piece that lost a node or came apart in an outage, and the parts that remain of it.
 pub data Breakup { before: Piece, parts: List<Piece> }
+
+// What losing an edge would do. `end` would be cut off, on a side of `detached_size` nodes that
+// counts it, and the other side would have `kept_size`.
+pub data Cutoff { end: Int, detached_size: Size, kept_size: Size }
 
 // A node that another has edges to, and how many.
 pub data Neighbor { node: Int, edge_count: Size }
@@ -354,6 +358,17 @@ pub fn Graph.remove_node(edit self, node: Int) -> ignorable List<Breakup> fails 
   claim if succeeds and @is_trusted() { @is_told_by(result, before) }
 
   @apply_outage([node], [])
+}
+
+// Says what losing one edge between two nodes would cut off, or returns none if another way would
+// still join them. That's the split that `remove_edge` would announce, and it fails as that would.
+//
+// It edits the graph as it works, but no other call's answer changes.
+pub fn Graph.cutoff_if_lost(edit self, a: Int, b: Int) -> Cutoff? fails Problem {
+  count = @edges_between(a, b)
+  if count == 0 { fail :no_such_edge(a, b) }
+  if count > 1 or a == b { return none }
+  @try_losing(a, b)
 }
 
 // Whether a number is a node now.

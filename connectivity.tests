@@ -92,6 +92,7 @@ test "a number that isn't a node is refused" {
   (a, b) = each((0, bad), (bad, 1))
   expect graph.add_edge(a, b) fails Problem.no_such_node(bad)
   expect graph.remove_edge(a, b) fails Problem.no_such_node(bad)
+  expect graph.cutoff_if_lost(a, b) fails Problem.no_such_node(bad)
   expect graph.is_connected(a, b) fails Problem.no_such_node(bad)
   expect graph.edges_between(a, b) fails Problem.no_such_node(bad)
   expect graph.piece_of(bad) fails Problem.no_such_node(bad)
@@ -137,6 +138,13 @@ test "at the limit on joined pairs, only an edge between a new pair is refused" 
   expect graph.add_edge(a, b) fails :too_many_edges
   graph.remove_edge(c, d)
   expect graph.add_edge(a, b) succeeds
+}
+
+test "an edge can be asked about at the limit on joined pairs" {
+  var graph = graph_of(2, [(0, 1)])
+  graph.joined_pairs = max_joined_pairs
+  expect graph.cutoff_if_lost(0, 1) is not none
+  expect graph.joined_pairs == max_joined_pairs
 }
 
 test "a problem says what was wrong" {

@@ -2,7 +2,7 @@
 // piece again after every change.
 import random
 import ../connectivity {
-  Breakup, Graph, Merge, Neighbor, Piece, PieceId, Problem, Split, graph_with_patience,
+  Breakup, Cutoff, Graph, Merge, Neighbor, Piece, PieceId, Problem, Split, graph_with_patience,
 }
 
 // A node is in `neighbors` once for each edge to it, and `ids` has each node's piece.
@@ -70,6 +70,16 @@ fn Model.remove_edge(edit self, a: Int, b: Int) -> Split? {
   id = @new_id()
   for node in @reachable(ends[1]) { @ids[node] = id }
   Split { kept: @piece_of(ends[0]), detached: @piece_of(ends[1]) }
+}
+
+fn Model.cutoff_if_lost(self, a: Int, b: Int) -> Cutoff? {
+  var without = self
+  without.forget_edge(a, b)
+  if without.reachable(a).has(b) { return none }
+
+  (size_a, size_b) = (without.reachable(a).size, without.reachable(b).size)
+  end = if size_a == size_b { max(a, b) } else if size_a < size_b { a } else { b }
+  Cutoff { end, detached_size: min(size_a, size_b), kept_size: max(size_a, size_b) }
 }
 
 fn Model.refusal(self, nodes: [Int], edges: [(Int, Int)]) -> Problem? {
@@ -149,6 +159,27 @@ fn Both.add_edge(edit self, a: Int, b: Int) {
 fn Both.remove_edge_at(edit self, at: Int) {
   (a, b) = @edges.swap_remove(at)
   expect @graph.remove_edge(b, a) == @model.remove_edge(b, a)
+}
+
+fn Both.ask(edit self, a: Int, b: Int) {
+  if @model.refusal([], [(a, b)]) is some(problem) {
+    expect @graph.cutoff_if_lost(a, b) fails problem
+    expect @graph.remove_edge(a, b) fails problem
+    return
+  }
+
+  cutoff = @graph.cutoff_if_lost(a, b)
+  expect cutoff == @model.cutoff_if_lost(a, b)
+
+  // Removing the edge right then bears it out.
+  var after = copy @graph
+  match after.remove_edge(a, b) {
+    none => expect cutoff is none
+    some(Split { kept, detached }) => {
+      end = if after.piece_of(a) == detached { a } else { b }
+      expect cutoff == Cutoff { end, detached_size: detached.size, kept_size: kept.size }
+    }
+  }
 }
 
 fn Both.apply_outage(edit self, nodes: [Int], edges: [(Int, Int)]) {
@@ -256,6 +287,30 @@ test "outages among other steps on a small graph get the plain version's answers
   }
 }
 
+test "questions among other steps on a small graph get the plain version's answers" (seed: u32) {
+  var both = Both.new(8), rng = random.new(seed)
+  for _ in 0..60 {
+    (a, b) = both.draw_listing(edit rng)
+    match rng.below(10) {
+      0 => both.apply_outage([], [(a, b)])
+      1 => both.apply_outage([rng.below(both.model.ids.size)], [])
+      2 => both.add_node()
+      3 | 4 => if not both.edges.is_empty() { both.remove_edge_at(rng.below(both.edges.size)) }
+      else => if rng.choice(both.model.nodes()) is some(c)
+          and rng.choice(both.model.nodes()) is some(d) {
+        both.add_edge(c, d)
+      }
+    }
+
+    for _ in 0..rng.below(5) {
+      (c, d) = both.draw_listing(edit rng)
+      if rng.chance(0.5) { both.ask(c, d) } else { both.ask(d, c) }
+    }
+
+    both.expect_same_pieces()
+  }
+}
+
 test "a complete graph of four nodes can lose its edges in any order" {
   var both = Both.new(4)
   for a in 0..4 {
@@ -329,4 +384,20 @@ test "a large graph gets the plain version's accounts of its outages" (shape: Sh
       both.add_node()
     }
   }
+}
+
+test "a large graph's questions get the plain version's answers" (shape: Shape, seed: u32) {
+  var both = Both.new(large_size), rng = random.new(seed)
+  for _ in 0..8 {
+    while both.edges.size < 300 {
+      (a, b) = random_edge(shape, edit rng)
+      both.add_edge(a, b)
+    }
+
+    rng.shuffle(edit both.edges)
+    for (a, b) in copy both.edges.first_items(rng.below(60)) { both.ask(a, b) }
+    for _ in 0..rng.below(30) { both.remove_edge_at(rng.below(both.edges.size)) }
+  }
+
+  both.expect_same_pieces()
 }
