@@ -16,7 +16,8 @@ its number of slow removals is fine.
 7. A removal doesn't search the whole piece again, however the edges come and go. It searches at
    most the smaller side. Searches share an allowance of about one look for each node, to which
    each lost forest edge adds 64. A search spares the later ones if it runs out of that, or if it's
-   long and reaches a node that 32 long ones have been through.
+   long and reaches a node that 32 long ones have been through. A question's trial counts as a
+   removal, and a survey fills the allowance again.
 8. An identifier is never used again, and new ones are given out with no gaps.
 9. Adding or removing an edge changes only its own pair's count of edges, by one. An outage removes
    one edge for each listing, every edge of a node that leaves, and no others. `edge_count` is the
@@ -33,7 +34,9 @@ its number of slow removals is fine.
     then would announce no split. Otherwise its end and its sizes are those of that split. It fails
     just as that removal would.
 15. Asking changes no other call's answer. The edge stays, and no identifier is used.
-16. Asking about each edge in turn, in any order, takes seconds at a million nodes.
+16. Asking about each edge in turn, in any order, takes seconds at a million nodes. A question
+    goes through the whole graph only once the work of those since its edges last changed has paid
+    for that.
 
 ## Other rules
 - In an outage's ties, a node has lost an edge even if that was a loop or one of several parallel

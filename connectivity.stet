@@ -13,6 +13,7 @@ must terminate
 part cutoff, outage, proofs/connectivity, proofs/outage
 
 import bitset { BitSet }
+import ./core/bridges { Bridges }
 import ./core/cut_order { CutOrder }
 import ./core/forest { exact_forest, is_pair }
 import ./core/layers {
@@ -22,6 +23,7 @@ import ./core/limits
 import ./core/node_sets { NodeSet, nodes_where }
 import ./core/pieces as register {
   Pieces, Side, has_same_pieces, is_departure, is_merge, is_new_node, is_split, is_trade,
+  keeper_first,
 }
 
 // The forest uses 32-bit indexes, of which a node can need four, and a pair of joined nodes one.
@@ -81,6 +83,7 @@ pub type Graph {
   joined_pairs: Size = 0,
   // Each parallel edge counts, and so does each loop.
   pub readonly edge_count: Size = 0,
+  inquiry: Inquiry = :tried(0),
   // Each edge that has been added and not removed, and the pairs that they join.
   edges: ProofOnly<List<Pair>> = proof_only([]),
   pairs: ProofOnly<SpecSet<Pair>> = proof_only(SpecSet<Pair>()),
@@ -215,6 +218,7 @@ pub fn Graph.add_edge(edit self, a: Int, b: Int) -> ignorable Merge? fails Probl
   if is_new and @joined_pairs >= max_joined_pairs { fail :too_many_edges }
   @joined_pairs += Int(is_new)
   @edge_count += 1
+  @inquiry = :tried(0)
   @edges = proof_only(@edges + [(low, high)])
   @pairs = proof_only(@pairs.with_key((low, high)))
   if is_new and a != b { return @layers.add_edge(low, high) }
@@ -272,6 +276,7 @@ pub fn Graph.remove_edge(edit self, a: Int, b: Int) -> ignorable Split? fails Pr
   prove @pairs.without((low, high)).size() >= 0
   if @had_extras.has(low) and edit @extras.get((low, high)) is some(count) {
     @edge_count -= 1
+    @inquiry = :tried(0)
     @edges = proof_only(without_one(@edges, (low, high)))
     count -= 1
     if count == 0 {
@@ -287,6 +292,7 @@ pub fn Graph.remove_edge(edit self, a: Int, b: Int) -> ignorable Split? fails Pr
   standing = @layers.find_edge(low, high) else fail :no_such_edge(a, b)
   @joined_pairs -= 1
   @edge_count -= 1
+  @inquiry = :tried(0)
   @edges = proof_only(without_one(@edges, (low, high)))
   @pairs = proof_only(@pairs.without((low, high)))
   announced = @layers.remove_edge(low, high, standing)
@@ -368,7 +374,12 @@ pub fn Graph.cutoff_if_lost(edit self, a: Int, b: Int) -> Cutoff? fails Problem 
   count = @edges_between(a, b)
   if count == 0 { fail :no_such_edge(a, b) }
   if count > 1 or a == b { return none }
-  @try_losing(a, b)
+
+  @survey_if_due()
+  match @inquiry {
+    :surveyed(bridges) => @cutoff_in(bridges, u32(a), u32(b))
+    :tried(work) => @try_losing(a, b, work)
+  }
 }
 
 // Whether a number is a node now.

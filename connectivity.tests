@@ -140,6 +140,37 @@ test "at the limit on joined pairs, only an edge between a new pair is refused" 
   expect graph.add_edge(a, b) succeeds
 }
 
+fn Graph.is_surveyed(self) -> Bool { @inquiry is :surveyed(_) }
+
+// The other tests rely on this to reach both ways of answering.
+test "on a small graph the first question is a trial, and the second makes a survey" {
+  var graph = graph_of(4, [(0, 1), (1, 2), (2, 3)])
+  (a, b) = each((1, 2), (2, 1))
+  for has_survey in [false, true, true] {
+    expect graph.cutoff_if_lost(a, b) == Cutoff { end: 2, detached_size: 2, kept_size: 2 }
+    expect graph.is_surveyed() == has_survey
+  }
+}
+
+test "a survey lasts until an edge comes or goes" {
+  var graph = graph_of(5, [(0, 1), (1, 2), (2, 3), (2, 3)])
+  for _ in 0..2 { _ = graph.cutoff_if_lost(0, 1) }
+  graph.remove_node(4)
+  node = graph.add_node()
+  expect graph.cutoff_if_lost(0, 1) == Cutoff { end: 0, detached_size: 1, kept_size: 3 }
+  expect graph.is_surveyed()
+
+  match each(0..5) {
+    0 => graph.add_edge(0, node)
+    1 => graph.add_edge(0, 1)
+    2 => graph.remove_edge(1, 2)
+    3 => graph.remove_edge(2, 3)
+    else => graph.remove_node(3)
+  }
+
+  expect not graph.is_surveyed()
+}
+
 test "an edge can be asked about at the limit on joined pairs" {
   var graph = graph_of(2, [(0, 1)])
   graph.joined_pairs = max_joined_pairs

@@ -9,7 +9,7 @@ import ./forest { Ends }
 import ./layers { Layers }
 
 // The number of nodes beyond each bridge, going from its first end to its second.
-pub type Bridges { sizes: Map<Ends, Size> }
+pub type Bridges { sizes: Map<Ends, u32> }
 
 // A node that the search has yet to go back from. `lowest` is the lowest rank that it and the
 // finished nodes beyond it have, or have another edge to. `ahead` has the far ends that are left.
@@ -21,7 +21,7 @@ type Search {
   ranks: List<u32>,
   next_rank: u32 = 0,
   path: List<Visit> = [],
-  sizes: Map<Ends, Size> = Map(),
+  sizes: Map<Ends, u32> = Map(),
 }
 
 pub fn Bridges.new(layers: Layers) -> Bridges {
@@ -36,7 +36,7 @@ pub fn Bridges.new(layers: Layers) -> Bridges {
 
 // The number of nodes on the far side of a bridge. It's known in just one direction, and is none in
 // the other, or if the edge isn't a bridge.
-pub fn Bridges.size_beyond(self, from: u32, to: u32) -> Size? { @sizes.get((from, to)) }
+pub fn Bridges.size_beyond(self, from: u32, to: u32) -> u32? { @sizes.get((from, to)) }
 
 fn Search.cover_piece(edit self, layers: Layers, root: u32) {
   @enter(layers, root)

@@ -38,5 +38,5 @@ test "a spare that has been raised is still a way around" {
   _ = layers.remove_edge(2, 3, layers.find_edge(2, 3) else panic("the edge is there"))
 
   expect layers.find_edge(2, 0)?.level == 1
-  expect Bridges.new(layers).sizes == Map.of_pairs([((u32(6), u32(7)), Size(1))])
+  expect Bridges.new(layers).sizes == Map.of_pairs([((u32(6), u32(7)), u32(1))])
 }

@@ -245,6 +245,11 @@ pub inline fn Layers.remove_edge(edit self, a: u32, b: u32, standing: Standing) 
   if replacement is none { @split(0, cut) } else { none }
 }
 
+// Fills the allowance. Only work that takes as long as spending it can pay for that.
+pub fn Layers.renew_allowance(edit self) {
+  @allowance = max_allowance(@patience, @pieces().node_count)
+}
+
 fn Layers.add_to_allowance(edit self) {
   @allowance = min(@allowance + @patience, max_allowance(@patience, @pieces().node_count))
 }

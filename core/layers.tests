@@ -92,6 +92,18 @@ test "hunts that keep finding nothing spend the allowance, and then raise the sm
   expect small.all(edge => layers.standing(edge).level == 1)
 }
 
+test "hunts raise nothing for as long as the allowance is renewed" {
+  var layers = Layers.new(50)
+  small = layers.add_clique(0, 20)
+  _ = layers.add_clique(20, 30)
+  for _ in 1..=20 {
+    expect layers.remove(layers.add(0, 20)) is not none
+    layers.renew_allowance()
+  }
+
+  expect small.all(edge => layers.standing(edge).level == 0)
+}
+
 test "the layers stay sound as edges come and go" (seed: u32) {
   var layers = Layers.new(32, patience: each(0, 3)), live = List<Ends>(), rng = random.new(seed)
   for step in 0..300 {
