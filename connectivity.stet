@@ -10,10 +10,10 @@ pub module
 must only panic explicitly
 must terminate
 
-part cutoff, outage, proofs/connectivity, proofs/outage
+part cutoff, outage, proofs/connectivity, proofs/cutoff, proofs/outage
 
 import bitset { BitSet }
-import ./core/bridges { Bridges }
+import ./core/bridges { Bridges, has_just, has_way_around, is_bridge, is_edge }
 import ./core/cut_order { CutOrder }
 import ./core/forest { exact_forest, is_pair }
 import ./core/layers {
@@ -24,6 +24,10 @@ import ./core/node_sets { NodeSet, nodes_where }
 import ./core/pieces as register {
   Pieces, Side, has_same_pieces, is_departure, is_merge, is_new_node, is_split, is_trade,
   keeper_first,
+}
+import ./core/reach {
+  EdgeSet, all_but, is_closed, joins, reach, reach_is_closed, reach_is_mutual, reach_stays_within,
+  same_edges_reach_same, sides_add_up, size_is_count,
 }
 
 // The forest uses 32-bit indexes, of which a node can need four, and a pair of joined nodes one.
@@ -102,6 +106,8 @@ pub type Graph {
   claim every pair: Pair { @pairs.has(pair) == (@edges.count_of(pair) > 0) }
   claim @edge_count == @edges.size
   claim @joined_pairs == @pairs.size() and @joined_pairs <= max_joined_pairs
+  // A survey is never out of date.
+  claim if @inquiry is :surveyed(bridges) { identical(bridges.edges, @pairs) }
   // A node that has left has no edges, isn't counted, and is in no piece.
   claim every node: Int {
     not @departed.has(node) or 0 <= node < @layers.pieces().numbers_used
@@ -271,6 +277,11 @@ pub fn Graph.remove_edge(edit self, a: Int, b: Int) -> ignorable Split? fails Pr
     split.kept.size > split.detached.size or @id_of(min(a, b)) == Int(split.kept.id)
   }
 
+  // `cutoff_if_lost` claims the same of its answer.
+  claim if succeeds and @is_trusted() { @loss_in(result, a, b) == before.loss(a, b) } by {
+    split_is_loss(before, self, a, b, result)
+  }
+
   (low, high) = @ends(a, b)
   proof if @is_trusted() and @multiplicity(a, b) > 0 { edge_stays_in_piece(self, a, b) }
   prove @pairs.without((low, high)).size() >= 0
@@ -371,9 +382,31 @@ pub fn Graph.remove_node(edit self, node: Int) -> ignorable List<Breakup> fails 
 //
 // It edits the graph as it works, but no other call's answer changes.
 pub fn Graph.cutoff_if_lost(edit self, a: Int, b: Int) -> Cutoff? fails Problem {
+  spec before = old self
+
+  claim if before.missing_end(a, b) is some(end) {
+    fails :no_such_node(node) and node == end
+  } else if before.multiplicity(a, b) == 0 {
+    fails :no_such_edge(c, d) and (c, d) == (a, b)
+  } else {
+    succeeds
+  }
+
+  claim if fails { identical(self, before) }
+  claim if succeeds { @looks_like(before) }
+  claim if succeeds and (a == b or before.multiplicity(a, b) > 1) { result is none }
+
+  // `remove_edge` claims the same of its split, whether that's in place of this call or after it.
+  claim if succeeds and @is_trusted() {
+    as_loss(result) == before.loss(a, b) and as_loss(result) == @loss(a, b)
+  }
+
   count = @edges_between(a, b)
   if count == 0 { fail :no_such_edge(a, b) }
-  if count > 1 or a == b { return none }
+  if count > 1 or a == b {
+    proof spare_way_loses_nothing(self, a, b)
+    return none
+  }
 
   @survey_if_due()
   match @inquiry {
@@ -631,6 +664,46 @@ spec fn Graph.has_path(self, a: Int, b: Int) -> Bool {
 // The number of edges between two nodes.
 spec fn Graph.multiplicity(self, a: Int, b: Int) -> Int {
   if @has(a) and @has(b) { @edges.count_of((u32(min(a, b)), u32(max(a, b)))) } else { 0 }
+}
+
+// It has the same nodes, edges and pieces, and the same identifiers have been given out.
+spec fn Graph.looks_like(self, before: Graph) -> Bool {
+  @has_changed_by(0, 0, 0, before)
+    and @ids_used() == before.ids_used()
+    and (not @is_trusted()
+      or (has_same_pieces(before.register(), @register()) and @has_moved_none(before)))
+}
+
+// A Cutoff, as claims see it.
+spec data Loss { end: Int, detached_size: Int, kept_size: Int }
+
+// What losing one edge would cut off, going by the paths through the edges that would be left.
+spec fn Graph.loss(self, a: Int, b: Int) -> Loss? {
+  if @multiplicity(a, b) == 0 { return none }
+  loss_between(@pairs_after_losing(u32(a), u32(b)), u32(a), u32(b))
+}
+
+spec fn Graph.pairs_after_losing(self, a: u32, b: u32) -> EdgeSet {
+  if @multiplicity(a, b) > 1 { @pairs } else { all_but(@pairs, a, b) }
+}
+
+spec fn loss_between(edges: EdgeSet, a: u32, b: u32) -> Loss? {
+  if reach(edges, a).has(b) { return none }
+  (size_a, size_b) = (reach(edges, a).size(), reach(edges, b).size())
+  end = if size_a == size_b { max(a, b) } else if size_a < size_b { a } else { b }
+  Loss { end, detached_size: min(size_a, size_b), kept_size: max(size_a, size_b) }
+}
+
+spec fn as_loss(answer: Cutoff?) -> Loss? {
+  Cutoff { end, detached_size, kept_size } = try answer
+  Loss { end, detached_size, kept_size }
+}
+
+// What an edge's removal has cut off, going by what it announced.
+spec fn Graph.loss_in(self, announced: Split?, a: Int, b: Int) -> Loss? {
+  Split { kept, detached } = try announced
+  end = if @id_of(a) == Int(detached.id) { a } else { b }
+  Loss { end, detached_size: detached.size, kept_size: kept.size }
 }
 
 // How often a list has an edge between two nodes.

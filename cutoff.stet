@@ -15,10 +15,13 @@ type Inquiry = tried(Int) | surveyed(Bridges)
 const trial_steps = 16
 
 fn Graph.survey_if_due(edit self) {
+  claim @looks_like(old self) and identical(@edges, old @edges) and identical(@pairs, old @pairs)
+
   // This is less than the hunts' allowance in a sparse graph, so that the trials seldom raise much.
   most_work = (@numbers_used() + @joined_pairs) / 4
   if @inquiry is :tried(work) and work > most_work {
-    @inquiry = :surveyed(Bridges.new(@layers))
+    proof layers_have_pairs(self)
+    @inquiry = :surveyed(Bridges.new(@layers, @pairs))
 
     // Later removals would otherwise raise edges to make up for the looks that the trials took.
     @layers.renew_allowance()
@@ -26,6 +29,10 @@ fn Graph.survey_if_due(edit self) {
 }
 
 fn Graph.cutoff_in(self, bridges: Bridges, a: u32, b: u32) -> Cutoff? {
+  proved require identical(bridges.edges, @pairs) and @multiplicity(a, b) == 1 and a != b
+  claim if @is_trusted() { as_loss(result) == @loss(a, b) }
+
+  proof if @is_trusted() { sides_make_piece(self, a, b) }
   (near, far) = if bridges.size_beyond(a, b) is none { (b, a) } else { (a, b) }
   beyond = try bridges.size_beyond(near, far)
   rest = @register().size_apart_from(beyond, @tree_of(near))
@@ -37,15 +44,36 @@ fn Graph.cutoff_in(self, bridges: Bridges, a: u32, b: u32) -> Cutoff? {
 // Removes an edge to see what happens, and puts it back. The side that was kept is the larger or
 // the older, so the merge restores its identifier, and the split's new one is taken back.
 fn Graph.try_losing(edit self, a: Int, b: Int, earlier_work: Int) -> Cutoff? fails Problem {
+  spec before = old self
+
+  proved require @multiplicity(a, b) == 1 and a != b
+  claim succeeds and @looks_like(before)
+  claim if succeeds and @is_trusted() {
+    as_loss(result) == before.loss(a, b) and as_loss(result) == @loss(a, b)
+  }
+
   (ids_used, steps) = (@register().ids_used, @hunt_steps())
+  split = @remove_edge(a, b)
   var cutoff: Cutoff? = none
-  if @remove_edge(a, b) is some(Split { kept, detached }) {
+  if split is some(Split { kept, detached }) {
     end = if @piece_of(a).id == detached.id { a } else { b }
     cutoff = Cutoff { end, detached_size: detached.size, kept_size: kept.size }
   }
 
-  @add_edge(a, b)
+  prove as_loss(cutoff) == @loss_in(split, a, b)
+  spec parted = self
+  merge = @add_edge(a, b)
+  prove if @is_trusted() { parted.is_trusted() and (merge is none) == (split is none) }
+  proof if @is_trusted() and split is some(apart) and merge is some(together) {
+    merge_undoes_split(before, parted, self, a, b, apart, together)
+  }
+
+  prove if @is_trusted() {
+    has_same_pieces(before.register(), @register()) and @has_moved_none(before)
+  }
+
   @take_back_ids(ids_used)
   @inquiry = :tried(earlier_work +% trial_steps +% (@hunt_steps() -% steps))
+  proof same_edges_lose_same(before, self, a, b)
   cutoff
 }

@@ -11,14 +11,14 @@ fn reachable(edges: [Ends], start: u32) -> Set<u32> {
 
 test "each graph of five nodes has just its bridges listed, once each, with their sizes" {
   var layers = Layers.new(5), edges = List<Ends>()
-  for a in 0..5 {
-    for b in 0..a {
+  for b in 0..5 {
+    for a in 0..b {
       if each(false, true) { edges.push((u32(a), u32(b))) }
     }
   }
 
   for (a, b) in edges { _ = layers.add_edge(a, b) }
-  bridges = Bridges.new(layers)
+  bridges = Bridges.new(layers, proof_only(SpecSet.of(edges)))
   for (a, b) in edges {
     others = edges.filter(edge => edge != (a, b))
     (side_a, side_b) = (reachable(others, a), reachable(others, b))
@@ -33,10 +33,12 @@ test "each graph of five nodes has just its bridges listed, once each, with thei
 
 test "a spare that has been raised is still a way around" {
   var layers = Layers.new(8, patience: 0)
-  edges: List<Ends> = [(0, 1), (1, 2), (2, 0), (3, 4), (4, 5), (5, 6), (6, 3), (6, 7), (2, 3)]
+  edges: List<Ends> = [(0, 1), (1, 2), (0, 2), (3, 4), (4, 5), (5, 6), (3, 6), (6, 7)]
   for (a, b) in edges { _ = layers.add_edge(a, b) }
+  _ = layers.add_edge(2, 3)
   _ = layers.remove_edge(2, 3, layers.find_edge(2, 3) else panic("the edge is there"))
 
   expect layers.find_edge(2, 0)?.level == 1
-  expect Bridges.new(layers).sizes == Map.of_pairs([((u32(6), u32(7)), u32(1))])
+  bridges = Bridges.new(layers, proof_only(SpecSet.of(edges)))
+  expect bridges.sizes.size == 1 and bridges.size_beyond(6, 7) == 1
 }

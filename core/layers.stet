@@ -247,6 +247,8 @@ pub inline fn Layers.remove_edge(edit self, a: u32, b: u32, standing: Standing) 
 
 // Fills the allowance. Only work that takes as long as spending it can pay for that.
 pub fn Layers.renew_allowance(edit self) {
+  claim identical(self, Layers { ..old self, allowance: @allowance })
+
   @allowance = max_allowance(@patience, @pieces().node_count)
 }
 

@@ -219,6 +219,7 @@ pub fn Pieces.take_back_ids(edit self, first: Size) {
   claim has_same_pieces(old self, self) and @ids_used == first and @sides.size <= old @sides.size
 
   while @ids_used != first {
+    invariant has_same_pieces(old self, self) and @sides.size <= old @sides.size
     decreases @ids_used
 
     // A compaction may have dropped its slot already.
@@ -231,6 +232,8 @@ pub fn Pieces.take_back_ids(edit self, first: Size) {
     if has_slot {
       @sides.truncate(last)
       @old_ids.truncate(last)
+    } else {
+      proof pigeonhole_in_range(@old_ids, id => Int(id), 0, @ids_used - 1)
     }
 
     @ids_used -= 1
