@@ -115,7 +115,6 @@ fn Search.cover_piece(edit self, layers: Layers, root: u32) {
 
   @enter(layers, root)
   while not @path.is_empty() {
-    invariant @follows(old self) and @is_ranked(root)
     decreases 2 * (@ranks.size - @next_rank) + @path.size
 
     if @next_unranked() is some(node) { @enter(layers, node) } else { @go_back() }
@@ -171,8 +170,6 @@ fn next_unranked(edit nodes: List<u32>, ranks: [u32]) -> u32? {
   }
 
   while nodes.last() is some(node) {
-    invariant every other in nodes { (old nodes).has(other) }
-    invariant every other in old nodes { nodes.has(other) or ranks[other] != unranked }
     decreases nodes.size
 
     if ranks[node] == unranked { return node }

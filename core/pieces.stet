@@ -219,7 +219,6 @@ pub fn Pieces.take_back_ids(edit self, first: Size) {
   claim has_same_pieces(old self, self) and @ids_used == first and @sides.size <= old @sides.size
 
   while @ids_used != first {
-    invariant has_same_pieces(old self, self) and @sides.size <= old @sides.size
     decreases @ids_used
 
     // A compaction may have dropped its slot already.

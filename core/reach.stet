@@ -29,8 +29,6 @@ spec fn is_tied(edges: EdgeSet, a: u32, b: u32) -> Bool {
 
 pub proof fn reach_is_closed(edges: EdgeSet, from: u32) {
   claim reach(edges, from).has(from) and is_closed(edges, reach(edges, from))
-
-  unfold reach(edges, from)
 }
 
 pub proof fn reach_stays_within(edges: EdgeSet, from: u32, set: NodeSet) {
@@ -38,17 +36,10 @@ pub proof fn reach_stays_within(edges: EdgeSet, from: u32, set: NodeSet) {
   claim every node: u32 {
     not reach(edges, from).has(node) or set.has(node) == set.has(from)
   }
-
-  unfold reach(edges, from)
 }
 
 pub proof fn reach_is_mutual(edges: EdgeSet, a: u32, b: u32) {
   claim reach(edges, a).has(b) == reach(edges, b).has(a)
-
-  reach_is_closed(edges, a)
-  reach_is_closed(edges, b)
-  reach_stays_within(edges, a, reach(edges, b))
-  reach_stays_within(edges, b, reach(edges, a))
 }
 
 pub proof fn same_edges_reach_same(these: EdgeSet, those: EdgeSet, from: u32) {
@@ -56,8 +47,6 @@ pub proof fn same_edges_reach_same(these: EdgeSet, those: EdgeSet, from: u32) {
   claim reach(these, from) == reach(those, from)
   claim reach(these, from).size() == reach(those, from).size()
 
-  reach_is_closed(these, from)
-  reach_is_closed(those, from)
   reach_stays_within(these, from, reach(those, from))
   reach_stays_within(those, from, reach(these, from))
 }
@@ -71,10 +60,7 @@ pub proof fn sides_add_up(edges: EdgeSet, a: u32, b: u32) {
   claim reach(left, a).size() + reach(left, b).size() == reach(edges, a).size()
 
   (near, far, whole) = (reach(left, a), reach(left, b), reach(edges, a))
-  reach_is_closed(left, a)
-  reach_is_closed(left, b)
   reach_is_closed(edges, a)
-  reach_stays_within(left, b, near)
   reach_stays_within(left, a, whole)
   reach_stays_within(left, b, whole)
   reach_stays_within(edges, a, near.union(far))
@@ -90,6 +76,5 @@ pub proof fn size_is_count(set: NodeSet, end: Int) {
   if end > 0 {
     fewer = set.without(u32(end - 1))
     size_is_count(fewer, end - 1)
-    count_same(range_list(0, end - 1), node => set.has(u32(node)), node => fewer.has(u32(node)))
   }
 }

@@ -39,7 +39,6 @@ proof fn reach_is_piece(graph: Graph, edges: EdgeSet, node: u32) {
   }
 
   reach_stays_within(edges, node, piece)
-  prove every other: u32 { reached.has(other) == piece.has(other) }
   size_is_count(reached, graph.numbers_used())
   size_is_true(graph, PieceId(graph.id_of(node)))
   count_same(
@@ -72,7 +71,6 @@ proof fn spare_way_loses_nothing(graph: Graph, a: Int, b: Int) {
   require graph.multiplicity(a, b) > Int(a != b)
   claim graph.loss(a, b) is none
 
-  pairs_are_edges(graph)
   reach_is_closed(graph.pairs_after_losing(u32(a), u32(b)), u32(a))
 }
 
@@ -123,6 +121,4 @@ proof fn merge_undoes_split(
   require before.has_moved(split.detached, split.kept, parted)
     and after.has_moved(merge.absorbed, merge.kept, parted)
   claim has_same_pieces(before.register(), after.register()) and after.has_moved_none(before)
-
-  prove merge.kept.id == split.kept.id and merge.absorbed.id == split.detached.id
 }

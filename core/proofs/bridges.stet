@@ -87,7 +87,6 @@ proof fn other_edges_close_rings(search: Search, node: u32) {
     prove is_edge(search.edges, far, node) and search.path.size > 0
     others = all_but(search.edges, node, far)
     reach_is_closed(others, node)
-    reach_is_mutual(others, node, far)
     ranks_hang_together(search, 0, search.next_rank, node, far, reach(others, node))
     prove joins(others, node, search.node_at(search.path.size - 1))
     prove search.is_since(0, far) and search.is_since(0, search.node_at(search.path.size - 1))
@@ -119,28 +118,22 @@ proof fn last_edge_is_judged(search: Search) {
       if is_edge(search.edges, a, b) and search.is_since(top, a) { search.is_ranked(b) }
     }
 
-    prove every a: u32, b: u32 { not search.is_way_back(top, a, b) }
     prove every a: u32, b: u32 {
       if joins(others, a, b) and beyond.has(a) { beyond.has(b) }
-    } by {
-      prove not search.is_way_back(top, a, b)
     }
 
     prove is_closed(others, beyond)
+
+    // No other edge leaves the nodes that were ranked since, so they're the whole side.
     reach_stays_within(others, to, beyond)
     prove every node: u32 { side.has(node) == search.is_since(top, node) }
     size_is_count(side, search.ranks.size)
     prove range_list(0, search.ranks.size).count(node => side.has(u32(node)))
       == count_from(search.ranks, search.rank(to))
   } else {
+    // A way back lands among the piece's earlier nodes, which hang together without this edge.
     ranks_hang_together(search, 0, search.rank(to), to, from, side)
     unfold leads_back_to(search.edges, search.ranks, from, to, search.path[top].lowest)
-    prove every a: u32, b: u32 {
-      if search.is_way_back(top, a, b) { side.has(from) }
-    } by {
-      prove is_edge(search.edges, b, a) and search.rank(b) >= search.rank_at(0)
-      prove joins(others, a, b) and side.has(a) and side.has(b)
-    }
   }
 }
 
@@ -151,9 +144,6 @@ proof fn ways_back_stay(edges: EdgeSet, before: [u32], after: [u32]) {
 
   claim every from: u32, to: u32, rank: u32 {
     if leads_back_to(edges, before, from, to, rank) { leads_back_to(edges, after, from, to, rank) }
-  } by {
-    unfold leads_back_to(edges, before, from, to, rank)
-    unfold leads_back_to(edges, after, from, to, rank)
   }
 }
 
@@ -164,9 +154,6 @@ proof fn own_ways_back(edges: EdgeSet, ranks: [u32], from: u32, to: u32) {
         and rank_in(ranks, far) < rank_in(ranks, to) < unranked {
       leads_back_to(edges, ranks, from, to, rank_in(ranks, far))
     }
-  } by {
-    prove is_way_back(edges, ranks, from, to, to, far)
-    unfold leads_back_to(edges, ranks, from, to, rank_in(ranks, far))
   }
 }
 
@@ -186,19 +173,4 @@ proof fn way_back_is_inherited(search: Search) {
       lowest,
     )
   }
-
-  unfold leads_back_to(
-    search.edges,
-    search.ranks,
-    search.node_at(top - 1),
-    search.node_at(top),
-    lowest,
-  )
-  unfold leads_back_to(
-    search.edges,
-    search.ranks,
-    search.node_at(top - 2),
-    search.node_at(top - 1),
-    lowest,
-  )
 }
