@@ -144,6 +144,13 @@ fn Search.enter(edit self, layers: Layers, node: u32) {
   @path.push(Visit { node, lowest, ahead })
   proof ways_back_stay(@edges, old @ranks, @ranks)
   proof own_ways_back(@edges, @ranks, previous else unranked, node)
+
+  // Only the new node's edges are new ways back.
+  prove every i in 0..@path.size, a: u32, b: u32 {
+    if @is_way_back(i, a, b) and a != node {
+      i < @path.size - 1 and (old self).is_way_back(i, a, b)
+    }
+  }
 }
 
 // Finds a node that the end of the path has an edge to, and that hasn't been reached.
@@ -194,6 +201,14 @@ fn Search.go_back(edit self) {
   edit previous = @path[@path.size - 1]
   previous.lowest = min(previous.lowest, lowest)
   if lowest == @ranks[node] { @sizes[(previous.node, node)] = @next_rank - lowest }
+
+  // The ways back that the visit had covered are now for the one before it to cover.
+  prove every a: u32, b: u32 {
+    if @is_way_back(@path.size - 1, a, b) {
+      (old self).is_way_back(@path.size - 1, a, b)
+        and (@rank(a) < @rank(node) or (old self).is_way_back(@path.size, a, b))
+    }
+  }
 }
 
 // The layers have these edges, apart from the loops.
