@@ -114,9 +114,12 @@ fn Search.cover_piece(edit self, layers: Layers, root: u32) {
   claim @follows(old self) and @path.is_empty() and @is_ranked(root)
 
   @enter(layers, root)
-  while not @path.is_empty() {
-    decreases 2 * (@ranks.size - @next_rank) + @path.size
 
+  // Each node is entered once, and gone back from once.
+  for done in 0..2 * @ranks.size {
+    invariant done + @path.size <= 2 * @next_rank
+
+    if @path.is_empty() { return }
     if @next_unranked() is some(node) { @enter(layers, node) } else { @go_back() }
   }
 }
