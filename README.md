@@ -59,6 +59,14 @@ demo/main.stet is a longer example, which watches a power grid in a storm.
 - Memory is likely to run out before those limits, which stops the program. A node needs about 48
   bytes before it has any edges, so put a limit of your own on a count from outside.
 
+## Asking what losing an edge would cut off
+- `cutoff_if_lost` gives the split that `remove_edge` would announce right then, and fails as that
+  would. `end` is the end on the detached side, which is the smaller, or in an even split the
+  higher-numbered end's. `detached_size` counts that end, and `kept_size` is the other side's.
+- A loop, or an edge that has a parallel one, cuts nothing off.
+- It edits the graph as it works, so it needs a `var` or an `edit` parameter, as `remove_edge` does.
+  But no other call's answer changes, and it uses no identifier.
+
 ## Outages
 - A node takes all its edges with it, and leaves once however often it's listed. Each listing of an
   edge removes one edge between its ends, even if an end is leaving too.
@@ -96,6 +104,13 @@ largest part that remains. A hub with a million spokes leaves in under 2 s, and 
 a million with four million edges in about 1 s, one call each. `neighbors_of` takes O(d log d) time
 for d neighbors, plus a look at each layer.
 
+`cutoff_if_lost` (cutoff.stet) removes the edge and puts it back, and costs as much as that. Once
+such trials have done work in proportion to the graph, with no edge added or removed between them,
+it surveys the whole graph for bridges (core/bridges.stet), in O(n + m) time. The next questions
+look their answers up, until an edge comes or goes. So asking about every edge of a mesh, a peer
+network or some wiring of a million nodes takes under 2 s, in the order that they were added or
+shuffled. In those, a survey needs up to about 75 bytes a node. It keeps only the bridges.
+
 bench/load.stet builds, churns and takes apart a mesh, a peer network and some wiring, once at a
 million nodes and a hundred times at 10,000. On one core of a shared server it takes 17 to 22 s, and
 its memory peaks at 170 MB. To run it, use `stet build bench/load.stet -o tmp/load`, then `tmp/load`.
@@ -121,6 +136,9 @@ panic.
   other call removes a node, and a node's number is never given again.
 - An account's entries are of pieces as they were, in increasing order. Each one's parts come
   largest first, the first has its identifier, and the rest have the next unused ones, with no gaps.
+- `cutoff_if_lost` fails just as `remove_edge` would, leaves the nodes and edges as they were, and
+  uses no identifier. It returns none for a loop, or an edge that has a parallel one.
+- A survey finds just the bridges, with the number of nodes beyond each, and is never out of date.
 - `neighbors_of` lists just the nodes that a node has edges to, in order, with the right counts.
 - A call fails for just the reasons above, at exactly those limits, and then changes nothing.
 - Every call ends, and unless memory runs out, it can only panic as the last section says.
@@ -137,6 +155,9 @@ edge between the sides if there is one, and that raising a side leaves none of i
 - A piece's size is the number of nodes that paths reach from any one of them.
 - After a split, one end is in each of its pieces. In an even one, the lower-numbered end's side has
   kept the identifier.
+- `cutoff_if_lost` returns none exactly when removing that edge, in its place or right after it,
+  would announce no split. Otherwise its end and sizes are that split's. That holds whether it
+  answers by a trial or from a survey, and each piece keeps its identifier, size and nodes.
 - An account tells the whole change to the pieces' identifiers and sizes. Each part is a piece of
   that size, with nodes of just that entry's piece. A piece with no parts is gone, and one with no
   entry is as it was. That no part was left out of the account is checked on every call.
@@ -156,7 +177,8 @@ edge between the sides if there is one, and that raising a side leaves none of i
   five shapes. test/routines.stet draws edits to repeat, and checks that they get cheap, alone and
   amid other removals. test/large.stet times a flapping bridge and a hub's failover.
   test/hunts.stet also checks that outages don't search the largest part, and test/outages.stet
-  times them, and lists of neighbors, at a million nodes.
+  times them, and lists of neighbors, at a million nodes. test/cutoffs.stet times questions at that
+  size, about every edge and between removals.
 - That memory is reused. A test checks that the tours lose no blocks, and the rest is only measured
   by hand.
 
@@ -168,7 +190,7 @@ the limits are run with a lower limit or a raised count, so no test builds a gra
 `stet add` reports 26 calls of `panic` and 7 unproved guards.
 - Each `panic` checks something about the trees that isn't proved, and names it. For example, a
   tree's label is a current piece, a split's sides sum to the piece, no piece has an identifier that
-  an outage takes back, a block's id leaves its flag bit free, and a climb keeps rising. Only a bug
-  in this package could reach one, and the graph shouldn't be used afterward. The proof that calls
-  end relies on them.
+  an outage or a trial takes back, a block's id leaves its flag bit free, and a climb keeps rising.
+  Only a bug in this package could reach one, and the graph shouldn't be used afterward. The proof
+  that calls end relies on them.
 - The guards are on counters, such as `edge_count`, which would have to reach 2^56.

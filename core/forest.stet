@@ -131,7 +131,7 @@ pub fn Forest.give_id(edit self, member: u32, id: PieceId) {
   }
 }
 
-// Takes back the identifiers from one up, which an outage's splits used and its parts didn't need.
+// Takes back the identifiers from one up, which went to splits that no caller saw.
 pub fn Forest.take_back_ids(edit self, first: Size) {
   claim @has_same_edges(old self)
   claim has_same_pieces(old @pieces, @pieces) and @pieces.ids_used == first
