@@ -118,7 +118,8 @@ bench/main.stet times each call on other shapes.
 
 ## What's proved
 The claims are in connectivity.stet, on the calls that you make. Each covers the calls that don't
-panic.
+panic. This section is about the pieces and sizes as the package reports them. The next section's
+proofs tie those to the graph's real paths, and rest on code that's only tested.
 - The pieces' sizes sum to the node count, which is the number of nodes that are there, and none is
   0. `pieces()` lists each piece once.
 - An event tells the whole change to the pieces' identifiers and sizes, and adding or removing an
@@ -138,26 +139,28 @@ panic.
   largest first, the first has its identifier, and the rest have the next unused ones, with no gaps.
 - `cutoff_if_lost` fails just as `remove_edge` would, leaves the nodes and edges as they were, and
   uses no identifier. It returns none for a loop, or an edge that has a parallel one.
-- A survey finds just the bridges, with the number of nodes beyond each, and is never out of date.
+- The survey behind `cutoff_if_lost` finds just the neighbors that have no way between them through
+  other nodes. It counts the nodes beyond each such pair, and is never out of date.
 - `neighbors_of` lists just the nodes that a node has edges to, in order, with the right counts.
 - A call fails for just the reasons above, at exactly those limits, and then changes nothing.
 - Every call ends, and unless memory runs out, it can only panic as the last section says.
-- At the limits, slots, arcs and the indexes of long rows leave their flag bits free.
+- Even at the limits, no 32-bit index overflows unnoticed. Each is proved to fit, or is checked at
+  run time.
 
 ## What's proved if the tours are right
-The Euler tours aren't proved, and nor are the walks and searches of trees. These proofs assume 14
-tested claims about them, in core/forest.stet and core/layers.stet. Those say that a change gives
-the right nodes a new label and no others, that a cut counts its sides, that a hunt finds a spare
-edge between the sides if there is one, and that raising a side leaves none of its links behind.
+The code that stores and searches the forest's trees, as Euler tours, is only tested. The rules
+below are proved on the assumption that it does its job: it moves just the right nodes to another
+piece, counts both sides of a lost edge, finds a replacement edge if there is one, and moves all of
+a side up a layer. That's stated in 14 tested claims, in core/forest.stet and core/layers.stet.
 - Two nodes are reported connected exactly when a path joins them.
 - A merge is announced exactly when no path joined the edge's ends, and a split exactly when none is
   left.
 - A piece's size is the number of nodes that paths reach from any one of them.
 - After a split, one end is in each of its pieces. In an even one, the lower-numbered end's side has
   kept the identifier.
-- `cutoff_if_lost` returns none exactly when removing that edge, in its place or right after it,
-  would announce no split. Otherwise its end and sizes are that split's. That holds whether it
-  answers by a trial or from a survey, and each piece keeps its identifier, size and nodes.
+- `cutoff_if_lost` returns none exactly when removing that edge would announce no split. Otherwise
+  its end and sizes are that split's. Asking leaves each piece's identifier, size and nodes as they
+  were.
 - An account tells the whole change to the pieces' identifiers and sizes. Each part is a piece of
   that size, with nodes of just that entry's piece. A piece with no parts is gone, and one with no
   entry is as it was. That no part was left out of the account is checked on every call.
