@@ -38,3 +38,44 @@ The memory includes the caller's own lists, and 200,000 removals after the sweep
 after every 1,000 questions, a ladder took 29 s, and test/cutoffs.stet's feeder 47 s. Its mesh, peers
 and wiring took 2 to 3 s. Mending the chain's bridges as they're found, in the order of the edges,
 took 2 s.
+
+## 2027-01-07, second review, of 5ca00a7
+No bug found.
+
+### What was tried
+All of it was from outside the package, and nearly all through a copy that `stet add` made.
+- About 3,900 runs of up to 70,000 nodes, against a plain version in C++, with cuts at regular
+  strides, to meet the edges of the tours' blocks. The shapes included chains of cliques, binomial
+  trees and graphs with a few hubs. Outages were undone, nodes were replaced, nodes came and went
+  between questions, and the graph was swapped for its copy partway. Every answer matched.
+- 16,000 more such runs on a scratch copy whose blocks hold 16 in place of 64, and whose hunts have
+  almost no allowance. That makes deep trees and raises common. Every answer matched.
+- The same on the highest-numbered nodes of graphs of 300 and 600 million. A billion wasn't tried,
+  since `Graph.new` ran out of memory on this machine, as README.md warns.
+- 127,000 of those calls in JavaScript and in Wasm, with the same answers. A user's `stet run`,
+  `stet test` and `stet release` all passed, and so did the demo.
+- Ten shapes of up to about 3 million edges, among them a clique, a hypercube, a data center, a
+  power law and a mesh that's barely connected. Asking about every edge took at most 1.5 s, taking
+  the graph apart 7 s, and losing half its edges in an outage and restoring them 4 s.
+- 20,000 rounds each of five routines between two halves of 500,000 nodes, such as replacing the
+  node that joins them. The slowest took 9 s. Asking about the bridge eight times between edits was
+  slow for 17 rounds of 200,000, which took under 6 s in all.
+- 10 million peers leaving and joining a network of 50,000. It didn't slow down, and each one that
+  left held about 70 bytes, which README.md allows for.
+- "Today's calls keep their speed": bench/load.stet took 22 to 26 s and 165 MB, against 25 to 26 s
+  and the same memory before the ticket.
+
+### For the owner to decide
+**Should README.md warn that steady churn can take seven times the memory that the graph began
+with?** This is within its O(m + n log n), and the growth levels off, so it isn't counted as a bug.
+But its one figure for a graph under churn is 170 MB, and a user who planned by that could run out.
+
+The input is a million nodes and 2.5 million random edges. Each step adds a new edge and removes the
+oldest, so the count of edges stays the same. A turn is 2.5 million steps.
+
+| Where an edge goes | Once built | After 1 turn | After 7 turns | Time for a turn |
+|-|-|-|-|-|
+| To any node | 117 MB | 120 MB | 119 MB | 7 to 8 s |
+| To one of the next 30 nodes around a ring, as along a road | 120 MB | 503 MB | 821 MB | 37 to 58 s |
+
+The memory includes the caller's own queue, of about 20 MB. The slowest single removal took 0.4 s.
