@@ -1,5 +1,5 @@
 // Asks what losing an edge would cut off, at full size. The limits on time go by how long a graph
-// took to build, so that they suit any machine.
+// took to build, or to sweep with no edits, so that they suit any machine.
 import connectivity { Cutoff, Graph }
 import random
 
@@ -99,8 +99,60 @@ fn plan_and_repair(network: Network, is_shuffled: Bool) {
   )
 }
 
+// Rings of four nodes, each with one line to the next.
+fn chain_of_rings() -> List<(Int, Int)> {
+  var edges = List<(Int, Int)>()
+  for k in 0..node_count {
+    if k + 1 < node_count { edges.push((k, k + 1)) }
+    if k % 4 == 0 { edges.push((k, k + 3)) }
+  }
+
+  edges
+}
+
+fn answer_in_chain(a: Int, b: Int) -> Cutoff? {
+  if b != a + 1 or b % 4 != 0 { return none }
+  if a <= 499_995 {
+    return Cutoff { end: a, detached_size: a + 1, kept_size: 999_999 - a }
+  }
+
+  Cutoff { end: a + 1, detached_size: 999_999 - a, kept_size: a + 1 }
+}
+
+// What a planner does during a sweep.
+type Habit = only_asks | doubles_weak_lines | flaps_a_loop
+
+// Asks about each of the chain's edges, shuffled, and returns the time that it took.
+fn sweep_chain(habit: Habit, time_limit: Duration) -> ignorable Duration {
+  var rng = random.new(1), edges = chain_of_rings()
+  var (graph, _) = build(edges)
+  verify(graph.edge_count == 1_249_999, "the chain has all its edges")
+  rng.shuffle(edit edges)
+
+  began = Clock.monotonic()
+  for asked, (a, b) in edges {
+    if habit is :flaps_a_loop and asked % 1000 == 0 { graph.add_edge(0, 0) }
+    if habit is :flaps_a_loop and asked % 1000 == 500 { graph.remove_edge(0, 0) }
+    answer = graph.cutoff_if_lost(a, b)
+    verify(answer == answer_in_chain(a, b), "just the lines between rings are weak")
+    if habit is :doubles_weak_lines and answer is not none { graph.add_edge(a, b) }
+    verify(Clock.monotonic() - began < time_limit, "a planner who {habit} isn't slowed")
+  }
+
+  took = Clock.monotonic() - began
+  if habit is :doubles_weak_lines {
+    verify(graph.edge_count == 1_499_998, "each weak line was doubled")
+    verify(edges.all(((a, b)) => graph.cutoff_if_lost(a, b) is none), "no line is weak now")
+  }
+
+  Console.print("chain, {habit}: {took.ms()} ms")
+  took
+}
+
 fn main() {
   ask_along_path()
+  unedited = sweep_chain(:only_asks, 30s)
+  for habit in [Habit.doubles_weak_lines, :flaps_a_loop] { sweep_chain(habit, unedited * 10) }
   for network in Network.all {
     for is_shuffled in [false, true] { plan_and_repair(network, is_shuffled) }
   }
