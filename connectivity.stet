@@ -26,8 +26,8 @@ import ./core/pieces as register {
   keeper_first,
 }
 import ./core/reach {
-  EdgeSet, all_but, is_closed, joins, reach, reach_is_closed, reach_is_mutual, reach_stays_within,
-  same_edges_reach_same, sides_add_up, size_is_count,
+  EdgeSet, all_but, are_same_but_for_loops, is_closed, joins, reach, reach_is_closed,
+  reach_is_mutual, reach_stays_within, same_edges_reach_same, sides_add_up, size_is_count,
 }
 
 // The forest uses 32-bit indexes, of which a node can need four, and a pair of joined nodes one.
@@ -108,6 +108,11 @@ pub type Graph {
   claim @joined_pairs == @pairs.size() and @joined_pairs <= max_joined_pairs
   // A survey is never out of date.
   claim if @inquiry is :surveyed(bridges) { identical(bridges.edges, @pairs) }
+  // A survey, and the work toward one, last until two nodes get their first edge or lose their
+  // last.
+  claim every pub method except [cutoff_if_lost] {
+    if are_same_but_for_loops(@pairs, old @pairs) { identical(@inquiry, old @inquiry) }
+  }
   // A node that has left has no edges, isn't counted, and is in no piece.
   claim every node: Int {
     not @departed.has(node) or 0 <= node < @layers.pieces().numbers_used
@@ -395,6 +400,9 @@ pub fn Graph.cutoff_if_lost(edit self, a: Int, b: Int) -> Cutoff? fails Problem 
   claim if fails { identical(self, before) }
   claim if succeeds { @looks_like(before) }
   claim if succeeds and (a == b or before.multiplicity(a, b) > 1) { result is none }
+
+  // While there's a survey, a question makes no trial and no other survey.
+  claim if before.inquiry is :surveyed(_) { identical(self, before) }
 
   // `remove_edge` claims the same of its split, whether that's in place of this call or after it.
   claim if succeeds and @is_trusted() {

@@ -11,6 +11,10 @@ pub spec fn all_but(edges: EdgeSet, a: u32, b: u32) -> EdgeSet {
   edges.without((min(a, b), max(a, b)))
 }
 
+pub spec fn are_same_but_for_loops(these: EdgeSet, those: EdgeSet) -> Bool {
+  every a: u32, b: u32 { a == b or joins(these, a, b) == joins(those, a, b) }
+}
+
 // No edge leaves the set.
 pub spec fn is_closed(edges: EdgeSet, set: NodeSet) -> Bool {
   every a: u32, b: u32 { not joins(edges, a, b) or set.has(a) == set.has(b) }

@@ -149,11 +149,59 @@ fn sweep_chain(habit: Habit, time_limit: Duration) -> ignorable Duration {
   took
 }
 
+// Adds a loop or a parallel edge, or takes away some that it added, singly or in an outage.
+fn draw_edit(
+  edit graph: Graph,
+  edges: [(Int, Int)],
+  edit added: List<(Int, Int)>,
+  edit rng: random.Rng,
+) {
+  (a, b) = edges[rng.below(edges.size)]
+  if added.size < 1000 {
+    edge = if rng.chance(0.5) { (a, a) } else { (b, a) }
+    graph.add_edge(edge.0, edge.1)
+    added.push(edge)
+  } else if rng.chance(0.5) {
+    (c, d) = added.swap_remove(rng.below(added.size))
+    graph.remove_edge(c, d)
+  } else {
+    graph.apply_outage(
+      [],
+      List.filled_by(rng.below(4), _ => added.swap_remove(rng.below(added.size))),
+    )
+  }
+}
+
+// Loops and parallel edges come and go during a sweep, about once in so many questions.
+fn plan_amid_edits(network: Network, questions_per_edit: Size) {
+  var rng = random.new(1), edges = edges_of(network, edit rng), added = List<(Int, Int)>()
+  var (graph, building) = build(edges)
+  rng.shuffle(edit edges)
+
+  var unedited = copy graph
+  answers = edges.map(((a, b)) => unedited.cutoff_if_lost(a, b))
+  for _ in 0..1000 { draw_edit(edit graph, edges, edit added, edit rng) }
+
+  began = Clock.monotonic()
+  for at, (a, b) in edges {
+    if rng.below(questions_per_edit) == 0 { draw_edit(edit graph, edges, edit added, edit rng) }
+    expected = if graph.edges_between(a, b) == 1 { answers[at] } else { none }
+    verify(graph.cutoff_if_lost(a, b) == expected, "an edit changes only its own line's answer")
+    verify(Clock.monotonic() - began < building * 100, "a sweep amid such edits takes seconds")
+  }
+
+  took = Clock.monotonic() - began
+  Console.print(
+    "{network}, an edit in {questions_per_edit}: {took.ms()} ms, after {building.ms()} to build"
+  )
+}
+
 fn main() {
   ask_along_path()
   unedited = sweep_chain(:only_asks, 30s)
   for habit in [Habit.doubles_weak_lines, :flaps_a_loop] { sweep_chain(habit, unedited * 10) }
   for network in Network.all {
     for is_shuffled in [false, true] { plan_and_repair(network, is_shuffled) }
+    for questions_per_edit in [1, 1000] { plan_amid_edits(network, questions_per_edit) }
   }
 }
