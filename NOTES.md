@@ -31,12 +31,13 @@ its number of slow removals is fine.
     and may walk a tree of at most 16 nodes.
 13. Listing a node's neighbors takes time by that node's edges alone.
 14. Asking what losing an edge would cut off gives nothing exactly when removing that edge right
-    then would announce no split. Otherwise its end and its sizes are those of that split. It fails
-    just as that removal would.
+    then would announce no split, whatever edits came before. Otherwise its end and its sizes are
+    those of that split. It fails just as that removal would.
 15. Asking changes no other call's answer. The edge stays, and no identifier is used.
-16. Asking about each edge in turn, in any order, takes seconds at a million nodes. A question
-    goes through the whole graph only once the work of those since its edges last changed has paid
-    for that.
+16. Asking about each edge in turn, in any order, takes seconds at a million nodes, however many
+    loops and parallel edges come and go in between, singly or in outages that take nothing else. A
+    question goes through the whole graph only once that's paid for by the work of the questions
+    since two nodes last got their first edge or lost their last.
 
 ## Other rules
 - In an outage's ties, a node has lost an edge even if that was a loop or one of several parallel

@@ -26,8 +26,9 @@ import ./core/pieces as register {
   keeper_first,
 }
 import ./core/reach {
-  EdgeSet, all_but, are_same_but_for_loops, is_closed, joins, reach, reach_is_closed,
-  reach_is_mutual, reach_stays_within, same_edges_reach_same, sides_add_up, size_is_count,
+  EdgeSet, all_but, are_same_but_for_loops, is_closed, joins, loops_change_no_side, reach,
+  reach_is_closed, reach_is_mutual, reach_stays_within, same_edges_reach_same, sides_add_up,
+  size_is_count,
 }
 
 // The forest uses 32-bit indexes, of which a node can need four, and a pair of joined nodes one.
@@ -106,8 +107,8 @@ pub type Graph {
   claim every pair: Pair { @pairs.has(pair) == (@edges.count_of(pair) > 0) }
   claim @edge_count == @edges.size
   claim @joined_pairs == @pairs.size() and @joined_pairs <= max_joined_pairs
-  // A survey is never out of date.
-  claim if @inquiry is :surveyed(bridges) { identical(bridges.edges, @pairs) }
+  // A survey is never out of date. Loops make no difference to it.
+  claim if @inquiry is :surveyed(bridges) { are_same_but_for_loops(bridges.edges, @pairs) }
   // A survey, and the work toward one, last until two nodes get their first edge or lose their
   // last.
   claim every pub method except [cutoff_if_lost] {
@@ -229,10 +230,13 @@ pub fn Graph.add_edge(edit self, a: Int, b: Int) -> ignorable Merge? fails Probl
   if is_new and @joined_pairs >= max_joined_pairs { fail :too_many_edges }
   @joined_pairs += Int(is_new)
   @edge_count += 1
-  @inquiry = :tried(0)
   @edges = proof_only(@edges + [(low, high)])
   @pairs = proof_only(@pairs.with_key((low, high)))
-  if is_new and a != b { return @layers.add_edge(low, high) }
+  if is_new and a != b {
+    prove joins(@pairs, low, high) and not joins(before.pairs, low, high)
+    @inquiry = :tried(0)
+    return @layers.add_edge(low, high)
+  }
 
   @extras.get_or_insert((low, high), 0) += 1
   @had_extras.add(low)
@@ -292,7 +296,6 @@ pub fn Graph.remove_edge(edit self, a: Int, b: Int) -> ignorable Split? fails Pr
   prove @pairs.without((low, high)).size() >= 0
   if @had_extras.has(low) and edit @extras.get((low, high)) is some(count) {
     @edge_count -= 1
-    @inquiry = :tried(0)
     @edges = proof_only(without_one(@edges, (low, high)))
     count -= 1
     if count == 0 {

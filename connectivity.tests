@@ -152,7 +152,7 @@ test "on a small graph the first question is a trial, and the second makes a sur
   }
 }
 
-test "a survey lasts until an edge comes or goes" {
+test "a survey lasts until two nodes get their first edge or lose their last" {
   var graph = graph_of(5, [(0, 1), (1, 2), (2, 3), (2, 3)])
   for _ in 0..2 { _ = graph.cutoff_if_lost(0, 1) }
   graph.remove_node(4)
@@ -160,11 +160,17 @@ test "a survey lasts until an edge comes or goes" {
   expect graph.cutoff_if_lost(0, 1) == Cutoff { end: 0, detached_size: 1, kept_size: 3 }
   expect graph.is_surveyed()
 
+  for (a, b) in [(0, 1), (1, 1), (2, 2), (2, 2)] { graph.add_edge(a, b) }
+  for (a, b) in [(2, 3), (1, 1)] { graph.remove_edge(a, b) }
+  graph.apply_outage([], [(2, 2), (1, 0), (2, 2)])
+  graph.add_edge(2, 3)
+  expect graph.is_surveyed()
+
   match each(0..5) {
     0 => graph.add_edge(0, node)
-    1 => graph.add_edge(0, 1)
+    1 => graph.add_edge(0, 2)
     2 => graph.remove_edge(1, 2)
-    3 => graph.remove_edge(2, 3)
+    3 => graph.apply_outage([], [(2, 3), (2, 3)])
     else => graph.remove_node(3)
   }
 

@@ -4,11 +4,13 @@
 // keeps changing. But trying every edge of a long chain of rings would raise it through all the
 // layers, which takes over a minute at a million nodes, and slows later calls. So once the trials'
 // work is in proportion to the graph, a survey finds all of its bridges. That has the answers until
-// an edge comes or goes.
+// two nodes get their first edge or lose their last. It doesn't see loops or parallel edges, since
+// they change no answer but their own pair's, which a question gets by counting that pair's edges.
 
 part of connectivity
 
-// What the questions have done since the edges last changed. The trials' work is in hunts' steps.
+// What the questions have done since the layers' edges changed. The trials' work is in hunts'
+// steps.
 type Inquiry = tried(Int) | surveyed(Bridges)
 
 // What a trial counts for, besides its hunts.
@@ -29,10 +31,12 @@ fn Graph.survey_if_due(edit self) {
 }
 
 fn Graph.cutoff_in(self, bridges: Bridges, a: u32, b: u32) -> Cutoff? {
-  proved require identical(bridges.edges, @pairs) and @multiplicity(a, b) == 1 and a != b
+  proved require are_same_but_for_loops(bridges.edges, @pairs)
+  proved require @multiplicity(a, b) == 1 and a != b
   claim if @is_trusted() { as_loss(result) == @loss(a, b) }
 
   proof if @is_trusted() { sides_make_piece(self, a, b) }
+  proof loops_change_no_side(bridges.edges, @pairs, a, b)
   (near, far) = if bridges.size_beyond(a, b) is none { (b, a) } else { (a, b) }
   beyond = try bridges.size_beyond(near, far)
   rest = @register().size_apart_from(beyond, @tree_of(near))

@@ -99,6 +99,7 @@ fn Graph.carry_out(edit self, leaving: Set<u32>, losses: Losses) -> List<Breakup
       or @multiplicity(a, b) == before.multiplicity(a, b) - lost(losses, a, b)
   }
 
+  claim @has_kept_inquiry(before)
   claim if succeeds { before.is_in_order(result, @ids_used()) }
   claim every id: PieceId {
     Int(id) >= before.ids_used()
@@ -173,6 +174,7 @@ fn Graph.by_piece(self, nodes: [u32]) -> List<Hit> {
 fn Graph.remove_edges(edit self, losses: Losses) fails Problem {
   proved require @can_lose(losses)
   claim succeeds and @is_parted_from(old self, losses)
+  claim @has_kept_inquiry(old self)
   claim every a: u32, b: u32 {
     @multiplicity(a, b) == (old self).multiplicity(a, b) - lost(losses, a, b)
   }
@@ -184,6 +186,7 @@ fn Graph.remove_edges(edit self, losses: Losses) fails Problem {
   var order = CutOrder.new(@layers.spanning(), links)
   loop {
     invariant @is_parted_from(start, losses) and @has_cut_only(links, kept)
+    invariant @has_kept_inquiry(start)
     decreases @edge_count
 
     (a, b) = order.next(@layers.spanning(), links) else break
@@ -194,6 +197,7 @@ fn Graph.remove_edges(edit self, losses: Losses) fails Problem {
   // The order leaves out the links of small trees.
   for done, (low, high) in links {
     invariant @is_parted_from(start, losses) and @has_cut_only(links, kept)
+    invariant @has_kept_inquiry(start)
     invariant every i in 0..done { @multiplicity(links[i].0, links[i].1) == 0 }
 
     if @edges_between(low, high) > 0 { @lose_edge(low, high, start, proof_only(losses)) }
@@ -205,6 +209,7 @@ fn Graph.remove_all_but_links(edit self, losses: Losses, start: ProofOnly<Graph>
     fails Problem {
   proved require @can_lose(losses) and identical(self, start)
   claim succeeds and @is_parted_from(start, losses) and start.loses_all_of(result, losses)
+  claim @has_kept_inquiry(start)
   claim succeeds and every a: u32, b: u32 {
     @multiplicity(a, b)
       == start.multiplicity(a, b) - lost(losses, a, b) + Int(result.has(sorted(a, b)))
@@ -213,6 +218,7 @@ fn Graph.remove_all_but_links(edit self, losses: Losses, start: ProofOnly<Graph>
   var links = List<Pair>()
   for (low, high), count in losses {
     invariant @is_parted_from(start, losses) and start.loses_all_of(links, losses)
+    invariant @has_kept_inquiry(start)
     invariant every link in links { not _rest.has(link) }
     invariant every a: u32, b: u32 {
       @multiplicity(a, b)
@@ -226,6 +232,7 @@ fn Graph.remove_all_but_links(edit self, losses: Losses, start: ProofOnly<Graph>
     if is_cut { links.push((low, high)) }
     for done in 0..count - Int(is_cut) {
       invariant @is_parted_from(start, losses) and @has_changed_by(-done, low, high, before)
+      invariant @has_kept_inquiry(start)
 
       @lose_edge(low, high, start, proof_only(losses))
     }
@@ -237,8 +244,9 @@ fn Graph.remove_all_but_links(edit self, losses: Losses, start: ProofOnly<Graph>
 fn Graph.lose_edge(edit self, a: u32, b: u32, start: ProofOnly<Graph>, losses: ProofOnly<Losses>)
     fails Problem {
   proved require @is_parted_from(start, losses) and losses.has(sorted(a, b))
-  proved require @multiplicity(a, b) > 0
+  proved require @multiplicity(a, b) > 0 and @has_kept_inquiry(start)
   claim succeeds and @is_parted_from(start, losses) and @has_changed_by(-1, a, b, old self)
+  claim @has_kept_inquiry(start) by { loss_keeps_inquiry(start, old self, self, a, b) }
 
   @remove_edge(a, b)
 }

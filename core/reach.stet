@@ -47,12 +47,24 @@ pub proof fn reach_is_mutual(edges: EdgeSet, a: u32, b: u32) {
 }
 
 pub proof fn same_edges_reach_same(these: EdgeSet, those: EdgeSet, from: u32) {
-  require every a: u32, b: u32 { joins(these, a, b) == joins(those, a, b) }
+  require are_same_but_for_loops(these, those)
   claim reach(these, from) == reach(those, from)
   claim reach(these, from).size() == reach(those, from).size()
 
   reach_stays_within(these, from, reach(those, from))
   reach_stays_within(those, from, reach(these, from))
+}
+
+// Loops make no difference to what each end of an edge reaches without it.
+pub proof fn loops_change_no_side(these: EdgeSet, those: EdgeSet, a: u32, b: u32) {
+  require are_same_but_for_loops(these, those)
+  claim reach(all_but(these, a, b), a) == reach(all_but(those, a, b), a)
+  claim reach(all_but(these, a, b), b) == reach(all_but(those, a, b), b)
+  claim reach(all_but(these, a, b), a).size() == reach(all_but(those, a, b), a).size()
+  claim reach(all_but(these, a, b), b).size() == reach(all_but(those, a, b), b).size()
+
+  same_edges_reach_same(all_but(these, a, b), all_but(those, a, b), a)
+  same_edges_reach_same(all_but(these, a, b), all_but(those, a, b), b)
 }
 
 // The two sides of a bridge share no node, and together are all that either end reaches.

@@ -86,6 +86,26 @@ spec fn Graph.is_parted_from(self, start: Graph, losses: Losses) -> Bool {
     })
 }
 
+// The questions' work stands, unless two nodes have lost their last edge.
+spec fn Graph.has_kept_inquiry(self, start: Graph) -> Bool {
+  is_within(@pairs, start.pairs)
+    and (identical(@inquiry, start.inquiry) or not are_same_but_for_loops(@pairs, start.pairs))
+}
+
+spec fn is_within(these: EdgeSet, those: EdgeSet) -> Bool {
+  every a: u32, b: u32 { not joins(these, a, b) or joins(those, a, b) }
+}
+
+proof fn loss_keeps_inquiry(start: Graph, before: Graph, after: Graph, a: u32, b: u32) {
+  require before.has_kept_inquiry(start) and after.has_changed_by(-1, a, b, before)
+  require identical(after.inquiry, before.inquiry)
+    or not are_same_but_for_loops(after.pairs, before.pairs)
+  claim after.has_kept_inquiry(start)
+
+  pairs_are_edges(before)
+  pairs_are_edges(after)
+}
+
 // Each is of a different piece, and has its size.
 spec fn Graph.are_sides(self, sides: [Side]) -> Bool {
   (every side in sides {

@@ -70,3 +70,52 @@ test "a question uses no identifier, however many have been used" {
     graph.add_edge(last - 1, last)
   }
 }
+
+// Asks about every edge often enough that the answers come from a survey.
+fn surveyed_graph_of(node_count: Int, edges: [(Int, Int)]) -> Graph {
+  var graph = graph_of(node_count, edges)
+  for _ in 0..10 {
+    for (a, b) in edges { _ = graph.cutoff_if_lost(a, b) }
+  }
+
+  graph
+}
+
+test "after a sweep, a weak line's answer follows a parallel edge and a way around" {
+  rings = [(0, 1), (1, 2), (2, 3), (3, 0), (4, 5), (5, 6), (6, 7), (7, 4), (3, 4)]
+  var graph = surveyed_graph_of(8, rings)
+  expect graph.cutoff_if_lost(3, 4) == cutoff(4, 4, 4)
+  graph.add_edge(3, 4)
+  expect graph.cutoff_if_lost(3, 4) is none
+  graph.remove_edge(3, 4)
+  expect graph.cutoff_if_lost(3, 4) == cutoff(4, 4, 4)
+  graph.add_edge(0, 7)
+  expect graph.cutoff_if_lost(3, 4) is none
+  graph.remove_edge(3, 4)
+  expect refusal(edit graph, 3, 4) == "there is no edge between nodes 3 and 4"
+  expect graph.cutoff_if_lost(0, 7) == cutoff(7, 4, 4)
+}
+
+test "after a sweep, the answers follow an outage of a loop and a parallel edge" {
+  var graph = surveyed_graph_of(5, [(0, 1), (0, 1), (1, 2), (2, 3), (3, 4), (4, 4)])
+  expect graph.cutoff_if_lost(0, 1) is none
+  expect graph.cutoff_if_lost(1, 2) == cutoff(1, 2, 3)
+  expect graph.apply_outage([], [(0, 1), (4, 4)]).is_empty()
+  expect graph.cutoff_if_lost(0, 1) == cutoff(0, 1, 4)
+  expect refusal(edit graph, 4, 4) == "there is no edge between nodes 4 and 4"
+  graph.apply_outage([], [(0, 1)])
+  expect graph.cutoff_if_lost(1, 2) == cutoff(1, 1, 3)
+  expect graph.cutoff_if_lost(2, 3) == cutoff(3, 2, 2)
+}
+
+test "after a sweep, the answers follow an outage of both of a pair's edges, and a new node" {
+  var graph = surveyed_graph_of(4, [(0, 1), (1, 2), (1, 2), (2, 3)])
+  expect graph.cutoff_if_lost(0, 1) == cutoff(0, 1, 3)
+  graph.apply_outage([], [(1, 2), (2, 1)])
+  expect graph.cutoff_if_lost(0, 1) == cutoff(1, 1, 1)
+  expect graph.add_node() == 4
+  graph.add_edge(4, 4)
+  expect graph.cutoff_if_lost(4, 4) is none
+  graph.add_edge(3, 4)
+  expect graph.cutoff_if_lost(2, 3) == cutoff(2, 1, 2)
+}

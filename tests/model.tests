@@ -311,6 +311,28 @@ test "questions among other steps on a small graph get the plain version's answe
   }
 }
 
+// Most of these edits leave a survey standing, and some take a pair's last edge.
+test "questions amid loops and parallel edges get the plain version's answers" (seed: u32) {
+  var both = Both.new(8), rng = random.new(seed)
+  for _ in 0..9 { both.add_edge(rng.below(8), rng.below(8)) }
+  for _ in 0..40 {
+    (a, b) = rng.choice(both.edges) else return
+    match rng.below(5) {
+      0 => both.add_edge(a, a)
+      1 | 2 => both.add_edge(b, a)
+      3 => both.remove_edge_at(rng.below(both.edges.size))
+      else =>
+        both.apply_outage([], List.filled_by(1 + rng.below(2), _ => both.draw_listing(edit rng)))
+    }
+
+    both.ask(a, b)
+    (c, d) = both.draw_listing(edit rng)
+    both.ask(c, d)
+  }
+
+  both.expect_same_pieces()
+}
+
 test "a complete graph of four nodes can lose its edges in any order" {
   var both = Both.new(4)
   for a in 0..4 {
