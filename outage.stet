@@ -197,7 +197,6 @@ fn Graph.remove_edges(edit self, losses: Losses) fails Problem {
   // The order leaves out the links of small trees.
   for done, (low, high) in links {
     invariant @is_parted_from(start, losses) and @has_cut_only(links, kept)
-    invariant @has_kept_inquiry(start)
     invariant every i in 0..done { @multiplicity(links[i].0, links[i].1) == 0 }
 
     if @edges_between(low, high) > 0 { @lose_edge(low, high, start, proof_only(losses)) }
@@ -218,7 +217,6 @@ fn Graph.remove_all_but_links(edit self, losses: Losses, start: ProofOnly<Graph>
   var links = List<Pair>()
   for (low, high), count in losses {
     invariant @is_parted_from(start, losses) and start.loses_all_of(links, losses)
-    invariant @has_kept_inquiry(start)
     invariant every link in links { not _rest.has(link) }
     invariant every a: u32, b: u32 {
       @multiplicity(a, b)
@@ -232,7 +230,6 @@ fn Graph.remove_all_but_links(edit self, losses: Losses, start: ProofOnly<Graph>
     if is_cut { links.push((low, high)) }
     for done in 0..count - Int(is_cut) {
       invariant @is_parted_from(start, losses) and @has_changed_by(-done, low, high, before)
-      invariant @has_kept_inquiry(start)
 
       @lose_edge(low, high, start, proof_only(losses))
     }

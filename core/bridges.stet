@@ -146,6 +146,8 @@ fn Search.enter(edit self, layers: Layers, node: u32) {
   @next_rank += 1
   @path.push(Visit { node, lowest, ahead })
   proof ways_back_stay(@edges, old @ranks, @ranks)
+
+  // The new node's `lowest` is its own rank, or that of a way back from it.
   proof own_ways_back(@edges, @ranks, previous else unranked, node)
 
   // Only the new node's edges are new ways back.
