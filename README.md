@@ -67,6 +67,25 @@ demo/main.stet is a longer example, which watches a power grid in a storm.
 - It edits the graph as it works, so it needs a `var` or an `edit` parameter, as `remove_edge` does.
   But no other call's answer changes, and it uses no identifier.
 
+### Editing during a sweep
+A sweep asks about each edge in turn. Its answers are right whatever is edited between the
+questions, but some edits can make it over 100 times slower.
+- **These don't slow it:** adding a loop, a parallel edge or a node, and removing a loop or an edge
+  that has a parallel one, by itself or in an outage that takes nothing else.
+- **These do, wherever in the graph they are:** adding the first edge between two different nodes,
+  and removing their last, whether by `remove_edge`, in an outage, or because one of them leaves.
+  **Note them as you go, and make them after the sweep.**
+
+For example, a chain of rings with a million nodes has 1,249,999 edges, and 249,999 are weak lines,
+whose loss would cut something off. This is a sweep of it in shuffled order, with the command that
+repeats it (see [Memory](#memory)).
+
+| Each weak line gets | Time | Peak memory | Command |
+|-|-|-|-|
+| A parallel edge, as it's found | 0.3 s | 120 MB | `tmp/memory sweep double` |
+| A new edge around it, as it's found | About 60 s | 670 MB | `tmp/memory sweep bypass` |
+| A new edge around it, after the sweep | 0.3 s | 120 MB | `tmp/memory sweep bypass_afterward` |
+
 ## Outages
 - A node takes all its edges with it, and leaves once however often it's listed. Each listing of an
   edge removes one edge between its ends, even if an end is leaving too.
@@ -105,16 +124,21 @@ a million with four million edges in about 1 s, one call each. `neighbors_of` ta
 for d neighbors, plus a look at each layer.
 
 `cutoff_if_lost` (cutoff.stet) removes the edge and puts it back, and costs as much as that. Once
-such trials have done work in proportion to the graph, with no edge added or removed between them,
-it surveys the whole graph for bridges (core/bridges.stet), in O(n + m) time. The next questions
-look their answers up, until an edge comes or goes. So asking about every edge of a mesh, a peer
-network or some wiring of a million nodes takes under 2 s, in the order that they were added or
-shuffled. In those, a survey needs up to about 75 bytes a node. It keeps only the bridges.
+such trials have done work in proportion to the graph, it surveys the whole graph for bridges
+(core/bridges.stet), in O(n + m) time, and the next questions look their answers up. When two
+different nodes get their first edge or lose their last, the survey is dropped and the trials start
+again from nothing. So asking about every edge of a mesh, a peer network or some wiring of a million
+nodes takes under 2 s, in the order that they were added or shuffled. In those, a survey needs up to
+about 75 bytes a node. It keeps only the bridges.
 
 bench/load.stet builds, churns and takes apart a mesh, a peer network and some wiring, once at a
 million nodes and a hundred times at 10,000. On one core of a shared server it takes 17 to 22 s, and
 its memory peaks at 170 MB. To run it, use `stet build bench/load.stet -o tmp/load`, then `tmp/load`.
 bench/main.stet times each call on other shapes.
+
+### Memory
+To repeat a measurement, use `stet build bench/memory.stet -o tmp/memory`, and then its command. The
+peaks include that program's own lists, of up to 20 MB.
 
 ## What's proved
 The claims are in connectivity.stet, on the calls that you make. Each covers the calls that don't
@@ -141,6 +165,9 @@ proofs tie those to the graph's real paths, and rest on code that's only tested.
   uses no identifier. It returns none for a loop, or an edge that has a parallel one.
 - The survey behind `cutoff_if_lost` finds just the neighbors that have no way between them through
   other nodes. It counts the nodes beyond each such pair, and is never out of date.
+- A survey lasts until two different nodes get their first edge or lose their last. No other edit,
+  alone or in an outage, drops it or sets back the trials' work toward one, and nor does a question
+  drop it. How long a sweep takes is only tested.
 - `neighbors_of` lists just the nodes that a node has edges to, in order, with the right counts.
 - A call fails for just the reasons above, at exactly those limits, and then changes nothing.
 - Every call ends, and unless memory runs out, it can only panic as the last section says.
@@ -181,7 +208,7 @@ a side up a layer. That's stated in 14 tested claims, in core/forest.stet and co
   amid other removals. test/large.stet times a flapping bridge and a hub's failover.
   test/hunts.stet also checks that outages don't search the largest part, and test/outages.stet
   times them, and lists of neighbors, at a million nodes. test/cutoffs.stet times questions at that
-  size, about every edge and between removals.
+  size, about every edge, between removals, and while loops and parallel edges come and go.
 - That memory is reused. A test checks that the tours lose no blocks, and the rest is only measured
   by hand.
 

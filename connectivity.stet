@@ -404,7 +404,7 @@ pub fn Graph.cutoff_if_lost(edit self, a: Int, b: Int) -> Cutoff? fails Problem 
   claim if succeeds { @looks_like(before) }
   claim if succeeds and (a == b or before.multiplicity(a, b) > 1) { result is none }
 
-  // While there's a survey, a question makes no trial and no other survey.
+  // A question leaves a survey as it is, and so makes no trial while there is one.
   claim if before.inquiry is :surveyed(_) { identical(self, before) }
 
   // `remove_edge` claims the same of its split, whether that's in place of this call or after it.
