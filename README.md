@@ -57,7 +57,8 @@ demo/main.stet is a longer example, which watches a power grid in a storm.
   that have left, and edges between four billion pairs. `Graph.new` takes a `NodeCount`, so check a
   number from outside with `NodeCount.of`.
 - Memory is likely to run out before those limits, which stops the program. A node needs about 48
-  bytes before it has any edges, so put a limit of your own on a count from outside.
+  bytes before it has any edges, and [can come to need far more](#memory), so put a limit of your
+  own on a count from outside.
 
 ## Asking what losing an edge would cut off
 - `cutoff_if_lost` gives the split that `remove_edge` would announce right then, and fails as that
@@ -133,12 +134,33 @@ about 75 bytes a node. It keeps only the bridges.
 
 bench/load.stet builds, churns and takes apart a mesh, a peer network and some wiring, once at a
 million nodes and a hundred times at 10,000. On one core of a shared server it takes 17 to 22 s, and
-its memory peaks at 170 MB. To run it, use `stet build bench/load.stet -o tmp/load`, then `tmp/load`.
-bench/main.stet times each call on other shapes.
+its memory peaks at 170 MB, but other graphs of that size reach 1,000 MB under churn, as below. To
+run it, use `stet build bench/load.stet -o tmp/load`, then `tmp/load`. bench/main.stet times each
+call on other shapes.
 
 ### Memory
+**Plan on 1,000 bytes for each node, plus 200 for each edge.** Count the nodes that have left too,
+and the most edges that there are at once. That figure is measured, and not proved. It covers the
+runs below, for which it gives 1,500 MB, and the slow sweep above, for which it gives 1,300 MB. It
+was measured at up to a million nodes, and a larger graph can have more layers, so measure yours.
+
+A graph that's long and thin, with each edge joining nearby nodes as along a road, grows under
+steady churn even though its count of edges doesn't. A lost edge there often has a large side and
+few replacements, so the hunts raise most nodes through several layers, each of which takes memory.
+The growth slows, but was still going on after 35 turns.
+
+These runs have a million nodes around a ring, and 2.5 million edges from random nodes. Each step
+adds another such edge and removes the oldest, and a turn is 2.5 million steps.
+
+| Each edge goes to | Turns | Time for a turn | Peak memory | Command |
+|-|-|-|-|-|
+| Any node | 7 | 5 to 6 s | 125 MB | `tmp/memory churn 999999 7` |
+| One of the next 30 | 7 | 25 to 45 s | 890 MB | `tmp/memory churn 30 7` |
+| One of the next 30 | 35 | About 45 s, later on | 1,050 MB | `tmp/memory churn 30 35` |
+
 To repeat a measurement, use `stet build bench/memory.stet -o tmp/memory`, and then its command. The
-peaks include that program's own lists, of up to 20 MB.
+peaks include that program's own lists, of about 20 MB. It fails if one is above the figure to plan
+by.
 
 ## What's proved
 The claims are in connectivity.stet, on the calls that you make. Each covers the calls that don't
@@ -210,7 +232,7 @@ a side up a layer. That's stated in 14 tested claims, in core/forest.stet and co
   times them, and lists of neighbors, at a million nodes. test/cutoffs.stet times questions at that
   size, about every edge, between removals, and while loops and parallel edges come and go.
 - That memory is reused. A test checks that the tours lose no blocks, and the rest is only measured
-  by hand.
+  by hand, with bench/memory.stet.
 
 tests/model.tests compares the answers with a plain version that searches again after each change,
 and test/large.stet and test/outages.stet check larger graphs against a union-find. The refusals at

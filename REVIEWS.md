@@ -39,6 +39,9 @@ after every 1,000 questions, a ladder took 29 s, and test/cutoffs.stet's feeder 
 and wiring took 2 to 3 s. Mending the chain's bridges as they're found, in the order of the edges,
 took 2 s.
 
+The owner has decided: loops and parallel edges mustn't slow a sweep, and README.md warns of the
+edits that may.
+
 ## 2027-01-07, second review, of 5ca00a7
 No bug found.
 
@@ -79,3 +82,5 @@ oldest, so the count of edges stays the same. A turn is 2.5 million steps.
 | To one of the next 30 nodes around a ring, as along a road | 120 MB | 503 MB | 821 MB | 37 to 58 s |
 
 The memory includes the caller's own queue, of about 20 MB. The slowest single removal took 0.4 s.
+
+The owner has decided: that cost is acceptable, and README.md gives it, with a figure to plan by.

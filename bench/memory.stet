@@ -1,8 +1,13 @@
 // Measures the time and the peak memory of a long churn, or of a sweep that mends weak lines. A
-// process has only one peak, so it makes one run at a time.
+// process has only one peak, so it makes one run at a time. It exits with 1 if that peak is above
+// README.md's figure to plan by.
 import connectivity { Graph }
 import random
 import unix
+
+// README.md's figure to plan by.
+const bytes_per_node = 1000
+const bytes_per_edge = 200
 
 const node_count = 1_000_000
 const churned_edges = 2_500_000
@@ -93,8 +98,9 @@ fn main() -> u8 {
     else => return usage()
   }
 
-  Console.print("{graph.node_count()} nodes and {graph.edge_count} edges")
-  0
+  planned = bytes_per_node * graph.node_count() + bytes_per_edge * graph.edge_count
+  Console.print("the figure to plan by is {planned / 1_000_000} MB")
+  u8(peak_bytes() > planned)
 }
 
 fn usage() -> u8 {
