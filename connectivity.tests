@@ -1,9 +1,12 @@
+// Tests of the plain calls, and those that need a graph's private fields. The tests in tests/ share
+// the helpers that are marked `pub`.
+
 // Makes an empty graph whose hunts start raising edges sooner, so that small tests fill its layers.
 pub fn graph_with_patience(patience: u16) -> Graph { Graph { layers: Layers.new(0, patience) } }
 
-fn piece(id: Int, size: Size) -> Piece { Piece { id: PieceId(id), size } }
+pub fn piece(id: Int, size: Size) -> Piece { Piece { id: PieceId(id), size } }
 
-fn graph_of(node_count: NodeCount, edges: [(Int, Int)]) -> Graph {
+pub fn graph_of(node_count: NodeCount, edges: [(Int, Int)]) -> Graph fails Problem {
   var graph = Graph.new(node_count)
   for (a, b) in edges { graph.add_edge(a, b) }
   graph

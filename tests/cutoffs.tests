@@ -1,11 +1,5 @@
 // Worked cases of asking what losing an edge would cut off.
-import ../connectivity { Cutoff, Graph, Piece, PieceId }
-
-fn graph_of(node_count: Int, edges: [(Int, Int)]) -> Graph {
-  var graph = Graph.new(node_count)
-  for (a, b) in edges { graph.add_edge(a, b) }
-  graph
-}
+import ../connectivity { Cutoff, Graph, graph_of, piece }
 
 fn cutoff(end: Int, detached_size: Size, kept_size: Size) -> Cutoff {
   Cutoff { end, detached_size, kept_size }
@@ -66,7 +60,7 @@ test "a question uses no identifier, however many have been used" {
     pieces = graph.pieces()
     expect graph.cutoff_if_lost(last - 1, last) == cutoff(last, 1, last)
     expect graph.pieces() == pieces
-    expect graph.remove_edge(last - 1, last)?.detached == Piece { id: PieceId(next_id), size: 1 }
+    expect graph.remove_edge(last - 1, last)?.detached == piece(next_id, 1)
     graph.add_edge(last - 1, last)
   }
 }

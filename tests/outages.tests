@@ -1,11 +1,5 @@
 // Worked cases of outages, and of what's left after a node has gone.
-import ../connectivity { Breakup, Graph, Neighbor, Piece, PieceId, Problem }
-
-fn graph_of(node_count: Int, edges: [(Int, Int)]) -> Graph {
-  var graph = Graph.new(node_count)
-  for (a, b) in edges { graph.add_edge(a, b) }
-  graph
-}
+import ../connectivity { Breakup, Graph, Neighbor, Piece, PieceId, Problem, graph_of }
 
 fn shown(piece: Piece) -> Text { "{piece.id}:{piece.size}" }
 
