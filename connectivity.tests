@@ -43,6 +43,16 @@ test "in an even split, the side of the lower-numbered end keeps the identifier"
   expect graph.piece_of(2).id == PieceId(0) and graph.piece_of(3).id == PieceId(4)
 }
 
+test "in an even merge, the older piece keeps its identifier, though it has the higher node" {
+  var graph = graph_of(4, [(1, 2), (0, 1)])
+  expect graph.remove_edge(0, 1) == Split { kept: piece(1, 2), detached: piece(4, 1) }
+  expect graph.add_edge(0, 3) == Merge { kept: piece(3, 2), absorbed: piece(4, 1) }
+  expect graph.piece_of(0) == piece(3, 2)
+  for id in [PieceId(0), PieceId(4)] {
+    expect graph.size_of(id) is none and graph.nodes_in(id) is none
+  }
+}
+
 test "no split is announced while there's a way around" {
   ring = [(0, 1), (1, 2), (2, 3), (3, 0)]
   var graph = graph_of(4, ring)

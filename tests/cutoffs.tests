@@ -1,5 +1,5 @@
 // Worked cases of asking what losing an edge would cut off.
-import ../connectivity { Cutoff, Graph, graph_of, piece }
+import ../connectivity { Breakup, Cutoff, Graph, Merge, PieceId, Split, graph_of, piece }
 
 fn cutoff(end: Int, detached_size: Size, kept_size: Size) -> Cutoff {
   Cutoff { end, detached_size, kept_size }
@@ -65,6 +65,16 @@ test "a question uses no identifier, however many have been used" {
   }
 }
 
+test "a question after an outage and a merge brings back no retired identifier" {
+  var graph = graph_of(5, [(0, 1), (1, 2), (2, 3), (3, 4)])
+  expect graph.remove_node(2)
+    == [Breakup { before: piece(0, 5), parts: [piece(0, 2), piece(5, 2)] }]
+  expect graph.add_edge(4, 0) == Merge { kept: piece(0, 4), absorbed: piece(5, 2) }
+  expect graph.cutoff_if_lost(4, 0) == cutoff(4, 2, 2)
+  expect graph.remove_edge(4, 0) == Split { kept: piece(0, 2), detached: piece(6, 2) }
+  expect graph.size_of(PieceId(5)) is none
+}
+
 // Asks about every edge often enough that the answers come from a survey.
 fn surveyed_graph_of(node_count: Int, edges: [(Int, Int)]) -> Graph {
   var graph = graph_of(node_count, edges)
@@ -112,4 +122,15 @@ test "after a sweep, the answers follow an outage of both of a pair's edges, and
   expect graph.cutoff_if_lost(4, 4) is none
   graph.add_edge(3, 4)
   expect graph.cutoff_if_lost(2, 3) == cutoff(2, 1, 2)
+}
+
+test "after a sweep, a graph and its copy each follow just their own edits" {
+  var original = surveyed_graph_of(4, [(0, 1), (1, 2), (2, 3)])
+  var ring = copy original
+  ring.add_edge(0, 3)
+  expect ring.cutoff_if_lost(1, 2) is none
+  expect original.cutoff_if_lost(1, 2) == cutoff(2, 2, 2)
+  expect original.remove_edge(0, 1) == Split { kept: piece(0, 3), detached: piece(4, 1) }
+  expect ring.edge_count == 4 and ring.piece_count() == 1
+  expect ring.add_node() == 4 and ring.piece_of(4) == piece(4, 1)
 }

@@ -105,3 +105,32 @@ test "the first bad entry refuses an outage, which then changes nothing" {
   expect totals(graph) == (3, 1, 2) and shown(graph.piece_of(2)) == "0:3"
   expect graph.add_node() == 3 and shown(graph.piece_of(3)) == "3:1"
 }
+
+test "new identifiers go to the parts in the account's order, across several pieces" {
+  var graph = graph_of(9, [(5, 6), (6, 7), (7, 8), (0, 1), (1, 2), (2, 3), (3, 4)])
+  expect told(graph.apply_outage([1], [(7, 6), (4, 3)]))
+    == ["0:5 -> 0:2 9:1 10:1", "5:4 -> 5:2 11:2"]
+  expect members(graph, [0, 9, 10, 5, 11]) == [[2, 3], [0], [4], [5, 6], [7, 8]]
+  expect totals(graph) == (8, 5, 3)
+}
+
+test "every node can leave, and the numbers and identifiers go on from where they were" {
+  var graph = graph_of(3, [(0, 1), (0, 1), (1, 2), (2, 2)])
+  expect told(graph.apply_outage([2, 0, 1], [])) == ["0:3 ->"]
+  expect totals(graph) == (0, 0, 0) and graph.pieces().is_empty()
+  expect graph.apply_outage([], []).is_empty()
+  expect graph.add_node() == 3 and shown(graph.piece_of(3)) == "3:1"
+}
+
+test "when neither end is there, the one given first is named" {
+  var graph = Graph.new(3)
+  graph.remove_node(1)
+  (a, b) = each((7, 1), (1, 7))
+  first = Problem.no_such_node(a)
+  expect graph.add_edge(a, b) fails first
+  expect graph.remove_edge(a, b) fails first
+  expect graph.edges_between(a, b) fails first
+  expect graph.is_connected(a, b) fails first
+  expect graph.apply_outage([], [(a, b)]) fails first
+  expect "{first}" == "there is no node {a}"
+}
