@@ -2,16 +2,13 @@
 // took to build, or to sweep with no edits, so that they suit any machine.
 import connectivity { Cutoff, Graph }
 import random
+import ./support/checks { Stopwatch, build, verify }
 
 // Wiring is runs that branch off anywhere, and a feeder is one long run. In both, every twentieth
 // node has a tie to a nearby one.
 type Network = mesh | peers | wiring | feeder
 
 const node_count = 1_000_000
-
-fn verify(holds: Bool, rule: Str) {
-  if not holds { panic("this didn't hold: {rule}") }
-}
 
 fn edges_of(network: Network, edit rng: random.Rng) -> List<(Int, Int)> {
   var edges = List<(Int, Int)>()
@@ -33,14 +30,6 @@ fn edges_of(network: Network, edit rng: random.Rng) -> List<(Int, Int)> {
   edges
 }
 
-// Also returns the time that it took.
-fn build(edges: [(Int, Int)]) -> (Graph, Duration) {
-  began = Clock.monotonic()
-  var graph = Graph.new(node_count)
-  for (a, b) in edges { graph.add_edge(a, b) }
-  (graph, Clock.monotonic() - began)
-}
-
 // Removes an edge and puts it back, and returns what a question should have said.
 fn lose_and_mend(edit graph: Graph, a: Int, b: Int) -> Cutoff? {
   cutoff = graph.remove_edge(a, b).map(split => Cutoff {
@@ -54,8 +43,8 @@ fn lose_and_mend(edit graph: Graph, a: Int, b: Int) -> Cutoff? {
 }
 
 fn ask_along_path() {
-  var (graph, building) = build(List.filled_by(node_count - 1, k => (k, k + 1)))
-  began = Clock.monotonic()
+  var (graph, building) = build(node_count, List.filled_by(node_count - 1, k => (k, k + 1)))
+  watch = Stopwatch.start()
   for k in 0..=999_998 {
     expected = if k <= 499_998 {
       Cutoff { end: k, detached_size: k + 1, kept_size: 999_999 - k }
@@ -64,38 +53,39 @@ fn ask_along_path() {
     }
 
     verify(graph.cutoff_if_lost(k, k + 1) == expected, "the shorter stretch is cut off")
-    verify(Clock.monotonic() - began < building * 100, "a question doesn't walk the path")
+    watch.verify_within(building * 100, "a question doesn't walk the path")
   }
 
-  Console.print("path: {(Clock.monotonic() - began).ms()} ms")
+  Console.print("path: {watch.elapsed().ms()} ms")
 }
 
 // A planner asks about every line. Then an operator takes some out, and asks again before each.
 fn plan_and_repair(network: Network, is_shuffled: Bool) {
   var rng = random.new(1), edges = edges_of(network, edit rng)
-  var (graph, building) = build(edges)
+  var (graph, building) = build(node_count, edges)
   if is_shuffled { rng.shuffle(edit edges) }
 
-  began = Clock.monotonic()
+  watch = Stopwatch.start()
   pieces = graph.pieces()
   answers = edges.map(((a, b)) => {
-    verify(Clock.monotonic() - began < building * 100, "asking about every edge takes seconds")
+    watch.verify_within(building * 100, "asking about every edge takes seconds")
     graph.cutoff_if_lost(a, b)
   })
 
-  planned = Clock.monotonic()
+  planning = watch.elapsed()
+  repair = Stopwatch.start()
   verify(graph.pieces() == pieces and graph.edge_count == edges.size, "asking changes nothing")
   for _ in 0..10_000 {
     at = rng.below(edges.size)
     (a, b) = edges[at]
     verify(graph.cutoff_if_lost(b, a) == answers[at], "the same graph gets the same answer")
     verify(lose_and_mend(edit graph, a, b) == answers[at], "a removal bears the answer out")
-    verify(Clock.monotonic() - planned < building * 500, "a lone question doesn't make a survey")
+    repair.verify_within(building * 500, "a lone question doesn't make a survey")
   }
 
   order = if is_shuffled { "shuffled" } else { "in order" }
   Console.print(
-    "{network}, {order}: {(planned - began).ms()} ms to plan and {(Clock.monotonic() - planned).ms()} to repair, after {building.ms()} to build"
+    "{network}, {order}: {planning.ms()} ms to plan and {repair.elapsed().ms()} to repair, after {building.ms()} to build"
   )
 }
 
@@ -125,21 +115,21 @@ type Habit = only_asks | doubles_weak_lines | flaps_a_loop
 // Asks about each of the chain's edges, shuffled, and returns the time that it took.
 fn sweep_chain(habit: Habit, time_limit: Duration) -> ignorable Duration {
   var rng = random.new(1), edges = chain_of_rings()
-  var (graph, _) = build(edges)
+  var (graph, _) = build(node_count, edges)
   verify(graph.edge_count == 1_249_999, "the chain has all its edges")
   rng.shuffle(edit edges)
 
-  began = Clock.monotonic()
+  watch = Stopwatch.start()
   for asked, (a, b) in edges {
     if habit is :flaps_a_loop and asked % 1000 == 0 { graph.add_edge(0, 0) }
     if habit is :flaps_a_loop and asked % 1000 == 500 { graph.remove_edge(0, 0) }
     answer = graph.cutoff_if_lost(a, b)
     verify(answer == answer_in_chain(a, b), "just the lines between rings are weak")
     if habit is :doubles_weak_lines and answer is not none { graph.add_edge(a, b) }
-    verify(Clock.monotonic() - began < time_limit, "a planner who {habit} isn't slowed")
+    watch.verify_within(time_limit, "a planner who {habit} isn't slowed")
   }
 
-  took = Clock.monotonic() - began
+  took = watch.elapsed()
   if habit is :doubles_weak_lines {
     verify(graph.edge_count == 1_499_998, "each weak line was doubled")
     verify(edges.all(((a, b)) => graph.cutoff_if_lost(a, b) is none), "no line is weak now")
@@ -175,22 +165,22 @@ fn draw_edit(
 // Loops and parallel edges come and go during a sweep, about once in so many questions.
 fn plan_amid_edits(network: Network, questions_per_edit: Size) {
   var rng = random.new(1), edges = edges_of(network, edit rng), added = List<(Int, Int)>()
-  var (graph, building) = build(edges)
+  var (graph, building) = build(node_count, edges)
   rng.shuffle(edit edges)
 
   var unedited = copy graph
   answers = edges.map(((a, b)) => unedited.cutoff_if_lost(a, b))
   for _ in 0..1000 { draw_edit(edit graph, edges, edit added, edit rng) }
 
-  began = Clock.monotonic()
+  watch = Stopwatch.start()
   for at, (a, b) in edges {
     if rng.below(questions_per_edit) == 0 { draw_edit(edit graph, edges, edit added, edit rng) }
     expected = if graph.edges_between(a, b) == 1 { answers[at] } else { none }
     verify(graph.cutoff_if_lost(a, b) == expected, "an edit changes only its own line's answer")
-    verify(Clock.monotonic() - began < building * 100, "a sweep amid such edits takes seconds")
+    watch.verify_within(building * 100, "a sweep amid such edits takes seconds")
   }
 
-  took = Clock.monotonic() - began
+  took = watch.elapsed()
   Console.print(
     "{network}, an edit in {questions_per_edit}: {took.ms()} ms, after {building.ms()} to build"
   )

@@ -2,10 +2,7 @@
 import connectivity { Graph }
 import graph as search
 import random
-
-fn verify(holds: Bool, rule: Str) {
-  if not holds { panic("this didn't hold: {rule}") }
-}
+import ./support/checks { Stopwatch, build, verify, verify_pieces }
 
 // Takes a square mesh apart in random order. Played backward, that only merges pieces, so a
 // union-find can say which removals should split one, and into what sizes.
@@ -54,48 +51,45 @@ fn sizes_of_splits(node_count: Size, removals: [(Int, Int)]) -> List<(Int, Int)?
 }
 
 // Bridges two well-wired halves at a new place each time, and removes that bridge. This catches
-// work that test/hunts.stet doesn't count. Its limit goes by how long the graph took to build, so
-// that it suits any machine.
+// work that test/hunts.stet doesn't count.
 fn flap_bridge(half: Size, flaps: Size) {
-  began = Clock.monotonic()
-  var graph = Graph.new(2 * half), rng = random.new(2)
+  var edges = List<(Int, Int)>(), rng = random.new(2)
   for first in [0, half] {
     for i in 0..half {
-      graph.add_edge(first + i, first + (i + 1) % half)
-      graph.add_edge(first + i, first + rng.below(half))
+      edges.push((first + i, first + (i + 1) % half))
+      edges.push((first + i, first + rng.below(half)))
     }
   }
 
-  built = Clock.monotonic()
-  limit = min((built - began) * 200, 120s)
+  var (graph, building) = build(2 * half, edges)
+  watch = Stopwatch.start()
   for _ in 0..flaps {
     (a, b) = (rng.below(half), half + rng.below(half))
     verify(graph.add_edge(a, b)?.kept.size == 2 * half, "a bridge merges the halves")
     verify(graph.remove_edge(a, b)?.detached.size == half, "losing it splits them")
-    verify(Clock.monotonic() - built < limit, "a removal doesn't search its whole side")
+    watch.verify_within(min(building * 200, 120s), "a removal doesn't search its whole side")
   }
 }
 
 // A hub fails over between two uplinks, and each time one of its spokes comes back just after the
 // standby does. That leaves the hunt a long row of spares, with the replacement at one end.
 fn fail_over(site_size: Size, rounds: Size) {
-  began = Clock.monotonic()
   hub = site_size + 1
-  var graph = Graph.new(hub + site_size)
-  for node in 1..graph.node_count() {
-    if node != hub { graph.add_edge(node - 1, node) }
-    if node >= hub + 100 { graph.add_edge(hub, node) }
+  var edges = List<(Int, Int)>()
+  for node in 1..hub + site_size {
+    if node != hub { edges.push((node - 1, node)) }
+    if node >= hub + 100 { edges.push((hub, node)) }
   }
 
-  graph.add_edge(0, hub)
-  built = Clock.monotonic()
-  limit = (built - began) * 20
+  edges.push((0, hub))
+  var (graph, building) = build(hub + site_size, edges)
+  watch = Stopwatch.start()
   for round in 0..rounds {
     graph.remove_edge(hub, hub + 500)
     graph.add_edge((round + 1) % 2, hub)
     graph.add_edge(hub, hub + 500)
     verify(graph.remove_edge(round % 2, hub) is none, "the standby takes over")
-    verify(Clock.monotonic() - built < limit, "a failover's time doesn't go by the hub's degree")
+    watch.verify_within(building * 20, "a failover's time doesn't go by the hub's degree")
   }
 }
 
@@ -120,28 +114,12 @@ fn churn_clusters(node_count: Size, rounds: Size) {
       verify(graph.is_connected(a, b) == (split is none), "only a split disconnects the ends")
     }
 
-    verify_pieces(graph, edges)
+    verify_pieces(graph, List.filled_by(node_count, node => node), edges)
     for (a, b) in lost {
       moved = rng.below(node_count)
       graph.add_edge(a ^ moved, b ^ moved)
       edges.push((a ^ moved, b ^ moved))
     }
-  }
-}
-
-fn verify_pieces(graph: Graph, edges: [(Int, Int)]) {
-  var sets = search.UnionFind.new(), groups = Map<Int, List<Int>>()
-  for (a, b) in edges { _ = sets.union(a, b) }
-  for node in 0..graph.node_count() { groups.get_or_insert(sets.find(node), []).push(node) }
-
-  verify(graph.piece_count() == groups.size, "there's a piece for each group of joined nodes")
-  for _, nodes in groups {
-    piece = graph.piece_of(nodes[0])
-    verify(
-      piece.size == nodes.size and graph.nodes_in(piece.id) == nodes,
-      "it has just those nodes",
-    )
-    verify(nodes.all(node => graph.piece_of(node) == piece), "each of them is in it")
   }
 }
 

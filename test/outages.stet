@@ -1,44 +1,31 @@
 // Runs outages at full size. The limits on time go by how long a graph took to build, so that they
 // suit any machine.
-import connectivity { Breakup, Graph, Piece, PieceId }
-import graph as search
+import connectivity { Breakup, Piece, PieceId }
 import random
-
-fn verify(holds: Bool, rule: Str) {
-  if not holds { panic("this didn't hold: {rule}") }
-}
+import ./support/checks { Stopwatch, build, verify, verify_pieces }
 
 fn piece(id: Int, size: Size) -> Piece { Piece { id: PieceId(id), size } }
 
-// Times what's done to a graph, against the time that it took to build.
-type Stopwatch { built: MonotonicTime, building: Duration }
-
-fn Stopwatch.new(began: MonotonicTime) -> Stopwatch {
-  built = Clock.monotonic()
-  Stopwatch { built, building: built - began }
-}
-
-fn Stopwatch.verify_within(self, builds: Int, rule: Str) {
-  verify(Clock.monotonic() - @built < @building * builds, rule)
-}
-
-fn Stopwatch.report(self, what: Str) {
-  Console.print("{what}: {(Clock.monotonic() - @built).ms()} ms, after {@building.ms()} to build")
+fn report(what: Str, took: Duration, building: Duration) {
+  Console.print("{what}: {took.ms()} ms, after {building.ms()} to build")
 }
 
 // With a rim, each spoke that goes has a replacement, and without one none has.
 fn hub_leaves(spokes: Size, has_rim: Bool) {
-  began = Clock.monotonic()
-  var graph = Graph.new(spokes + 1)
-  for node in 1..=spokes { graph.add_edge(0, node) }
+  var edges = List<(Int, Int)>()
+  for node in 1..=spokes { edges.push((0, node)) }
   if has_rim {
-    for node in 1..=spokes { graph.add_edge(node, node % spokes + 1) }
+    for node in 1..=spokes { edges.push((node, node % spokes + 1)) }
   }
 
-  watch = Stopwatch.new(began)
+  var (graph, building) = build(spokes + 1, edges)
+  watch = Stopwatch.start()
   [entry] = graph.remove_node(0) else panic("there was one piece")
-  watch.report(if has_rim { "a wheel's hub leaves" } else { "a hub leaves" })
-  watch.verify_within(100, "a hub's leaving takes about as long as its spokes did to add")
+  report(if has_rim { "a wheel's hub leaves" } else { "a hub leaves" }, watch.elapsed(), building)
+  watch.verify_within(
+    building * 100,
+    "a hub's leaving takes about as long as its spokes did to add",
+  )
   verify(entry.before == piece(0, spokes + 1), "the entry is of the whole star")
   if has_rim {
     return verify(entry.parts == [piece(0, spokes)], "the rim stays whole")
@@ -58,23 +45,22 @@ fn peers_leave(node_count: Size) {
   var rng = random.new(1), nodes = List.filled_by(node_count, node => node)
   rng.shuffle(edit nodes)
   edges = List.filled_by(4 * node_count, i => (i / 4, rng.below(node_count)))
-  began = Clock.monotonic()
-  var graph = Graph.new(node_count)
-  for (a, b) in edges { graph.add_edge(a, b) }
+  var (graph, building) = build(node_count, edges)
 
   // A caller who only reads the accounts can keep up with the pieces.
   var sizes = Map.of(graph.pieces(), listed => (listed.id, listed.size))
-  watch = Stopwatch.new(began)
+  watch = Stopwatch.start()
   for node in nodes[..node_count / 10] {
     follow(edit sizes, graph.remove_node(node))
-    watch.verify_within(30, "a peer's leaving doesn't go through the graph")
+    watch.verify_within(building * 30, "a peer's leaving doesn't go through the graph")
   }
 
-  watch.report("{node_count / 10} peers leave")
+  report("{node_count / 10} peers leave", watch.elapsed(), building)
   follow(edit sizes, graph.apply_outage(nodes[node_count / 10..node_count * 55 / 100], []))
   verify(graph.node_count() == node_count * 45 / 100, "just the others are left")
   verify(sizes == Map.of(graph.pieces(), listed => (listed.id, listed.size)), "the accounts add up")
-  verify_pieces(graph, nodes[node_count * 55 / 100..], edges)
+  remaining = edges.filter(((a, b)) => graph.has_node(a) and graph.has_node(b))
+  verify_pieces(graph, nodes[node_count * 55 / 100..], remaining)
 }
 
 fn follow(edit sizes: Map<PieceId, Size>, account: [Breakup]) {
@@ -84,32 +70,14 @@ fn follow(edit sizes: Map<PieceId, Size>, account: [Breakup]) {
   }
 }
 
-fn verify_pieces(graph: Graph, nodes: [Int], edges: [(Int, Int)]) {
-  var sets = search.UnionFind.new()
-  remaining = edges.filter(((a, b)) => graph.has_node(a) and graph.has_node(b))
-  for (a, b) in remaining { _ = sets.union(a, b) }
-  groups = nodes.sorted().group_by(node => sets.find(node))
-
-  verify(graph.edge_count == remaining.size, "just the edges between the others are left")
-  verify(graph.piece_count() == groups.size, "there's a piece for each group of joined nodes")
-  for _, group in groups {
-    verify(graph.nodes_in(graph.piece_of(group[0]).id) == group, "it has just those nodes")
-  }
-}
-
 // A hub's spokes are all doubled, which fills each table that a list of neighbors reads.
 fn list_neighbors_beside_hub(spokes: Size) {
-  began = Clock.monotonic()
-  var graph = Graph.new(spokes + 1)
-  for node in 1..=spokes {
-    for _ in 0..2 { graph.add_edge(0, node) }
-  }
-
-  watch = Stopwatch.new(began)
+  (graph, building) = build(spokes + 1, List.filled_by(2 * spokes, i => (0, 1 + i / 2)))
+  watch = Stopwatch.start()
   verify(graph.neighbors_of(0).size == spokes, "the hub has each of its neighbors once")
   for node in 1..=spokes {
     verify(graph.neighbors_of(node) is [hub] and hub.edge_count == 2, "a spoke has just the hub")
-    watch.verify_within(30, "a list of neighbors doesn't go through other nodes' edges")
+    watch.verify_within(building * 30, "a list of neighbors doesn't go through other nodes' edges")
   }
 }
 
