@@ -15,7 +15,8 @@ part cutoff, outage, proofs/connectivity, proofs/cutoff, proofs/outage
 import bitset { BitSet }
 import ./core/bridges { Bridges, has_just, has_way_around, is_bridge, is_edge }
 import ./core/cut_order { CutOrder }
-import ./core/forest { exact_forest, is_pair }
+import ./core/ends { SortedEnds, is_pair, lower_first, sorted }
+import ./core/forest { exact_forest }
 import ./core/layers {
   Layers, edge_is_within_piece, link_is_edge, order_of_ends_is_ignored, pieces_are_spanned,
 }
@@ -73,14 +74,11 @@ Problem is Shown {
   }
 }
 
-// An edge's ends, with the lower first.
-type Pair = (u32, u32)
-
 pub type Graph {
   // These see one edge between each pair of joined nodes, and no loops.
   layers: Layers,
   // The number of edges between two nodes that the layers don't see.
-  extras: Map<Pair, Size> = Map(),
+  extras: Map<SortedEnds, Size> = Map(),
   // The lower end of each pair that has ever been in `extras`, which spares most removals a lookup.
   had_extras: BitSet = BitSet.new(),
   // The numbers of the nodes that have left.
@@ -90,8 +88,8 @@ pub type Graph {
   pub readonly edge_count: Size = 0,
   inquiry: Inquiry = :tried(0),
   // Each edge that has been added and not removed, and the pairs that they join.
-  edges: ProofOnly<List<Pair>> = proof_only([]),
-  pairs: ProofOnly<SpecSet<Pair>> = proof_only(SpecSet<Pair>()),
+  edges: ProofOnly<List<SortedEnds>> = proof_only([]),
+  pairs: ProofOnly<EdgeSet> = proof_only(SpecSet<SortedEnds>()),
 }
   claim @layers.is_sound() and if @layers.is_trusted() { @layers.is_exact() }
   claim every (low, high), count in @extras {
@@ -104,7 +102,7 @@ pub type Graph {
     @edges.count_of((low, high))
       == (@extras.get((low, high)) else 0) + Int(low < high and @layers.has_edge(low, high))
   }
-  claim every pair: Pair { @pairs.has(pair) == (@edges.count_of(pair) > 0) }
+  claim every pair: SortedEnds { @pairs.has(pair) == (@edges.count_of(pair) > 0) }
   claim @edge_count == @edges.size
   claim @joined_pairs == @pairs.size() and @joined_pairs <= max_joined_pairs
   // A survey is never out of date. Loops make no difference to it.
@@ -590,17 +588,15 @@ fn Graph.node(self, number: Int) -> u32 fails Problem {
 }
 
 // Checks an edge's ends, and puts the lower first, so that their order never matters.
-inline fn Graph.ends(self, a: Int, b: Int) -> Pair fails Problem {
-  (first, second) = (@node(a), @node(b))
-  low = min(first, second)
-  (low, first + second - low)
+inline fn Graph.ends(self, a: Int, b: Int) -> SortedEnds fails Problem {
+  lower_first(@node(a), @node(b))
 }
 
 fn Graph.extras_between(self, a: u32, b: u32) -> Size {
   claim result == (@extras.get(sorted(a, b)) else 0)
 
-  low = min(a, b)
-  if @had_extras.has(low) { @extras.get((low, max(a, b))) else 0 } else { 0 }
+  (low, high) = lower_first(a, b)
+  if @had_extras.has(low) { @extras.get((low, high)) else 0 } else { 0 }
 }
 
 fn Graph.tree_of(self, node: u32) -> register.Slot {
@@ -801,8 +797,8 @@ spec fn Graph.has_changed_by(self, change: Int, a: Int, b: Int, before: Graph) -
   }
 }
 
-spec fn without_one(edges: [Pair], pair: Pair) -> List<Pair> {
-  claim every other: Pair {
+spec fn without_one(edges: [SortedEnds], pair: SortedEnds) -> List<SortedEnds> {
+  claim every other: SortedEnds {
     result.count_of(other) == max(edges.count_of(other) - Int(other == pair), 0)
   }
 

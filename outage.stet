@@ -7,7 +7,7 @@
 part of connectivity
 
 // How many edges each pair of nodes loses.
-type Losses = Map<Pair, Size>
+type Losses = Map<SortedEnds, Size>
 
 // A piece as it was before an outage, and its nodes that leave or lose an edge, in increasing
 // order.
@@ -204,8 +204,11 @@ fn Graph.remove_edges(edit self, losses: Losses) fails Problem {
 }
 
 // Returns the pairs that have yet to lose their last edge, because that's a link.
-fn Graph.remove_all_but_links(edit self, losses: Losses, start: ProofOnly<Graph>) -> List<Pair>
-    fails Problem {
+fn Graph.remove_all_but_links(
+  edit self,
+  losses: Losses,
+  start: ProofOnly<Graph>,
+) -> List<SortedEnds> fails Problem {
   proved require @can_lose(losses) and identical(self, start)
   claim succeeds and @is_parted_from(start, losses) and start.loses_all_of(result, losses)
   claim @has_kept_inquiry(start)
@@ -214,7 +217,7 @@ fn Graph.remove_all_but_links(edit self, losses: Losses, start: ProofOnly<Graph>
       == start.multiplicity(a, b) - lost(losses, a, b) + Int(result.has(sorted(a, b)))
   }
 
-  var links = List<Pair>()
+  var links = List<SortedEnds>()
   for (low, high), count in losses {
     invariant @is_parted_from(start, losses) and start.loses_all_of(links, losses)
     invariant every link in links { not _rest.has(link) }

@@ -7,7 +7,7 @@
 
 part proofs/bridges
 
-import ./forest { Ends, is_pair }
+import ./ends { DirectedEnds, is_pair }
 import ./layers { Layers }
 import ./limits { max_nodes }
 import ./node_sets { NodeSet, nodes_where }
@@ -18,7 +18,7 @@ import ./reach {
 
 pub type Bridges {
   // The number of nodes beyond each bridge, going from its first end to its second.
-  sizes: Map<Ends, u32>,
+  sizes: Map<DirectedEnds, u32>,
   // The edges that were searched.
   pub readonly edges: ProofOnly<EdgeSet>,
 }
@@ -37,7 +37,7 @@ type Search {
   ranks: List<u32>,
   next_rank: u32 = 0,
   path: List<Visit> = [],
-  sizes: Map<Ends, u32> = Map(),
+  sizes: Map<DirectedEnds, u32> = Map(),
   edges: ProofOnly<EdgeSet>,
 }
   claim @ranks.size <= max_nodes and @next_rank <= @ranks.size

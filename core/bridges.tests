@@ -1,3 +1,5 @@
+import ./ends { Ends }
+
 // The plain version: it sweeps the edges until no more nodes are reached.
 fn reachable(edges: [Ends], start: u32) -> Set<u32> {
   var reached = Set.of([start])

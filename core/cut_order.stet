@@ -7,7 +7,8 @@
 // another tip that's as large, and each will stay in one part. So either the side is at most half
 // of its part, or another part is as large as it is.
 
-import ./forest { Ends, Forest, has_pair }
+import ./ends { DirectedEnds, Ends, has_pair }
+import ./forest { Forest }
 import ./tours { TourPlace }
 
 // A tour crosses each link twice, once toward each end. A link's crossings have the numbers 2i and
@@ -38,7 +39,7 @@ pub fn CutOrder.new(forest: Forest, links: [Ends]) -> CutOrder {
 }
 
 // Returns the next of the links to cut. The last one that it returned has to be gone.
-pub fn CutOrder.next(edit self, forest: Forest, links: [Ends]) -> Ends? {
+pub fn CutOrder.next(edit self, forest: Forest, links: [Ends]) -> DirectedEnds? {
   claim if result is some((a, b)) { has_pair(links, a, b) and forest.role(a, b) == :link }
 
   // A tip goes back at most once, since the forest doesn't change during this call.
@@ -73,7 +74,7 @@ inline fn CutOrder.crossing(self, number: Size) -> edit Crossing {
   @crossings.get(number) else no_such_crossing()
 }
 
-fn ends_of(crossing: Size, links: [Ends]) -> Ends {
+fn ends_of(crossing: Size, links: [Ends]) -> DirectedEnds {
   (a, b) = links.get(crossing / 2) else no_such_crossing()
   if crossing % 2 == 0 { (a, b) } else { (b, a) }
 }

@@ -7,6 +7,7 @@
 part trees, proofs/forest
 
 import masks
+import ./ends { DirectedEnds, Ends, are_distinct, has_pair, is_pair }
 import ./limits { NodeCount, max_nodes }
 import ./neighbors { Neighbors, Unlinked }
 import ./node_sets { NodeSet, nodes_where }
@@ -49,8 +50,6 @@ pub type Forest {
   claim every a: u32, b: u32 { @neighbors.role(a, b) == @neighbors.role(b, a) }
   claim every node: u32 { @neighbors.role(node, node) is none }
   claim every pub method { old @is_trusted or not @is_trusted }
-
-pub type Ends = (u32, u32)
 
 // A tree that has just lost a link, and has to be rejoined or split before any other changes. Each
 // side's member is its end of that link. The detached side is labeled with the register's next
@@ -328,7 +327,7 @@ pub fn Forest.split(edit self, cut: Cut) -> Split {
 // Looks for a spare that leaves a cut's detached side, and returns its inner end first. Each look
 // in vain is taken from the allowance, and it gives up when that's 0. A long hunt forfeits the rest
 // at a node that too many have been through.
-pub fn Forest.find_leaving(edit self, cut: Cut, edit allowance: Size) -> Ends? {
+pub fn Forest.find_leaving(edit self, cut: Cut, edit allowance: Size) -> DirectedEnds? {
   proved require @has_sides(cut)
   claim @has_same_edges(old self) and identical(@pieces, old @pieces)
   claim if result is some((a, b)) { @role(a, b) == :spare }
@@ -368,7 +367,7 @@ pub fn Forest.find_leaving(edit self, cut: Cut, edit allowance: Size) -> Ends? {
 
 // Removes the spares of a cut's detached side, and adds them to a list, until it finds one that
 // leaves that side.
-pub fn Forest.remove_until_leaving(edit self, cut: Cut, edit removed: List<Ends>) -> Ends? {
+pub fn Forest.remove_until_leaving(edit self, cut: Cut, edit removed: List<Ends>) -> DirectedEnds? {
   proved require @has_sides(cut) and removed.is_empty()
   claim @lacks_only(removed, old self) and identical(@pieces, old @pieces)
   claim if result is some((a, b)) { @role(a, b) == :spare }
@@ -381,7 +380,7 @@ pub fn Forest.remove_until_leaving(edit self, cut: Cut, edit removed: List<Ends>
   claim if @is_trusted and (old self).is_cut(cut) { @is_cut(cut) }
 
   before: ProofOnly<Forest> = proof_only(self)
-  var found: Ends? = none
+  var found: DirectedEnds? = none
   @search(cut.detached.member, :spares, (edit forest, node) => {
     // The list has every spare that's gone, so the caller can raise them all.
     invariant @lacks_only(removed, old self)
@@ -406,7 +405,7 @@ pub fn Forest.remove_until_leaving(edit self, cut: Cut, edit removed: List<Ends>
 
 // Lists the links of a cut's detached side that no earlier call has listed, each from both of its
 // ends.
-pub fn Forest.raise_links(edit self, cut: Cut) -> List<Ends> {
+pub fn Forest.raise_links(edit self, cut: Cut) -> List<DirectedEnds> {
   proved require @has_sides(cut)
   claim @has_same_edges(old self) and identical(@pieces, old @pieces)
   claim every (a, b) in result { @role(a, b) == :link }
@@ -414,7 +413,7 @@ pub fn Forest.raise_links(edit self, cut: Cut) -> List<Ends> {
   claim @is_trusted == (old @is_trusted and @has_same_ids(old self))
   claim if @is_trusted and (old self).is_cut(cut) { @is_cut(cut) }
 
-  var raised = List<Ends>()
+  var raised = List<DirectedEnds>()
   @search(cut.detached.member, :top_links, (edit forest, node) => {
     invariant @has_same_edges(old self)
       and identical(@pieces, old @pieces)
@@ -445,7 +444,7 @@ fn Forest.remove_from(
   cut: Cut,
   edit removed: List<Ends>,
   before: ProofOnly<Forest>,
-) -> Ends? {
+) -> DirectedEnds? {
   proved require @has(node) and @lacks_only(removed, before)
   claim @lacks_only(removed, before)
     and identical(@pieces, old @pieces)
@@ -475,7 +474,7 @@ inline fn Forest.leaving_from(
   cut: Cut,
   edit allowance: Size,
   long_at: Int,
-) -> Ends? {
+) -> DirectedEnds? {
   proved require @has(node)
   claim if result is some((a, b)) { @role(a, b) == :spare }
 
@@ -748,21 +747,6 @@ pub spec fn Forest.has_same_edges(self, before: Forest) -> Bool {
 pub spec fn Forest.is_after(self, before: Forest, a: u32, b: u32, role: Role?) -> Bool {
   every c: u32, d: u32 {
     @role(c, d) == if is_pair(c, d, a, b) { role } else { before.role(c, d) }
-  }
-}
-
-// Whether c and d are a and b, in either order.
-pub spec fn is_pair(c: Int, d: Int, a: Int, b: Int) -> Bool {
-  (c == a and d == b) or (c == b and d == a)
-}
-
-pub spec fn has_pair(edges: [Ends], a: u32, b: u32) -> Bool {
-  edges.has((a, b)) or edges.has((b, a))
-}
-
-pub spec fn are_distinct(edges: [Ends]) -> Bool {
-  every i in 0..edges.size, j in 0..i {
-    not is_pair(edges[i].0, edges[i].1, edges[j].0, edges[j].1)
   }
 }
 

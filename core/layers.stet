@@ -11,9 +11,11 @@
 
 part proofs/layers
 
+import ./ends {
+  DirectedEnds, Ends, SortedEnds, are_distinct, has_pair, is_pair, lower_first, sorted,
+}
 import ./forest {
-  Cut, Ends, Forest, are_distinct, has_pair, exact_forest, hunt_still_holds, is_pair,
-  links_are_within_trees, trees_are_spanned,
+  Cut, Forest, exact_forest, hunt_still_holds, links_are_within_trees, trees_are_spanned,
 }
 import ./limits { NodeCount, max_nodes }
 import ./node_sets { NodeSet, nodes_where }
@@ -44,8 +46,8 @@ pub type Layers {
   // Both are indexed by level. Layer 0 uses the graph's own numbers, and not its Numbering.
   forests: List<Forest>,
   numberings: List<Numbering> = [Numbering {}],
-  // The level of each edge that has been raised, with its lower end first.
-  levels: Map<Ends, u8> = Map(),
+  // The level of each edge that has been raised.
+  levels: Map<SortedEnds, u8> = Map(),
   // Whether the tested claim of `raise_tree` has held on every call so far.
   has_raised_whole_trees: ProofOnly<Bool> = proof_only(true),
 }
@@ -139,7 +141,7 @@ pub inline fn Layers.find_edge(self, a: u32, b: u32) -> Standing? {
   proved require @is_sound() and @has(0, a)
   claim result == @standing_of(a, b)
 
-  if not @levels.is_empty() and @levels.get(sorted(a, b)) is some(level) {
+  if not @levels.is_empty() and @levels.get(lower_first(a, b)) is some(level) {
     return Standing { level, role: @spanning().role_of(a, b) else :spare }
   }
 
@@ -231,7 +233,7 @@ pub inline fn Layers.remove_edge(edit self, a: u32, b: u32, standing: Standing) 
   }
 
   Standing { level, role } = standing
-  if level > 0 { @levels.swap_remove(sorted(a, b)) }
+  if level > 0 { @levels.swap_remove(lower_first(a, b)) }
   if role is :spare {
     @forests[level].remove_spare(@local(level, a), @local(level, b))
     return none
@@ -369,7 +371,7 @@ inline fn Layers.mend(
 }
 
 // Finds a spare of this level that leaves the smaller side of a cut.
-inline fn Layers.find_replacement(edit self, level: Int, cut: Cut) -> Ends? {
+inline fn Layers.find_replacement(edit self, level: Int, cut: Cut) -> DirectedEnds? {
   proved require @has_sides(level, cut) and @has_placed_all_in(level)
   claim @has_only_raised(level, old self) and @keeps_below(level, old self)
   claim if result is some((a, b)) { @forests[level].role(a, b) == :spare }
@@ -383,7 +385,7 @@ inline fn Layers.find_replacement(edit self, level: Int, cut: Cut) -> Ends? {
 
 // Finds a spare of this level that leaves the smaller side of a cut, and raises those that turn out
 // not to. Only the smaller side is sure to fit in the layer above.
-fn Layers.raise_until_replacement(edit self, level: Int, cut: Cut) -> Ends? {
+fn Layers.raise_until_replacement(edit self, level: Int, cut: Cut) -> DirectedEnds? {
   proved require @has_sides(level, cut) and @has_placed_all_in(level)
   claim @has_only_raised(level, old self) and @keeps_below(level, old self)
   claim if result is some((a, b)) { @forests[level].role(a, b) == :spare }
@@ -420,7 +422,7 @@ fn Layers.raise_until_replacement(edit self, level: Int, cut: Cut) -> Ends? {
   found
 }
 
-fn Layers.take_spares(edit self, level: Int, cut: Cut, edit taken: List<Ends>) -> Ends? {
+fn Layers.take_spares(edit self, level: Int, cut: Cut, edit taken: List<Ends>) -> DirectedEnds? {
   proved require @has_sides(level, cut) and @has_placed_all_in(level) and taken.is_empty()
   claim @keeps_below(level, old self) and @has_taken(level, taken, old self) and are_distinct(taken)
   claim @has_placed_all_in(level) and (taken.size > 0 or @has_only_raised(level, old self))
@@ -570,7 +572,7 @@ fn Layers.raise(edit self, level: Int, a: u32, b: u32, role: Role) {
   proof one_pair_changed(included, self, level + 1, a, b, role)
   prove @is_after(old self, level + 1, a, b, role)
   spec linked = self
-  @levels[sorted(a, b)] =
+  @levels[lower_first(a, b)] =
     u8.of(level + 1) else panic("each layer's trees are at most half as large")
   prove every at: Int, c: u32, d: u32 { @role_at(at, c, d) == linked.role_at(at, c, d) }
 }
@@ -612,8 +614,6 @@ inline fn Layers.local(self, level: Int, node: u32) -> u32 {
 inline fn Layers.global(self, level: Int, node: u32) -> u32 {
   if level == 0 { node } else { @numberings[level].globals[node] }
 }
-
-fn sorted(a: u32, b: u32) -> Ends { (min(a, b), max(a, b)) }
 
 fn Numbering.has(self, node: u32) -> Bool { (@locals.get(node) else absent) != absent }
 
@@ -818,7 +818,13 @@ spec fn Layers.are_within_trees_above(self, level: Int, edges: [Ends]) -> Bool {
   }
 }
 
-spec fn Layers.has_hunted(self, level: Int, cut: Cut, found: Ends?, before: Layers) -> Bool {
+spec fn Layers.has_hunted(
+  self,
+  level: Int,
+  cut: Cut,
+  found: DirectedEnds?,
+  before: Layers,
+) -> Bool {
   @is_cut(level, cut)
     and level < before.forests.size
     and @forests[level].has_same_ids(before.forests[level])

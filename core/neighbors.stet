@@ -3,6 +3,7 @@
 
 import masks
 import ./branchless { pick }
+import ./ends { DirectedEnds }
 import ./limits { NodeCount, max_nodes }
 import ./row { Change, Counts, Moved, Role, Row, alike_rows_agree, arc_in }
 import ./tours { Arc, home, spares_flag }
@@ -20,7 +21,7 @@ const long_flag: u32 = 1 << 31
 // The row of a node that has outgrown its place in `words`.
 type LongRow { node: u32, counts: Counts, words: List<u32> }
 
-type Positions = Map<(u32, u32), u32>
+type Positions = Map<DirectedEnds, u32>
 
 pub type Neighbors {
   // Each node has this many of `words`. It doubles if too many nodes need long rows.

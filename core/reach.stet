@@ -1,15 +1,13 @@
 // Which nodes a set of edges leads to, for claims about a graph that has one edge fewer.
 
+import ./ends { SortedEnds, sorted }
 import ./node_sets { NodeSet, nodes_where }
 
-// Each has its lower end first.
-pub type EdgeSet = SpecSet<(u32, u32)>
+pub type EdgeSet = SpecSet<SortedEnds>
 
-pub spec fn joins(edges: EdgeSet, a: u32, b: u32) -> Bool { edges.has((min(a, b), max(a, b))) }
+pub spec fn joins(edges: EdgeSet, a: u32, b: u32) -> Bool { edges.has(sorted(a, b)) }
 
-pub spec fn all_but(edges: EdgeSet, a: u32, b: u32) -> EdgeSet {
-  edges.without((min(a, b), max(a, b)))
-}
+pub spec fn all_but(edges: EdgeSet, a: u32, b: u32) -> EdgeSet { edges.without(sorted(a, b)) }
 
 pub spec fn are_same_but_for_loops(these: EdgeSet, those: EdgeSet) -> Bool {
   every a: u32, b: u32 { a == b or joins(these, a, b) == joins(those, a, b) }

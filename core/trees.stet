@@ -94,11 +94,11 @@ spec fn Forest.has_counted_sides(self, cut: Cut) -> Bool {
 }
 
 // A hunt found a spare that leaves the detached side, or else there's none.
-pub spec fn Forest.has_hunted(self, cut: Cut, found: Ends?) -> Bool {
+pub spec fn Forest.has_hunted(self, cut: Cut, found: DirectedEnds?) -> Bool {
   if found is some(ends) { @leaves(cut, ends) } else { @are_within_trees(:spare) }
 }
 
-pub spec fn Forest.leaves(self, cut: Cut, ends: Ends) -> Bool {
+pub spec fn Forest.leaves(self, cut: Cut, ends: DirectedEnds) -> Bool {
   @is_detached(ends.0) and @is_kept(cut, ends.1)
 }
 

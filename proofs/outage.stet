@@ -2,8 +2,6 @@
 
 part of connectivity
 
-spec fn sorted(a: u32, b: u32) -> Pair { (min(a, b), max(a, b)) }
-
 spec fn lost(losses: Losses, a: u32, b: u32) -> Int { losses.get(sorted(a, b)) else 0 }
 
 spec fn Graph.can_lose(self, losses: Losses) -> Bool {
@@ -43,13 +41,13 @@ spec fn has_touched_nodes(hits: [Hit], leaving: Set<u32>, losses: Losses) -> Boo
     and every (low, high), _ in losses { is_hit(hits, low) and is_hit(hits, high) }
 }
 
-spec fn Graph.loses_all_of(self, pairs: [Pair], losses: Losses) -> Bool {
+spec fn Graph.loses_all_of(self, pairs: [SortedEnds], losses: Losses) -> Bool {
   every (low, high) in pairs {
     low <= high and losses.has((low, high)) and lost(losses, low, high) == @multiplicity(low, high)
   }
 }
 
-spec fn Graph.has_cut_only(self, links: [Pair], before: Graph) -> Bool {
+spec fn Graph.has_cut_only(self, links: [SortedEnds], before: Graph) -> Bool {
   every a: u32, b: u32 {
     @multiplicity(a, b) == before.multiplicity(a, b)
       or (links.has(sorted(a, b)) and @multiplicity(a, b) == 0)

@@ -51,7 +51,7 @@ spec fn Search.follows(self, before: Search) -> Bool {
 }
 
 // The edge is listed as a bridge, or isn't one.
-spec fn is_settled(sizes: Map<Ends, u32>, edges: EdgeSet, a: u32, b: u32) -> Bool {
+spec fn is_settled(sizes: Map<DirectedEnds, u32>, edges: EdgeSet, a: u32, b: u32) -> Bool {
   sizes.has((a, b))
     or sizes.has((b, a))
     or (has_way_around(edges, a, b) and has_way_around(edges, b, a))

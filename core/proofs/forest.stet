@@ -322,7 +322,7 @@ proof fn split_makes_exact(before: Forest, after: Forest, cut: Cut, split: Split
   prove after.are_within_trees(:spare) by { ends_are_nodes(after) }
 }
 
-pub proof fn hunt_still_holds(before: Forest, after: Forest, cut: Cut, found: Ends?) {
+pub proof fn hunt_still_holds(before: Forest, after: Forest, cut: Cut, found: DirectedEnds?) {
   require before.has_hunted(cut, found) and if found is some((a, b)) { before.role(a, b) == :spare }
   require after.has_same_edges(before)
     and after.has_same_ids(before)
