@@ -24,7 +24,7 @@ import ./core/limits
 import ./core/node_sets { NodeSet, nodes_where }
 import ./core/pieces as register {
   Pieces, Side, has_same_pieces, is_departure, is_merge, is_new_node, is_split, is_trade,
-  keeper_first,
+  split_keeper_first,
 }
 import ./core/reach {
   EdgeSet, all_but, are_same_but_for_loops, is_closed, joins, loops_change_no_side, reach,
@@ -413,7 +413,7 @@ pub fn Graph.cutoff_if_lost(edit self, a: Int, b: Int) -> Cutoff? fails Problem 
   count = @edges_between(a, b)
   if count == 0 { fail :no_such_edge(a, b) }
   if count > 1 or a == b {
-    proof spare_way_loses_nothing(self, a, b)
+    proof loop_or_parallel_loses_nothing(self, a, b)
     return none
   }
 

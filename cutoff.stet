@@ -41,7 +41,7 @@ fn Graph.cutoff_in(self, bridges: Bridges, a: u32, b: u32) -> Cutoff? {
   beyond = try bridges.size_beyond(near, far)
   rest = @register().size_apart_from(beyond, @tree_of(near))
   (kept, detached) =
-    keeper_first(Side { member: near, size: rest }, Side { member: far, size: beyond })
+    split_keeper_first(Side { member: near, size: rest }, Side { member: far, size: beyond })
   Cutoff { end: detached.member, detached_size: detached.size, kept_size: kept.size }
 }
 

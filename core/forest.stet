@@ -13,7 +13,7 @@ import ./neighbors { Neighbors, Unlinked }
 import ./node_sets { NodeSet, nodes_where }
 import ./pieces {
   Merge, Piece, PieceId, Pieces, Side, Slot, Split, has_same_pieces, is_departure, is_merge,
-  is_new_node, is_split, is_trade, keeper_first,
+  is_new_node, is_split, is_trade, split_keeper_first,
 }
 import ./row { Role }
 import ./tours { Arc, Mark, TourPlace, Tours, block_capacity, is_home, min_children }
@@ -246,7 +246,7 @@ pub fn Forest.link(edit self, a: u32, b: u32, tree_a: Slot, tree_b: Slot) -> Mer
     == (old @is_trusted and @has_relabeled(old self, Int(result.absorbed.id), Int(result.kept.id)))
   claim if @is_trusted and (old self).is_exact() { @is_exact() }
 
-  (kept, absorbed) = @pieces.keeper_first(tree_a, tree_b)
+  (kept, absorbed) = @pieces.merge_keeper_first(tree_a, tree_b)
   merge = @pieces.merge(kept, absorbed)
   (host, guest) = if kept == tree_a { (a, b) } else { (b, a) }
   @attach(host, guest, kept, merge.kept.size, was_spare: false)
@@ -404,8 +404,8 @@ pub fn Forest.remove_until_leaving(edit self, cut: Cut, edit removed: List<Ends>
 }
 
 // Lists the links of a cut's detached side that no earlier call has listed, each from both of its
-// ends.
-pub fn Forest.raise_links(edit self, cut: Cut) -> List<DirectedEnds> {
+// ends. They're counted as raised from now on, so the caller has to put them in the layer above.
+pub fn Forest.collect_links_to_raise(edit self, cut: Cut) -> List<DirectedEnds> {
   proved require @has_sides(cut)
   claim @has_same_edges(old self) and identical(@pieces, old @pieces)
   claim every (a, b) in result { @role(a, b) == :link }
@@ -413,17 +413,17 @@ pub fn Forest.raise_links(edit self, cut: Cut) -> List<DirectedEnds> {
   claim @is_trusted == (old @is_trusted and @has_same_ids(old self))
   claim if @is_trusted and (old self).is_cut(cut) { @is_cut(cut) }
 
-  var raised = List<DirectedEnds>()
+  var to_raise = List<DirectedEnds>()
   @search(cut.detached.member, :top_links, (edit forest, node) => {
     invariant @has_same_edges(old self)
       and identical(@pieces, old @pieces)
       and @is_trusted == old @is_trusted
 
     forest.check(node)
-    for far_end in forest.neighbors.raise_links(node) {
-      invariant every (a, b) in raised { (old self).role(a, b) == :link }
+    for far_end in forest.neighbors.collect_links_to_raise(node) {
+      invariant every (a, b) in to_raise { (old self).role(a, b) == :link }
 
-      raised.push((node, far_end))
+      to_raise.push((node, far_end))
     }
 
     false
@@ -431,7 +431,7 @@ pub fn Forest.raise_links(edit self, cut: Cut) -> List<DirectedEnds> {
 
   @is_trusted = proof_only(@is_trusted and @has_same_ids(old self))
   proof if @is_trusted and (old self).is_cut(cut) { same_trees_stay_cut(old self, self, cut) }
-  raised
+  to_raise
 }
 
 inline fn Forest.check(self, node: u32) {
@@ -627,7 +627,7 @@ inline fn Forest.cut_small_tree(edit self, a: u32, b: u32, whole: Slot) -> (Side
   (near, far) = if @neighbors.links(a).size < @neighbors.links(b).size { (a, b) } else { (b, a) }
   size = @label_small_tree(near, @pieces.next_slot())
   rest = Side { member: far, size: @pieces.size_apart_from(size, whole) }
-  (kept, detached) = keeper_first(Side { member: near, size }, rest)
+  (kept, detached) = split_keeper_first(Side { member: near, size }, rest)
   if kept.member == near {
     @label_small_tree(near, whole)
     @label_small_tree(far, @pieces.next_slot())
@@ -650,7 +650,7 @@ inline fn Forest.cut_tour(
   claim is_keeper(result.0, result.1) and is_pair(result.0.member, result.1.member, a, b)
 
   @tours.cut(from_a.arc, from_b.arc, whole)
-  sides = keeper_first(@side_of_cut(a, from_a, whole), @side_of_cut(b, from_b, whole))
+  sides = split_keeper_first(@side_of_cut(a, from_a, whole), @side_of_cut(b, from_b, whole))
   @label(sides.1, @pieces.next_slot())
   sides
 }

@@ -60,9 +60,9 @@ test "top links and spares stay with their own side of a cut" {
   expect removed is [(a, b)] and min(a, b) == 2 * half - 3
   expect forest.role_of(0, 2) == :spare and forest.role_of(2 * half - 3, 2 * half - 1) is none
 
-  raised = forest.raise_links(cut)
-  expect Set.of(raised).size == 2 * (half - 1) and raised.all(ends => ends.0 >= half)
-  expect forest.raise_links(cut).is_empty()
+  to_raise = forest.collect_links_to_raise(cut)
+  expect Set.of(to_raise).size == 2 * (half - 1) and to_raise.all(ends => ends.0 >= half)
+  expect forest.collect_links_to_raise(cut).is_empty()
 }
 
 test "a hunt finds a spare wherever it is, after others have found nothing" {
@@ -139,7 +139,7 @@ test "what the proofs assume holds at every call, on a tree that has many leaves
       forest.remove_until_leaving(cut, edit removed)
     }
 
-    _ = forest.raise_links(cut)
+    _ = forest.collect_links_to_raise(cut)
     claim forest.has_same_ids(before)
     claim forest.has_hunted(cut, found) and forest.are_detached(removed)
 

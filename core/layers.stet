@@ -81,7 +81,8 @@ pub fn Layers.spanning(self) -> read Forest { @forests[0] }
 
 pub fn Layers.pieces(self) -> read Pieces { @forests[0].pieces }
 
-// The work of all the hunts so far, so that a test can limit it without a clock. It may wrap.
+// The work of all the hunts so far, which may wrap. The trials' share of it decides when a survey
+// is made (cutoff.stet), and tests use it to limit the hunts without a clock.
 pub fn Layers.steps(self) -> Int {
   var steps = 0
   for forest in @forests { steps +%= forest.steps }
@@ -482,7 +483,7 @@ fn Layers.raise_tree(edit self, level: Int, cut: Cut) {
     @is_cut(level, cut) and @forests[level].has_same_ids((old @forests)[level])
   }
 
-  links = @forests[level].raise_links(cut)
+  links = @forests[level].collect_links_to_raise(cut)
   spec listed = self
   for link in links {
     invariant @has_only_raised(level, old self) and @changed_only(level + 1, listed)

@@ -219,8 +219,8 @@ pub inline fn Neighbors.remove_link(edit self, node: u32, neighbor: u32) -> Unli
   Unlinked { arc, unused }
 }
 
-// Counts all of a node's links as raised, and returns those that weren't.
-pub fn Neighbors.raise_links(edit self, node: u32) -> List<u32> {
+// Counts all of a node's links as raised, and returns those that weren't, for the caller to raise.
+pub fn Neighbors.collect_links_to_raise(edit self, node: u32) -> List<u32> {
   proved require node < @rows.size
   claim @has_same_roles(old self) and every other in result { @role(node, other) == :link }
 

@@ -74,7 +74,7 @@ fn churn(node_count: Size, choices: Size, seed: u32) -> Neighbors {
       }
 
       if rng.chance(0.1) {
-        expect Set.of(neighbors.raise_links(node)) == replace(edit plain.top, Set())
+        expect Set.of(neighbors.collect_links_to_raise(node)) == replace(edit plain.top, Set())
       }
 
       if plain.spares.is_empty() and rng.chance(0.5) {

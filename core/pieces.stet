@@ -1,6 +1,6 @@
 // The register of pieces: their identifiers and sizes, and who keeps an identifier in a split or a
-// merge. It knows nothing of edges, and is only told that a piece came apart, that two were joined
-// or that a node left.
+// merge. It knows nothing of edges. It's only told that a node came or left, that a piece came
+// apart or two were joined, that two trade identifiers, or to take back the newest identifiers.
 
 import ./limits { NodeCount, Unflagged, max_nodes }
 
@@ -149,7 +149,7 @@ pub fn Pieces.add_node(edit self) -> Slot {
 
 // Puts first the piece that would keep its identifier in a merge, which is the larger, or the older
 // if they're the same size.
-pub fn Pieces.keeper_first(self, a: Slot, b: Slot) -> (Slot, Slot) {
+pub fn Pieces.merge_keeper_first(self, a: Slot, b: Slot) -> (Slot, Slot) {
   @check(a)
   @check(b)
   (size_a, size_b) = (@sides[a].size, @sides[b].size)
@@ -158,7 +158,7 @@ pub fn Pieces.keeper_first(self, a: Slot, b: Slot) -> (Slot, Slot) {
 
 // Puts first the side that would keep the identifier in a split, which is the larger, or the one
 // whose member has the lower number if they're the same size.
-pub fn keeper_first(a: Side, b: Side) -> (Side, Side) {
+pub fn split_keeper_first(a: Side, b: Side) -> (Side, Side) {
   if a.size > b.size or (a.size == b.size and a.member < b.member) { (a, b) } else { (b, a) }
 }
 
@@ -169,7 +169,7 @@ pub fn Pieces.merge(edit self, a: Slot, b: Slot) -> Merge {
     or (result.kept.id, result.absorbed.id) == (@id_at(b), @id_at(a))
 
   if a == b { panic("a new link joins two trees") }
-  (kept, gone) = @keeper_first(a, b)
+  (kept, gone) = @merge_keeper_first(a, b)
   absorbed = @piece_at(gone)
   @sides[kept].size += replace(edit @sides[gone].size, 0)
   @count -= 1
@@ -180,11 +180,11 @@ pub fn Pieces.merge(edit self, a: Slot, b: Slot) -> Merge {
 pub fn Pieces.split(edit self, slot: Slot, a: Side, b: Side) -> Split {
   proved require @has_room() and a.member < @numbers_used and b.member < @numbers_used
   claim is_split(old self, self, result) and result.kept.id == (old self).id_at(slot)
-  claim @side_of(result.kept.id) == keeper_first(a, b).0
-  claim @side_of(result.detached.id) == keeper_first(a, b).1
+  claim @side_of(result.kept.id) == split_keeper_first(a, b).0
+  claim @side_of(result.detached.id) == split_keeper_first(a, b).1
 
   if b.size != @size_apart_from(a.size, slot) { sides_are_miscounted() }
-  (kept, detached) = keeper_first(a, b)
+  (kept, detached) = split_keeper_first(a, b)
   new_piece = Piece { id: PieceId(@ids_used), size: detached.size }
   @sides[slot] = kept
   @sides.push(detached)

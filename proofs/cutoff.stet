@@ -67,7 +67,7 @@ proof fn split_is_loss(before: Graph, after: Graph, a: Int, b: Int, announced: S
 }
 
 // A loop or a parallel edge is another way.
-proof fn spare_way_loses_nothing(graph: Graph, a: Int, b: Int) {
+proof fn loop_or_parallel_loses_nothing(graph: Graph, a: Int, b: Int) {
   require graph.multiplicity(a, b) > Int(a != b)
   claim graph.loss(a, b) is none
 
