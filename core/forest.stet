@@ -241,9 +241,8 @@ pub fn Forest.link(edit self, a: u32, b: u32, tree_a: Slot, tree_b: Slot) -> Mer
   claim @is_after(old self, a, b, :link)
   claim is_merge(old @pieces, @pieces, result)
   claim is_pair((old self).id(a), (old self).id(b), Int(result.absorbed.id), Int(result.kept.id))
-  tested claim @has_relabeled(old self, Int(result.absorbed.id), Int(result.kept.id))
-  claim @is_trusted
-    == (old @is_trusted and @has_relabeled(old self, Int(result.absorbed.id), Int(result.kept.id)))
+  tested claim @has_absorbed(old self, result)
+  claim @is_trusted == (old @is_trusted and @has_absorbed(old self, result))
   claim if @is_trusted and (old self).is_exact() { @is_exact() }
 
   (kept, absorbed) = @pieces.merge_keeper_first(tree_a, tree_b)
@@ -251,8 +250,7 @@ pub fn Forest.link(edit self, a: u32, b: u32, tree_a: Slot, tree_b: Slot) -> Mer
   (host, guest) = if kept == tree_a { (a, b) } else { (b, a) }
   @attach(host, guest, kept, merge.kept.size, was_spare: false)
   if @pieces.compact_if_sparse() { @label_all() }
-  @is_trusted =
-    proof_only(@is_trusted and @has_relabeled(old self, Int(merge.absorbed.id), Int(merge.kept.id)))
+  @is_trusted = proof_only(@is_trusted and @has_absorbed(old self, merge))
   proof if @is_trusted and (old self).is_exact() { link_keeps_exact(old self, self, a, b, merge) }
   merge
 }
@@ -331,12 +329,8 @@ pub fn Forest.find_leaving(edit self, cut: Cut, edit allowance: Size) -> Directe
   proved require @has_sides(cut)
   claim @has_same_edges(old self) and identical(@pieces, old @pieces)
   claim if result is some((a, b)) { @role(a, b) == :spare }
-  tested claim @has_same_ids(old self)
-    and ((result is none and allowance == 0) or @has_hunted(cut, result))
-  claim @is_trusted
-    == (old @is_trusted
-      and @has_same_ids(old self)
-      and ((result is none and allowance == 0) or @has_hunted(cut, result)))
+  tested claim @has_looked(old self, cut, result, allowance)
+  claim @is_trusted == (old @is_trusted and @has_looked(old self, cut, result, allowance))
   claim if @is_trusted and (old self).is_cut(cut) { @is_cut(cut) }
 
   long_at = allowance - short_hunt
@@ -356,11 +350,7 @@ pub fn Forest.find_leaving(edit self, cut: Cut, edit allowance: Size) -> Directe
     })
   }
 
-  @is_trusted = proof_only(
-    @is_trusted
-      and @has_same_ids(old self)
-      and ((found is none and allowance == 0) or @has_hunted(cut, found))
-  )
+  @is_trusted = proof_only(@is_trusted and @has_looked(old self, cut, found, allowance))
   proof if @is_trusted and (old self).is_cut(cut) { same_trees_stay_cut(old self, self, cut) }
   found
 }
@@ -371,12 +361,8 @@ pub fn Forest.remove_until_leaving(edit self, cut: Cut, edit removed: List<Ends>
   proved require @has_sides(cut) and removed.is_empty()
   claim @lacks_only(removed, old self) and identical(@pieces, old @pieces)
   claim if result is some((a, b)) { @role(a, b) == :spare }
-  tested claim @has_same_ids(old self) and @has_hunted(cut, result) and @are_detached(removed)
-  claim @is_trusted
-    == (old @is_trusted
-      and @has_same_ids(old self)
-      and @has_hunted(cut, result)
-      and @are_detached(removed))
+  tested claim @has_cleared_way(old self, cut, result, removed)
+  claim @is_trusted == (old @is_trusted and @has_cleared_way(old self, cut, result, removed))
   claim if @is_trusted and (old self).is_cut(cut) { @is_cut(cut) }
 
   before: ProofOnly<Forest> = proof_only(self)
@@ -393,9 +379,7 @@ pub fn Forest.remove_until_leaving(edit self, cut: Cut, edit removed: List<Ends>
     found is not none
   })
 
-  @is_trusted = proof_only(
-    @is_trusted and @has_same_ids(old self) and @has_hunted(cut, found) and @are_detached(removed)
-  )
+  @is_trusted = proof_only(@is_trusted and @has_cleared_way(old self, cut, found, removed))
   proof if @is_trusted and (old self).is_cut(cut) {
     fewer_spares_stay_cut(old self, self, cut, removed)
   }

@@ -150,7 +150,7 @@ test "what the proofs assume holds at every call, on a tree that has many leaves
       _ = forest.split(cut)
       claim forest.has_same_ids(before)
       merge = forest.link(a, b, forest.tree_of(a), forest.tree_of(b))
-      claim forest.has_relabeled(before, Int(merge.absorbed.id), Int(merge.kept.id))
+      claim forest.has_absorbed(before, merge)
     }
 
     links.push(found else (a, b))

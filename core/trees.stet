@@ -1,8 +1,9 @@
 // What a forest's trees are, for claims, and what their proofs assume.
 //
 // The tours, and the walks of small trees, aren't proved. So each call that relies on them has a
-// `tested claim` of what they did, and records the same condition in `is_trusted`. The claims about
-// trees and paths hold while that's true.
+// `tested claim` of what they did, which is a single term from "What's assumed" below. The call
+// records that same term in `is_trusted`, and the claims about trees and paths hold while that's
+// true. To change what's assumed, change the term.
 
 part of forest
 
@@ -62,6 +63,10 @@ pub spec fn Forest.has_relabeled(self, before: Forest, from: Int, to: Int) -> Bo
   }
 }
 
+spec fn Forest.has_absorbed(self, before: Forest, merge: Merge) -> Bool {
+  @has_relabeled(before, Int(merge.absorbed.id), Int(merge.kept.id))
+}
+
 pub spec fn Forest.has_traded(self, before: Forest, a: Int, b: Int) -> Bool {
   every node in 0..before.pieces.numbers_used {
     was = before.id(u32(node))
@@ -91,6 +96,29 @@ spec fn Forest.has_counted_sides(self, cut: Cut) -> Bool {
   @leaves(cut, (cut.detached.member, cut.kept.member))
     and cut.kept.size == @count_nodes(Int(@pieces.id_at(cut.whole)))
     and cut.detached.size == @count_nodes(@pieces.ids_used)
+}
+
+// No node has moved, and the hunt was right, unless it gave up with no allowance left.
+spec fn Forest.has_looked(
+  self,
+  before: Forest,
+  cut: Cut,
+  found: DirectedEnds?,
+  allowance: Int,
+) -> Bool {
+  @has_same_ids(before) and ((found is none and allowance == 0) or @has_hunted(cut, found))
+}
+
+// No node has moved, the hunt was right, and the spares that it removed were within the detached
+// side.
+spec fn Forest.has_cleared_way(
+  self,
+  before: Forest,
+  cut: Cut,
+  found: DirectedEnds?,
+  removed: [Ends],
+) -> Bool {
+  @has_same_ids(before) and @has_hunted(cut, found) and @are_detached(removed)
 }
 
 // A hunt found a spare that leaves the detached side, or else there's none.
