@@ -16,6 +16,7 @@ import bitset { BitSet }
 import ./core/bridges { Bridges, has_just, has_way_around, is_bridge, is_edge }
 import ./core/cut_order { CutOrder }
 import ./core/ends { SortedEnds, is_pair, lower_first, sorted }
+import ./core/extras { Extras }
 import ./core/forest { exact_forest }
 import ./core/layers {
   Layers, edge_is_within_piece, link_is_edge, order_of_ends_is_ignored, pieces_are_spanned,
@@ -77,12 +78,11 @@ Problem is Shown {
 pub type Graph {
   // These see one edge between each pair of joined nodes, and no loops.
   layers: Layers,
-  // The number of edges between two nodes that the layers don't see.
-  extras: Map<SortedEnds, Size> = Map(),
-  // The lower end of each pair that has ever been in `extras`, which spares most removals a lookup.
-  had_extras: BitSet = BitSet.new(),
+  // The rest of the edges.
+  extras: Extras = Extras.new(),
   // The numbers of the nodes that have left.
   departed: BitSet = BitSet.new(),
+  // The pairs that have any edge. A node that has a loop makes a pair with itself.
   joined_pairs: Size = 0,
   // Each parallel edge counts, and so does each loop.
   pub readonly edge_count: Size = 0,
@@ -92,15 +92,12 @@ pub type Graph {
   pairs: ProofOnly<EdgeSet> = proof_only(SpecSet<SortedEnds>()),
 }
   claim @layers.is_sound() and if @layers.is_trusted() { @layers.is_exact() }
-  claim every (low, high), count in @extras {
-    count >= 1
-      and @had_extras.has(low)
-      and low <= high < @layers.pieces().numbers_used
-      and (low == high or @layers.has_edge(low, high))
+  claim every (low, high), _ in @extras.counts {
+    low <= high < @layers.pieces().numbers_used and (low == high or @layers.has_edge(low, high))
   }
   claim every low: u32, high: u32 {
     @edges.count_of((low, high))
-      == (@extras.get((low, high)) else 0) + Int(low < high and @layers.has_edge(low, high))
+      == (@extras.counts.get((low, high)) else 0) + Int(low < high and @layers.has_edge(low, high))
   }
   claim every pair: SortedEnds { @pairs.has(pair) == (@edges.count_of(pair) > 0) }
   claim @edge_count == @edges.size
@@ -224,21 +221,33 @@ pub fn Graph.add_edge(edit self, a: Int, b: Int) -> ignorable Merge? fails Probl
     if @multiplicity(a, b) > 0 { edge_stays_in_piece(self, a, b) }
   }
 
-  is_new = if a == b { not @extras.has((low, high)) } else { @layers.find_edge(low, high) is none }
-  if is_new and @joined_pairs >= max_joined_pairs { fail :too_many_edges }
-  @joined_pairs += Int(is_new)
-  @edge_count += 1
-  @edges = proof_only(@edges + [(low, high)])
-  @pairs = proof_only(@pairs.with_key((low, high)))
-  if is_new and a != b {
-    prove joins(@pairs, low, high) and not joins(before.pairs, low, high)
-    @inquiry = :tried(0)
-    return @layers.add_edge(low, high)
+  is_first = if a == b {
+    @extras.count((low, high)) == 0
+  } else {
+    @layers.find_edge(low, high) is none
   }
 
-  @extras.get_or_insert((low, high), 0) += 1
-  @had_extras.add(low)
-  none
+  if is_first and @joined_pairs >= max_joined_pairs { fail :too_many_edges }
+
+  var announced: Merge? = none
+  if a == b or not is_first {
+    // A loop, or a parallel edge, makes no new path, so it's only counted.
+    @extras.add((low, high))
+  } else {
+    // The first edge between two nodes goes in the layers, and may join two pieces.
+    @drop_survey()
+    announced = @layers.add_edge(low, high)
+  }
+
+  @edge_count += 1
+  @edges = proof_only(@edges + [(low, high)])
+  if is_first {
+    @joined_pairs += 1
+    @pairs = proof_only(@pairs.with_key((low, high)))
+    prove joins(@pairs, low, high) and not joins(before.pairs, low, high)
+  }
+
+  announced
 }
 
 // Removes one edge between two nodes, and returns the split if no other way joins them. The larger
@@ -291,28 +300,31 @@ pub fn Graph.remove_edge(edit self, a: Int, b: Int) -> ignorable Split? fails Pr
 
   (low, high) = @ends(a, b)
   proof if @is_trusted() and @multiplicity(a, b) > 0 { edge_stays_in_piece(self, a, b) }
-  prove @pairs.without((low, high)).size() >= 0
-  if @had_extras.has(low) and edit @extras.get((low, high)) is some(count) {
-    @edge_count -= 1
-    @edges = proof_only(without_one(@edges, (low, high)))
-    count -= 1
-    if count == 0 {
-      @extras.swap_remove((low, high))
-      @joined_pairs -= Int(a == b)
-      @pairs = proof_only(if a == b { @pairs.without((low, high)) } else { @pairs })
-    }
 
-    proof if @is_trusted() { pieces_follow_paths(self, a) }
-    return none
+  var announced: Split? = none, was_last = true
+  if a == b {
+    // A loop is on no path, so it was only counted.
+    loops_left = @extras.remove((low, high)) else fail :no_such_edge(a, b)
+    was_last = loops_left == 0
+  } else if @extras.remove((low, high)) is not none {
+    // A parallel edge was only counted too, and the layers keep the one that they have.
+    was_last = false
+  } else {
+    // The last edge between two nodes leaves the layers, and may split a piece.
+    standing = @layers.find_edge(low, high) else fail :no_such_edge(a, b)
+    @drop_survey()
+    announced = @layers.remove_edge(low, high, standing)
   }
 
-  standing = @layers.find_edge(low, high) else fail :no_such_edge(a, b)
-  @joined_pairs -= 1
   @edge_count -= 1
-  @inquiry = :tried(0)
   @edges = proof_only(without_one(@edges, (low, high)))
-  @pairs = proof_only(@pairs.without((low, high)))
-  announced = @layers.remove_edge(low, high, standing)
+  if was_last {
+    // `joined_pairs` is about to be this size, so this shows that it can't go below 0.
+    prove @pairs.without((low, high)).size() >= 0
+    @joined_pairs -= 1
+    @pairs = proof_only(@pairs.without((low, high)))
+  }
+
   proof if @is_trusted() { pieces_follow_paths(self, a) }
   announced
 }
@@ -593,10 +605,9 @@ inline fn Graph.ends(self, a: Int, b: Int) -> SortedEnds fails Problem {
 }
 
 fn Graph.extras_between(self, a: u32, b: u32) -> Size {
-  claim result == (@extras.get(sorted(a, b)) else 0)
+  claim result == (@extras.counts.get(sorted(a, b)) else 0)
 
-  (low, high) = lower_first(a, b)
-  if @had_extras.has(low) { @extras.get((low, high)) else 0 } else { 0 }
+  @extras.count(lower_first(a, b))
 }
 
 fn Graph.tree_of(self, node: u32) -> register.Slot {

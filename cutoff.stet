@@ -16,6 +16,9 @@ type Inquiry = tried(Int) | surveyed(Bridges)
 // What a trial counts for, besides its hunts.
 const trial_steps = 16
 
+// Drops the survey, or else the trials' work toward one, since the layers' edges are changing.
+inline fn Graph.drop_survey(edit self) { @inquiry = :tried(0) }
+
 fn Graph.survey_if_due(edit self) {
   claim @looks_like(old self) and identical(@edges, old @edges) and identical(@pairs, old @pairs)
 
@@ -47,6 +50,9 @@ fn Graph.cutoff_in(self, bridges: Bridges, a: u32, b: u32) -> Cutoff? {
 
 // Removes an edge to see what happens, and puts it back. The side that was kept is the larger or
 // the older, so the merge restores its identifier, and the split's new one is taken back.
+//
+// The removal and the addition each call `drop_survey`, which wipes the count of the trials' work.
+// So that's passed in as `earlier_work`, and put back afterward with this trial's added.
 fn Graph.try_losing(edit self, a: Int, b: Int, earlier_work: Int) -> Cutoff? fails Problem {
   spec before = old self
 

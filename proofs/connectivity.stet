@@ -42,7 +42,7 @@ proof fn closed_set_has_whole_pieces(graph: Graph, set: NodeSet) {
 
 proof fn layers_have_one_edge(graph: Graph, a: u32, b: u32) {
   claim graph.multiplicity(a, b)
-    == (graph.extras.get(sorted(a, b)) else 0) + Int(graph.layers.has_edge(a, b))
+    == (graph.extras.counts.get(sorted(a, b)) else 0) + Int(graph.layers.has_edge(a, b))
   claim graph.layers.has_edge(a, b) == (a != b and graph.multiplicity(a, b) > 0)
 
   order_of_ends_is_ignored(graph.layers, a, b)
