@@ -10,7 +10,11 @@ pub module
 must only panic explicitly
 must terminate
 
-part cutoff, outage, proofs/connectivity, proofs/cutoff, proofs/outage
+part cutoff, outage
+
+// The terms that the claims are written in, and the lemmas that prove them. Neither is compiled.
+part terms/connectivity, terms/cutoff, terms/outage
+part proofs/connectivity, proofs/cutoff, proofs/outage
 
 import bitset { BitSet }
 import ./core/bridges { Bridges, has_just, has_way_around, is_bridge, is_edge }
@@ -28,8 +32,8 @@ import ./core/pieces as register {
   split_keeper_first,
 }
 import ./core/reach {
-  EdgeSet, all_but, are_same_but_for_loops, is_closed, joins, loops_change_no_side, reach,
-  reach_is_closed, reach_is_mutual, reach_stays_within, same_edges_reach_same, sides_add_up,
+  EdgeSet, all_but, are_same_but_for_loops, is_closed, is_within, joins, loops_change_no_side,
+  reach, reach_is_closed, reach_is_mutual, reach_stays_within, same_edges_reach_same, sides_add_up,
   size_is_count,
 }
 
@@ -623,197 +627,14 @@ fn Graph.piece_at(self, node: u32) -> Piece {
   @register().piece_at(@tree_of(node))
 }
 
-// The claims above are written in terms of these definitions, which are never compiled.
-
-spec fn Graph.has(self, node: Int) -> Bool {
-  0 <= node < @numbers_used() and not @departed.has(node)
-}
-
-// The first of two numbers that isn't a node.
-spec fn Graph.missing_end(self, a: Int, b: Int) -> Int? {
-  if not @has(a) { a } else if not @has(b) { b } else { none }
-}
-
-// The identifiers below this have been given out, and no others.
-spec fn Graph.ids_used(self) -> Int { @register().ids_used }
-
-// Whether the tested claims in core/ have held on every call so far. See core/trees.stet.
-spec fn Graph.is_trusted(self) -> Bool { @layers.is_trusted() }
-
-spec fn Graph.numbers(self) -> [Int] { range_list(0, @numbers_used()) }
-
-// The identifier that `piece_of` gives a node, or -1 if it isn't there.
-spec fn Graph.id_of(self, node: Int) -> Int {
-  if @has(node) { @layers.spanning().id(u32(node)) } else { -1 }
-}
-
-spec fn Graph.has_ends_in(self, a: Int, b: Int, one: Piece, other: Piece) -> Bool {
-  is_pair(@id_of(a), @id_of(b), Int(one.id), Int(other.id))
-}
-
-// All of one piece's nodes are now in another, and no other node has moved.
-spec fn Graph.has_moved(self, from: Piece, to: Piece, before: Graph) -> Bool {
-  every node in 0..before.numbers_used() {
-    @id_of(node) == if before.id_of(node) == Int(from.id) { Int(to.id) } else { before.id_of(node) }
-  }
-}
-
-spec fn Graph.has_moved_none(self, before: Graph) -> Bool {
-  every node in 0..before.numbers_used() { @id_of(node) == before.id_of(node) }
-}
-
-spec data Route { nodes: List<Int> }
-
-spec fn Route.goes(self, from: Int, to: Int) -> Bool {
-  @nodes.first() == from and @nodes.last() == to
-}
-
-spec fn Graph.is_route(self, route: Route) -> Bool {
-  route.nodes.size >= 1
-    and every i in 1..route.nodes.size { @multiplicity(route.nodes[i - 1], route.nodes[i]) > 0 }
-}
-
-spec fn Graph.has_path(self, a: Int, b: Int) -> Bool {
-  opaque
-
-  any route: Route { @is_route(route) and route.goes(a, b) }
-}
-
-// The number of edges between two nodes.
-spec fn Graph.multiplicity(self, a: Int, b: Int) -> Int {
-  if @has(a) and @has(b) { @edges.count_of((u32(min(a, b)), u32(max(a, b)))) } else { 0 }
-}
-
-// It has the same nodes, edges and pieces, and the same identifiers have been given out.
-spec fn Graph.looks_like(self, before: Graph) -> Bool {
-  @has_changed_by(0, 0, 0, before)
-    and @ids_used() == before.ids_used()
-    and (not @is_trusted()
-      or (has_same_pieces(before.register(), @register()) and @has_moved_none(before)))
-}
-
-// A Cutoff, as claims see it.
-spec data Loss { end: Int, detached_size: Int, kept_size: Int }
-
-// What losing one edge would cut off, going by the paths through the edges that would be left.
-spec fn Graph.loss(self, a: Int, b: Int) -> Loss? {
-  if @multiplicity(a, b) == 0 { return none }
-  loss_between(@pairs_after_losing(u32(a), u32(b)), u32(a), u32(b))
-}
-
-spec fn Graph.pairs_after_losing(self, a: u32, b: u32) -> EdgeSet {
-  if @multiplicity(a, b) > 1 { @pairs } else { all_but(@pairs, a, b) }
-}
-
-spec fn loss_between(edges: EdgeSet, a: u32, b: u32) -> Loss? {
-  if reach(edges, a).has(b) { return none }
-  (size_a, size_b) = (reach(edges, a).size(), reach(edges, b).size())
-  end = if size_a == size_b { max(a, b) } else if size_a < size_b { a } else { b }
-  Loss { end, detached_size: min(size_a, size_b), kept_size: max(size_a, size_b) }
-}
-
-spec fn as_loss(answer: Cutoff?) -> Loss? {
-  Cutoff { end, detached_size, kept_size } = try answer
-  Loss { end, detached_size, kept_size }
-}
-
-// What an edge's removal has cut off, going by what it announced.
-spec fn Graph.loss_in(self, announced: Split?, a: Int, b: Int) -> Loss? {
-  Split { kept, detached } = try announced
-  end = if @id_of(a) == Int(detached.id) { a } else { b }
-  Loss { end, detached_size: detached.size, kept_size: kept.size }
-}
-
-// How often a list has an edge between two nodes.
-spec fn listings(edges: [(Int, Int)], a: Int, b: Int) -> Int {
-  edges.count(((c, d)) => is_pair(c, d, a, b))
-}
-
-// The first listing that's one more than there are edges between its ends.
-spec fn Graph.first_bad_edge(self, edges: [(Int, Int)]) -> (Int, Int)? {
-  (a, b) = try edges.last()
-  if @first_bad_edge(edges[..edges.size - 1]) is some(earlier) { return earlier }
-  if listings(edges, a, b) > @multiplicity(a, b) { (a, b) } else { none }
-}
-
-// Just these nodes have left, and each pair of the rest has lost an edge for each listing.
-spec fn Graph.has_lost(self, nodes: [Int], edges: [(Int, Int)], before: Graph) -> Bool {
-  @numbers_used() == before.numbers_used()
-    and (every node: Int { @has(node) == (before.has(node) and not nodes.has(node)) })
-    and every a: Int, b: Int {
-      not (@has(a) and @has(b))
-        or @multiplicity(a, b) == before.multiplicity(a, b) - listings(edges, a, b)
-    }
-}
-
-// The entries are of this graph's pieces, in increasing order, and their parts come largest first.
-// The new identifiers count up from its next one, to just below `ids_used`.
-spec fn Graph.is_in_order(self, account: [Breakup], ids_used: Int) -> Bool {
-  (every i in 0..account.size, j in 0..i { account[j].before.id < account[i].before.id })
-    and ids_used == @ids_used() + new_parts(account)
-    and every i, entry in account {
-      Breakup { before, parts } = entry
-      @register().size_of(before.id) == before.size
-        and are_numbered(parts, before.id, @ids_used() + new_parts(account[..i]))
-        and every j in 0..parts.size, k in 0..j { parts[k].size >= parts[j].size }
-    }
-}
-
-spec fn new_parts(account: [Breakup]) -> Int { account.sum(entry => max(entry.parts.size - 1, 0)) }
-
-spec fn are_numbered(parts: [Piece], kept_id: PieceId, next_id: Int) -> Bool {
-  every i, part in parts {
-    Int(part.id) == if i == 0 { Int(kept_id) } else { next_id + i - 1 }
-  }
-}
-
-// The account tells the whole change. Each part is a piece, a piece with no parts is gone, and one
-// with no entry is as it was. A node that's left has its old identifier or a new one.
-spec fn Graph.is_told_by(self, account: [Breakup], before: Graph) -> Bool {
-  (every entry in account {
-    @has_parts(entry, before)
-      and (entry.parts.size > 0 or @register().size_of(entry.before.id) is none)
-  })
-    and (every id: PieceId {
-      Int(id) >= before.ids_used()
-        or has_entry(account, id)
-        or @register().size_of(id) == before.register().size_of(id)
-    })
-    and every node: Int {
-      not @has(node) or @id_of(node) == before.id_of(node) or @id_of(node) >= before.ids_used()
-    }
-}
-
-// Each part has its true size, and only nodes of the entry's piece.
-spec fn Graph.has_parts(self, entry: Breakup, before: Graph) -> Bool {
-  every part in entry.parts {
-    @register().size_of(part.id) == part.size and every node: Int {
-      @id_of(node) != Int(part.id) or before.id_of(node) == Int(entry.before.id)
-    }
-  }
-}
-
-spec fn has_entry(account: [Breakup], id: PieceId) -> Bool {
-  any entry in account { entry.before.id == id }
-}
-
-spec fn Graph.has_same_nodes(self, before: Graph) -> Bool {
-  @numbers_used() == before.numbers_used() and identical(@departed, before.departed)
-}
-
-// One pair's count and the total have changed by this much, and no other pair's has changed.
-spec fn Graph.has_changed_by(self, change: Int, a: Int, b: Int, before: Graph) -> Bool {
-  @has_same_nodes(before) and @edge_count == before.edge_count + change and every c: Int, d: Int {
-    @multiplicity(c, d) == before.multiplicity(c, d) + if is_pair(c, d, a, b) { change } else { 0 }
-  }
-}
-
-spec fn without_one(edges: [SortedEnds], pair: SortedEnds) -> List<SortedEnds> {
-  claim every other: SortedEnds {
-    result.count_of(other) == max(edges.count_of(other) - Int(other == pair), 0)
+// Takes back the identifiers from one up, which an outage or a trial used for splits that no caller
+// saw.
+fn Graph.take_back_ids(edit self, first: Size) {
+  claim @has_same_nodes(old self) and identical(@edges, old @edges)
+  claim has_same_pieces((old self).register(), @register()) and @ids_used() == first
+  claim if @is_trusted() {
+    (old self).is_trusted() and every node: Int { @id_of(node) == (old self).id_of(node) }
   }
 
-  claim result.size == edges.size - Int(edges.count_of(pair) > 0)
-
-  if edges.find(pair) is some(at) { edges.without(at) } else { edges }
+  @layers.take_back_ids(first)
 }

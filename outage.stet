@@ -2,7 +2,7 @@
 // that no caller sees. Then it has the parts trade those for the ones that the account gives them,
 // drops the nodes that leave, and takes back the identifiers that are left over.
 //
-// Each `start` is the graph as it was before the outage. proofs/outage.stet has the claims' terms.
+// Each `start` is the graph as it was before the outage. terms/outage.stet has the claims' terms.
 
 part of connectivity
 
@@ -434,14 +434,4 @@ fn Graph.drop_node(edit self, node: u32) {
   @departed.add(node)
   spec departed = @departed
   proof count_differs_at(numbers, node, n => not was_departed.has(n), n => not departed.has(n))
-}
-
-fn Graph.take_back_ids(edit self, first: Size) {
-  claim @has_same_nodes(old self) and identical(@edges, old @edges)
-  claim has_same_pieces((old self).register(), @register()) and @ids_used() == first
-  claim if @is_trusted() {
-    (old self).is_trusted() and every node: Int { @id_of(node) == (old self).id_of(node) }
-  }
-
-  @layers.take_back_ids(first)
 }

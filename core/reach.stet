@@ -9,6 +9,10 @@ pub spec fn joins(edges: EdgeSet, a: u32, b: u32) -> Bool { edges.has(sorted(a, 
 
 pub spec fn all_but(edges: EdgeSet, a: u32, b: u32) -> EdgeSet { edges.without(sorted(a, b)) }
 
+pub spec fn is_within(these: EdgeSet, those: EdgeSet) -> Bool {
+  every a: u32, b: u32 { not joins(these, a, b) or joins(those, a, b) }
+}
+
 pub spec fn are_same_but_for_loops(these: EdgeSet, those: EdgeSet) -> Bool {
   every a: u32, b: u32 { a == b or joins(these, a, b) == joins(those, a, b) }
 }
