@@ -218,7 +218,7 @@ a side up a layer. That's stated in 14 tested claims, in core/forest.stet and co
   outage's new parts.
 
 ## What's only tested
-- Those 14 claims, whose terms core/trees.stet defines. They're tried on only a few in a hundred of
+- Those 14 claims, whose terms core/terms/forest.stet defines. They're tried on only a few in a hundred of
   the tests' calls. Three tests in core/forest.tests check those on links, cuts, hunts and an
   outage's steps at every call.
 - The order of an outage's parts in a tie, that a piece which stayed whole has no entry, and that

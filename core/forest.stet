@@ -4,7 +4,7 @@
 // A large tree has an Euler tour, so that it can be linked and cut in logarithmic time. A small one
 // has none. Its nodes are loose, and it's walked whenever it changes.
 
-part trees, proofs/forest
+part terms/forest, proofs/forest
 
 import masks
 import ./ends { DirectedEnds, Ends, are_distinct, has_pair, is_pair }
@@ -41,7 +41,7 @@ pub type Forest {
   // The spares that hunts have looked at in vain, and the leaves and nodes that searches of large
   // trees have visited. It may wrap.
   pub readonly steps: Int = 0,
-  // Whether this module's tested claims have held on every call so far. See trees.stet.
+  // Whether this module's tested claims have held on every call so far. See terms/forest.stet.
   pub readonly is_trusted: ProofOnly<Bool> = proof_only(true),
 }
   claim @pieces.has_room() and @pieces.numbers_used == @neighbors.rows.size
@@ -704,59 +704,4 @@ fn too_large_to_be_loose() -> never { panic("a tree that has no tour is small") 
 
 fn Forest.label_all(edit self) {
   for slot in 0..@pieces.count { @label(@pieces.sides[slot], u32(slot)) }
-}
-
-pub spec fn Forest.has(self, node: u32) -> Bool { node < @pieces.numbers_used }
-
-pub spec fn Forest.has_sides(self, cut: Cut) -> Bool {
-  @has(cut.kept.member) and @has(cut.detached.member) and is_keeper(cut.kept, cut.detached)
-}
-
-// The edge between two nodes, if there is one.
-pub spec fn Forest.role(self, a: u32, b: u32) -> Role? { @neighbors.role(a, b) }
-
-pub spec fn Forest.can_join(self, a: u32, b: u32) -> Bool {
-  @has(a) and @has(b) and a != b and @role(a, b) is none
-}
-
-pub spec fn Forest.can_link(self, a: u32, b: u32, was_spare: Bool) -> Bool {
-  if was_spare { @role(a, b) == :spare } else { @can_join(a, b) }
-}
-
-pub spec fn Forest.has_same_edges(self, before: Forest) -> Bool {
-  every a: u32, b: u32 { @role(a, b) == before.role(a, b) }
-}
-
-// One pair of nodes has a new role, and each other has the role that it had.
-pub spec fn Forest.is_after(self, before: Forest, a: u32, b: u32, role: Role?) -> Bool {
-  every c: u32, d: u32 {
-    @role(c, d) == if is_pair(c, d, a, b) { role } else { before.role(c, d) }
-  }
-}
-
-// These spares are gone, and each other edge is as it was.
-pub spec fn Forest.lacks_only(self, spares: [Ends], before: Forest) -> Bool {
-  are_distinct(spares)
-    and (every (a, b) in spares { before.role(a, b) == :spare })
-    and every a: u32, b: u32 {
-      @role(a, b) == if has_pair(spares, a, b) { none } else { before.role(a, b) }
-    }
-}
-
-// The cut is of one end's tree, and has the ends for members.
-pub spec fn Forest.is_cut_at(self, cut: Cut, a: u32, b: u32) -> Bool {
-  @has_sides(cut) and @is_kept(cut, a) and is_pair(cut.kept.member, cut.detached.member, a, b)
-}
-
-pub spec fn Forest.is_split_of(self, cut: Cut, split: Split) -> Bool {
-  split.kept == Piece { id: @pieces.id_at(cut.whole), size: cut.kept.size }
-    and split.detached.size == cut.detached.size
-}
-
-spec fn is_keeper(kept: Side, detached: Side) -> Bool {
-  kept.size > detached.size or (kept.size == detached.size and kept.member < detached.member)
-}
-
-spec fn Forest.changed_only_tours(self, before: Forest) -> Bool {
-  identical(self, Forest { ..before, tours: @tours })
 }

@@ -14,7 +14,8 @@ spec fn Graph.missing_end(self, a: Int, b: Int) -> Int? {
 // The identifiers below this have been given out, and no others.
 spec fn Graph.ids_used(self) -> Int { @register().ids_used }
 
-// Whether the tested claims in core/ have held on every call so far. See core/trees.stet.
+// Whether the tested claims in core/ have held on every call so far. See
+// core/terms/forest.stet.
 spec fn Graph.is_trusted(self) -> Bool { @layers.is_trusted() }
 
 spec fn Graph.numbers(self) -> [Int] { range_list(0, @numbers_used()) }

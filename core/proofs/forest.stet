@@ -27,13 +27,6 @@ pub proof fn node_is_counted(forest: Forest, node: u32) {
   prove range_list(0, forest.pieces.numbers_used)[node] == node
 }
 
-spec fn Forest.count_below(self, end: Int, id: Int) -> Int {
-  require end <= max_nodes
-  claim result == range_list(0, end).count(node => @id(u32(node)) == id)
-
-  if end <= 0 { 0 } else { @count_below(end - 1, id) + Int(@id(u32(end - 1)) == id) }
-}
-
 proof fn relabeling_moves_counts(before: Forest, after: Forest, from: Int, to: Int) {
   require after.has_relabeled(before, from, to)
     and after.pieces.numbers_used == before.pieces.numbers_used
@@ -42,16 +35,6 @@ proof fn relabeling_moves_counts(before: Forest, after: Forest, from: Int, to: I
       == (if id == from { 0 } else { before.count_nodes(id) })
         + if id == to { before.count_nodes(from) } else { 0 }
   }
-}
-
-// It has the same trees and links, and no new spare between two trees.
-spec fn Forest.has_same_trees(self, before: Forest) -> Bool {
-  @pieces.numbers_used == before.pieces.numbers_used
-    and @has_same_ids(before)
-    and every a: u32, b: u32 {
-      (@role(a, b) == :link) == (before.role(a, b) == :link)
-        and (@role(a, b) != :spare or before.role(a, b) == :spare or before.id(a) == before.id(b))
-    }
 }
 
 proof fn ends_are_nodes(forest: Forest) {

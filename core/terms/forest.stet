@@ -1,4 +1,4 @@
-// What a forest's trees are, for claims, and what their proofs assume.
+// The terms of the claims about a forest's edges and trees, and what their proofs assume.
 //
 // The tours, and the walks of small trees, aren't proved. So each call that relies on them has a
 // `tested claim` of what they did, which is a single term from "What's assumed" below. The call
@@ -6,6 +6,65 @@
 // true. To change what's assumed, change the term.
 
 part of forest
+
+// Its edges, and its cuts.
+
+pub spec fn Forest.has(self, node: u32) -> Bool { node < @pieces.numbers_used }
+
+pub spec fn Forest.has_sides(self, cut: Cut) -> Bool {
+  @has(cut.kept.member) and @has(cut.detached.member) and is_keeper(cut.kept, cut.detached)
+}
+
+// The edge between two nodes, if there is one.
+pub spec fn Forest.role(self, a: u32, b: u32) -> Role? { @neighbors.role(a, b) }
+
+pub spec fn Forest.can_join(self, a: u32, b: u32) -> Bool {
+  @has(a) and @has(b) and a != b and @role(a, b) is none
+}
+
+pub spec fn Forest.can_link(self, a: u32, b: u32, was_spare: Bool) -> Bool {
+  if was_spare { @role(a, b) == :spare } else { @can_join(a, b) }
+}
+
+pub spec fn Forest.has_same_edges(self, before: Forest) -> Bool {
+  every a: u32, b: u32 { @role(a, b) == before.role(a, b) }
+}
+
+// One pair of nodes has a new role, and each other has the role that it had.
+pub spec fn Forest.is_after(self, before: Forest, a: u32, b: u32, role: Role?) -> Bool {
+  every c: u32, d: u32 {
+    @role(c, d) == if is_pair(c, d, a, b) { role } else { before.role(c, d) }
+  }
+}
+
+// These spares are gone, and each other edge is as it was.
+pub spec fn Forest.lacks_only(self, spares: [Ends], before: Forest) -> Bool {
+  are_distinct(spares)
+    and (every (a, b) in spares { before.role(a, b) == :spare })
+    and every a: u32, b: u32 {
+      @role(a, b) == if has_pair(spares, a, b) { none } else { before.role(a, b) }
+    }
+}
+
+// The cut is of one end's tree, and has the ends for members.
+pub spec fn Forest.is_cut_at(self, cut: Cut, a: u32, b: u32) -> Bool {
+  @has_sides(cut) and @is_kept(cut, a) and is_pair(cut.kept.member, cut.detached.member, a, b)
+}
+
+pub spec fn Forest.is_split_of(self, cut: Cut, split: Split) -> Bool {
+  split.kept == Piece { id: @pieces.id_at(cut.whole), size: cut.kept.size }
+    and split.detached.size == cut.detached.size
+}
+
+spec fn is_keeper(kept: Side, detached: Side) -> Bool {
+  kept.size > detached.size or (kept.size == detached.size and kept.member < detached.member)
+}
+
+spec fn Forest.changed_only_tours(self, before: Forest) -> Bool {
+  identical(self, Forest { ..before, tours: @tours })
+}
+
+// Its trees.
 
 // The identifier of the piece that a node is labeled with. A cut's detached side has the next one.
 // A node that has left gets a negative number of its own, which makes it a tree but not a piece.
@@ -21,6 +80,13 @@ pub spec fn Forest.count_nodes(self, id: Int) -> Int {
   opaque
 
   range_list(0, @pieces.numbers_used).count(node => @id(u32(node)) == id)
+}
+
+spec fn Forest.count_below(self, end: Int, id: Int) -> Int {
+  require end <= max_nodes
+  claim result == range_list(0, end).count(node => @id(u32(node)) == id)
+
+  if end <= 0 { 0 } else { @count_below(end - 1, id) + Int(@id(u32(end - 1)) == id) }
 }
 
 pub spec fn Forest.is_detached(self, node: u32) -> Bool { @id(node) == @pieces.ids_used }
@@ -148,6 +214,16 @@ pub spec fn Forest.are_within_trees(self, role: Role) -> Bool {
 }
 
 // What's proved from that.
+
+// It has the same trees and links, and no new spare between two trees.
+spec fn Forest.has_same_trees(self, before: Forest) -> Bool {
+  @pieces.numbers_used == before.pieces.numbers_used
+    and @has_same_ids(before)
+    and every a: u32, b: u32 {
+      (@role(a, b) == :link) == (before.role(a, b) == :link)
+        and (@role(a, b) != :spare or before.role(a, b) == :spare or before.id(a) == before.id(b))
+    }
+}
 
 // Two nodes are in one tree exactly when a path of links joins them.
 pub spec fn Forest.is_spanned(self) -> Bool {
