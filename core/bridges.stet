@@ -5,7 +5,7 @@
 // that led to a node, that node and all those ranked since are beyond the edge. It's a bridge
 // unless one of them has another edge to a lower rank.
 
-part proofs/bridges
+part terms/bridges, proofs/bridges
 
 import ./ends { DirectedEnds, is_pair }
 import ./layers { Layers }
@@ -214,23 +214,4 @@ fn Search.go_back(edit self) {
         and (@rank(a) < @rank(node) or (old self).is_way_back(@path.size, a, b))
     }
   }
-}
-
-// The layers have these edges, apart from the loops.
-pub spec fn has_just(layers: Layers, edges: EdgeSet) -> Bool {
-  layers.is_sound()
-    and (every a: u32, b: u32 { layers.has_edge(a, b) == is_edge(edges, a, b) })
-    and every a: u32, b: u32 {
-      not is_edge(edges, a, b) or max(a, b) < layers.pieces().numbers_used
-    }
-}
-
-pub spec fn is_edge(edges: EdgeSet, a: u32, b: u32) -> Bool { a != b and joins(edges, a, b) }
-
-pub spec fn has_way_around(edges: EdgeSet, a: u32, b: u32) -> Bool {
-  reach(all_but(edges, a, b), a).has(b)
-}
-
-pub spec fn is_bridge(edges: EdgeSet, from: u32, to: u32, size: Int) -> Bool {
-  not has_way_around(edges, to, from) and reach(all_but(edges, from, to), to).size() == size
 }

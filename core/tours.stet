@@ -8,6 +8,8 @@
 // One of the arcs that leave a node is its home, and stands for it. A node that isn't in a tour is
 // loose, and holds its label itself.
 
+part terms/tours
+
 import masks
 import ./limits { Node, NodeCount, Unflagged, max_nodes }
 
@@ -720,19 +722,4 @@ inline fn fit(count: Int) -> Count {
 
 inline fn recount(arc_count: u32, gained: Int) -> u32 {
   u32.of(i128(arc_count) + gained) else panic("a block counts the arcs below it")
-}
-
-// What `label_of` returns, or none if it would panic.
-pub spec fn Tours.label(self, node: u32) -> Label? {
-  opaque
-
-  @label_above(try @places.get(2 * node), 0)
-}
-
-spec fn Tours.label_above(self, above: Parent, height: Int) -> Label? {
-  decreases max(256 - height, 0)
-
-  if above >= label_flag { return above - label_flag }
-  block = try @blocks.get(above)
-  if block.height >= height { @label_above(block.parent, block.height + 1) } else { none }
 }
