@@ -226,22 +226,12 @@ pub fn Graph.add_edge(edit self, a: Int, b: Int) -> ignorable Merge? fails Probl
   }
 
   is_first = if a == b {
-    @extras.count((low, high)) == 0
+    not @extras.counts.has((low, high))
   } else {
     @layers.find_edge(low, high) is none
   }
 
   if is_first and @joined_pairs >= max_joined_pairs { fail :too_many_edges }
-
-  var announced: Merge? = none
-  if a == b or not is_first {
-    // A loop, or a parallel edge, makes no new path, so it's only counted.
-    @extras.add((low, high))
-  } else {
-    // The first edge between two nodes goes in the layers, and may join two pieces.
-    @drop_survey()
-    announced = @layers.add_edge(low, high)
-  }
 
   @edge_count += 1
   @edges = proof_only(@edges + [(low, high)])
@@ -251,7 +241,15 @@ pub fn Graph.add_edge(edit self, a: Int, b: Int) -> ignorable Merge? fails Probl
     prove joins(@pairs, low, high) and not joins(before.pairs, low, high)
   }
 
-  announced
+  if a == b or not is_first {
+    // A loop, or a parallel edge, makes no new path, so it's only counted.
+    @extras.add((low, high))
+    none
+  } else {
+    // The first edge between two nodes goes in the layers, and may join two pieces.
+    @inquiry.drop_survey()
+    @layers.add_edge(low, high)
+  }
 }
 
 // Removes one edge between two nodes, and returns the split if no other way joins them. The larger
@@ -305,19 +303,19 @@ pub fn Graph.remove_edge(edit self, a: Int, b: Int) -> ignorable Split? fails Pr
   (low, high) = @ends(a, b)
   proof if @is_trusted() and @multiplicity(a, b) > 0 { edge_stays_in_piece(self, a, b) }
 
+  extras_before = @extras.remove_one((low, high))
   var announced: Split? = none, was_last = true
-  if a == b {
-    // A loop is on no path, so it was only counted.
-    loops_left = @extras.remove((low, high)) else fail :no_such_edge(a, b)
-    was_last = loops_left == 0
-  } else if @extras.remove((low, high)) is not none {
-    // A parallel edge was only counted too, and the layers keep the one that they have.
-    was_last = false
-  } else {
+  if extras_before == 0 {
     // The last edge between two nodes leaves the layers, and may split a piece.
     standing = @layers.find_edge(low, high) else fail :no_such_edge(a, b)
-    @drop_survey()
+    @inquiry.drop_survey()
     announced = @layers.remove_edge(low, high, standing)
+  } else if a == b {
+    // A loop is on no path, so it was only counted.
+    was_last = extras_before == 1
+  } else {
+    // A parallel edge was only counted too, and the layers keep the one that they have.
+    was_last = false
   }
 
   @edge_count -= 1

@@ -17,7 +17,7 @@ type Inquiry = tried(Int) | surveyed(Bridges)
 const trial_steps = 16
 
 // Drops the survey, or else the trials' work toward one, since the layers' edges are changing.
-inline fn Graph.drop_survey(edit self) { @inquiry = :tried(0) }
+inline fn Inquiry.drop_survey(edit self) { self = :tried(0) }
 
 fn Graph.survey_if_due(edit self) {
   claim @looks_like(old self) and identical(@edges, old @edges) and identical(@pairs, old @pairs)

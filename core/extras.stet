@@ -24,12 +24,11 @@ pub inline fn Extras.add(edit self, ends: SortedEnds) {
   @lower_ends.add(ends.0)
 }
 
-// Returns how many are left between those ends, or none if there was none to remove.
-pub inline fn Extras.remove(edit self, ends: SortedEnds) -> Size? {
-  if not @lower_ends.has(ends.0) { return none }
-  edit count = @counts.get(ends) else return none
-  count -= 1
-  left = count
-  if left == 0 { @counts.swap_remove(ends) }
-  left
+// Removes one of a pair's edges, if it has any here, and returns how many it had.
+pub inline fn Extras.remove_one(edit self, ends: SortedEnds) -> Size {
+  if not @lower_ends.has(ends.0) { return 0 }
+  edit count = @counts.get(ends) else return 0
+  count_before = count
+  if count == 1 { @counts.swap_remove(ends) } else { count -= 1 }
+  count_before
 }
