@@ -306,7 +306,8 @@ pub fn Graph.remove_edge(edit self, a: Int, b: Int) -> ignorable Split? fails Pr
   extras_before = @extras.remove_one((low, high))
   var announced: Split? = none, was_last = true
   if extras_before == 0 {
-    // The last edge between two nodes leaves the layers, and may split a piece.
+    // The last edge between two nodes leaves the layers, and may split a piece. If they don't have
+    // it either, it isn't there.
     standing = @layers.find_edge(low, high) else fail :no_such_edge(a, b)
     @inquiry.drop_survey()
     announced = @layers.remove_edge(low, high, standing)
