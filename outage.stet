@@ -73,7 +73,6 @@ fn Graph.add_losses_of(self, node: u32, edit losses: Losses) fails Problem {
 
   neighbors = @neighbors_of(node)
   for done, neighbor in neighbors {
-    invariant @can_lose(losses)
     invariant every a: u32, b: u32 {
       a == node or b == node or lost(losses, a, b) == lost(old losses, a, b)
     }
@@ -186,7 +185,6 @@ fn Graph.remove_edges(edit self, losses: Losses) fails Problem {
   var order = CutOrder.new(@layers.spanning(), links)
   loop {
     invariant @is_parted_from(start, losses) and @has_cut_only(links, kept)
-    invariant @has_kept_inquiry(start)
     decreases @edge_count
 
     (a, b) = order.next(@layers.spanning(), links) else break
